@@ -1,0 +1,148 @@
+// The breadth-first search that walks, swims and pools all rest on.
+import ./grid { Direction, Square, next_to, shares_edge, square_count }
+import ./reach { Journey }
+
+// The fewest steps to each square, or none for a square that can't be reached.
+pub type Distances = [Int?; square_count]
+
+pub spec fn is_within(distance: Int?, steps: Int) -> Bool {
+  distance is some(fewest) and fewest <= steps
+}
+
+pub fn measure(journey: Journey) -> Distances {
+  claim every square: Square, limit: Int {
+    is_within(result[square], limit) == journey.reaches(square, limit)
+  }
+
+  claim every square: Square { (result[square] is not none) == journey.ever_reaches(square) }
+
+  var distances: Distances = [none; square_count]
+  for index, start in journey.starts {
+    invariant every square: Square {
+      distances[square] == if journey.starts[..index].has(square) { some(0) } else { none }
+    }
+
+    distances[start] = 0
+  }
+
+  // The front holds the squares that are exactly `steps` away.
+  var front = journey.starts, steps = 0
+  while not front.is_empty() {
+    invariant steps >= 0 and is_right_as_far_as(journey, distances, steps)
+    invariant every square: Square { front.has(square) == (distances[square] == some(steps)) }
+
+    steps += 1
+    front = spread(journey, front, steps, edit distances)
+  }
+
+  prove every square: Square, limit: Int {
+    is_within(distances[square], limit) == journey.reaches(square, limit)
+  } by {
+    nothing_further(journey, distances, steps, limit)
+  }
+
+  prove every square: Square {
+    if distances[square] is not none { journey.reaches(square, steps) }
+  }
+
+  distances
+}
+
+// Takes one more step from each square of the front, and returns the squares that are new.
+fn spread(
+  journey: Journey,
+  front: [Square],
+  steps: Int,
+  edit distances: Distances,
+) -> List<Square> {
+  claim every square: Square {
+    result.has(square) == is_new(journey, front, old distances, square)
+  }
+
+  claim every square: Square {
+    distances[square] == if result.has(square) { some(steps) } else { (old distances)[square] }
+  }
+
+  var reached = List<Square>()
+  for index, from in front {
+    invariant every square: Square {
+      reached.has(square) == is_new(journey, front[..index], old distances, square)
+        and distances[square]
+          == if reached.has(square) { some(steps) } else { (old distances)[square] }
+    }
+
+    for direction in Direction.all {
+      next = next_to(from, direction) else continue
+      if distances[next] is none and journey.travel.can_enter(journey.terrain[next]) {
+        distances[next] = steps
+        reached.push(next)
+      }
+    }
+  }
+
+  reached
+}
+
+spec fn is_new(journey: Journey, front: [Square], distances: Distances, square: Square) -> Bool {
+  distances[square] is none
+    and journey.travel.can_enter(journey.terrain[square])
+    and any from in front { shares_edge(from, square) }
+}
+
+spec fn is_right_as_far_as(journey: Journey, distances: Distances, steps: Int) -> Bool {
+  every square: Square, limit: Int {
+    (if distances[square] is some(fewest) { 0 <= fewest <= steps })
+      and (if limit <= steps {
+        is_within(distances[square], limit) == journey.reaches(square, limit)
+      })
+  }
+}
+
+// Once a step reaches nothing new, no later one does.
+proof fn nothing_further(journey: Journey, distances: Distances, steps: Int, limit: Int) {
+  require steps >= 0 and is_right_as_far_as(journey, distances, steps)
+  require every square: Square { distances[square] != some(steps) }
+  require Int.min_value() <= limit <= Int.max_value()
+  claim every square: Square {
+    is_within(distances[square], limit) == journey.reaches(square, limit)
+  }
+
+  if limit > steps {
+    nothing_further(journey, distances, steps, limit - 1)
+    prove every square: Square {
+      if journey.reaches(square, limit - 1) { journey.reaches(square, steps - 1) }
+    }
+
+    prove every square: Square {
+      journey.reaches(square, limit) == journey.reaches(square, steps)
+    }
+  }
+}
+
+// The square beside this one that's nearest to a start, unless none is nearer than this one is.
+pub fn step_back(distances: Distances, square: Square) -> Square? {
+  var best = square
+  for direction in Direction.all {
+    next = next_to(square, direction) else continue
+    if is_nearer(distances[next], distances[best]) { best = next }
+  }
+
+  if best == square { none } else { best }
+}
+
+fn is_nearer(distance: Int?, other: Int?) -> Bool {
+  steps = distance else return false
+  other_steps = other else return true
+  steps < other_steps
+}
+
+// The squares of a shortest route to `end`, beginning with its start.
+pub fn route_to(distances: Distances, end: Square) -> List<Square> {
+  var route: List<Square> = [end], here = end
+  while step_back(distances, here) is some(before) {
+    route.push(before)
+    here = before
+  }
+
+  route.reversed()
+}
