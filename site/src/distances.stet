@@ -9,12 +9,17 @@ pub spec fn is_within(distance: Int?, steps: Int) -> Bool {
   distance is some(fewest) and fewest <= steps
 }
 
-pub fn measure(journey: Journey) -> Distances {
-  claim every square: Square, limit: Int {
-    is_within(result[square], limit) == journey.reaches(square, limit)
-  }
+pub spec fn is_measured(journey: Journey, distances: Distances) -> Bool {
+  (every square: Square, limit: Int {
+    is_within(distances[square], limit) == journey.reaches(square, limit)
+  })
+    and every square: Square {
+      (distances[square] is not none) == journey.ever_reaches(square)
+    }
+}
 
-  claim every square: Square { (result[square] is not none) == journey.ever_reaches(square) }
+pub fn measure(journey: Journey) -> Distances {
+  claim is_measured(journey, result)
 
   var distances: Distances = [none; square_count]
   for index, start in journey.starts {
@@ -121,6 +126,16 @@ proof fn nothing_further(journey: Journey, distances: Distances, steps: Int, lim
 
 // The square beside this one that's nearest to a start, unless none is nearer than this one is.
 pub fn step_back(distances: Distances, square: Square) -> Square? {
+  claim if result is some(back) {
+    shares_edge(square, back) and is_nearer(distances[back], distances[square])
+  }
+
+  claim every next: Square {
+    if shares_edge(square, next) {
+      not is_nearer(distances[next], distances[result else square])
+    }
+  }
+
   var best = square
   for direction in Direction.all {
     next = next_to(square, direction) else continue

@@ -25,7 +25,9 @@ pub fn is_edge(terrain: Terrain, square: Square) -> Bool {
     )
 }
 
-pub fn squares_where(is_wanted: fn(Square) -> Bool) -> List<Square> {
+pub fn squares_where(is_wanted: pure fn(Square) -> Bool) -> List<Square> {
+  claim every square: Square { result.has(square) == is_wanted(square) }
+
   var squares = List<Square>()
   for square in 0..square_count {
     if is_wanted(square) { squares.push(square) }
