@@ -1,0 +1,40 @@
+import ./animals { animal, spelled }
+import ./grid { name_of }
+import ./maps { oasis_of }
+import ./oasis { after }
+
+fn pool_names(oasis: Oasis) -> List<Text> {
+  all_pools(oasis.terrain).map(pool => pool.map(name_of).join(" "))
+}
+
+test "drying a neck splits a pool, and parts the rivals on either side" {
+  oasis = oasis_of("Z> ~ ~ = L<")
+  expect pool_names(oasis) == ["B1 C1 D1"] and not is_peaceful(oasis)
+  expect pool_names(after(oasis, "C1")) == ["B1", "D1"] and is_peaceful(after(oasis, "C1"))
+}
+
+test "pools that touch at a corner are separate" {
+  oasis = oasis_of("""
+    Z> ~  .
+    .  .  ~  L<
+    """)
+  expect pool_names(oasis) == ["B1", "C2"] and is_peaceful(oasis)
+}
+
+test "an animal between two pools drinks only from the one that it faces" {
+  expect is_peaceful(oasis_of("Z> ~ L> ~"))
+  expect not is_peaceful(oasis_of("Z> ~ L< ~"))
+}
+
+test "only rivals quarrel, and only those at the same pool" {
+  oasis = oasis_of("""
+    Lv Zv Gv Hv .  Av
+    ~  ~  ~  ~  .  ~
+    """)
+  expect rivals_near(oasis, animal("lion A1 south")).map(spelled)
+    == ["zebra B1 south", "hyena D1 south"]
+  expect rivals_near(oasis, animal("giraffe C1 south")).is_empty()
+  expect rivals_near(oasis, animal("gazelle F1 south")).is_empty()
+}
+
+expect pool_names(oasis_of(". #")).is_empty()
