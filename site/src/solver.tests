@@ -1,0 +1,32 @@
+import ./grid { name_of }
+import ./maps { oasis_of }
+
+// The shortest way that takes at most this many weeks, as the names of its squares.
+pub fn shortest_way(oasis: Oasis, max_weeks: Int) -> Text? {
+  var search = Search(oasis, max_weeks)
+  :way(moves) = search.run(Int.max_value()) else return none
+  moves.map(name_of).join(" ")
+}
+
+fn double_neck() -> Oasis {
+  oasis_of("""
+    #  #  #  #  #
+    Z> ~  ~  ~  #
+    #  ~  ~  ~  L<
+    """)
+}
+
+test "it finds the shortest way, and none if it's given too few weeks" {
+  expect shortest_way(double_neck(), each(2, 5)) == "C2 B3"
+  expect shortest_way(double_neck(), each(0, 1)) is none
+}
+
+test "it finds no way if the rivals have only one square to drink from" {
+  expect shortest_way(oasis_of("Z> ~ L<"), 9) is none
+}
+
+test "a search goes on from where it stopped" {
+  var search = Search(double_neck(), 5)
+  expect search.run(1) == :unfinished
+  expect search.run(9) is :way([_, _])
+}
