@@ -1,0 +1,59 @@
+// Paints all that stands still between one week and the next.
+import browser
+import ../rules/grid { square_count }
+import ../rules/terrain { Ground, Terrain }
+import ./brush { Pen, smooth_path, stroke }
+import ./land { grid_lines, paint_bed, paint_grass, paint_labels, paint_sand }
+import ./outline { Cover, outlines }
+import ./scenery { paint_palm, paint_rock }
+
+pub data Backdrop { terrain: Terrain, water: Cover, deep: Cover }
+
+pub fn Backdrop.of(terrain: Terrain) -> Backdrop {
+  Backdrop {
+    terrain,
+    water: cover_of(terrain, ground => ground.is_water),
+    deep: cover_of(terrain, ground => ground == :deep),
+  }
+}
+
+fn cover_of(terrain: Terrain, is_covered: fn(Ground) -> Bool) -> Cover {
+  var cover = [0.0; square_count]
+  for square, ground in terrain {
+    if is_covered(ground) { cover[square] = 1.0 }
+  }
+
+  cover
+}
+
+pub fn Backdrop.paint(self, pen: Pen) {
+  bank = outlines(cover_of(@terrain, ground => ground.is_water or ground == :mud))
+  basin = smooth_path(bank)
+  paint_sand(pen)
+  paint_grass(pen, bank, basin)
+  paint_bed(pen, basin)
+  stroke(pen, grid_lines(), "rgb(130 84 38 / 0.13)", 1.5)
+  paint_water(pen, smooth_path(outlines(@water)), smooth_path(outlines(@deep)))
+  for square, ground in @terrain {
+    if ground == :rock { paint_rock(pen, square) }
+    if ground == :palm { paint_palm(pen, square) }
+  }
+
+  paint_labels(pen)
+}
+
+fn paint_water(pen: Pen, water: Path2D, deep: Path2D) {
+  stroke(pen, water, "rgb(104 70 40 / 0.3)", 20.0)
+  pen.save()
+  pen.clip(water, :nonzero)
+  pen.fill_style = "#43b9c4"
+  pen.fill(water, :nonzero)
+  for reach in [58.0, 34.0, 16.0] { stroke(pen, water, "rgb(170 236 216 / 0.3)", reach) }
+  stroke(pen, deep, "rgb(24 116 168 / 0.3)", 24.0)
+  pen.fill_style = "#1a6fa6"
+  pen.fill(deep, :nonzero)
+  stroke(pen, deep, "#2489b5", 8.0)
+  stroke(pen, grid_lines(), "rgb(255 255 255 / 0.3)", 1.5)
+  pen.restore()
+  stroke(pen, water, "#effcf0", 3.0)
+}
