@@ -2,4 +2,4 @@
 
 /* The build works out the page's colors from this one. `stet doc PAGE-PARTS.look` has the other settings, and the classes. */
 @palette { color: #2a5bd7 }
-canvas { width: 900px; aspect-ratio: 11 / 8 }
+canvas { width: 1100px; aspect-ratio: 11 / 8 }

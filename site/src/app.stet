@@ -1,6 +1,6 @@
 import browser
-import ./picture/backdrop { Backdrop }
 import ./picture/easel { Easel }
+import ./picture/scene { paint_scene }
 import ./rules/levels { levels }
 
 view Page() {
@@ -13,7 +13,7 @@ view Page() {
 fn animate(canvas: HTMLCanvasElement) {
   var easel = Easel.on(canvas) else return
   loop {
-    _ = await Window.next_frame()
-    _ = easel.begin_frame(Backdrop.of(levels[0].start.terrain))
+    now = await Window.next_frame()
+    paint_scene(edit easel, levels[0].start, now / 1000.0)
   }
 }

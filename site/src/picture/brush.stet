@@ -67,3 +67,12 @@ pub fn smooth_path(lines: [List<Point>]) -> Path2D {
 
   path
 }
+
+// Draws the right half of something, and then the same again on the left.
+pub fn mirrored(pen: Pen, draw: fn()) {
+  draw()
+  pen.save()
+  pen.scale(-1, 1)
+  draw()
+  pen.restore()
+}
