@@ -37,6 +37,10 @@ pub fn Oasis.of(terrain: Terrain, animals: [Animal], fish: [Square]) -> Oasis? {
   Oasis { terrain, animals: by_size, fish: fish.list() }
 }
 
+pub fn Oasis.animal_at(self, square: Square) -> Animal? {
+  @animals.first_where(animal => animal.square == square)
+}
+
 pub type Refusal = not_water | not_at_edge | strands_fish(Square) | leaves_thirsty(Animal)
 pub type Outcome = dried(Oasis) | refused(Refusal)
 

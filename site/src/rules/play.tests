@@ -1,0 +1,9 @@
+import ./grid { at }
+import ./maps { oasis_of }
+
+test "a week passes for each square that dries, and none for a refusal" {
+  var play = Play(oasis_of("Z> ~ ~ = L<"))
+  expect play.dry(at("C1")) is none
+  expect play.dry(at("C1")) == some(:not_water)
+  expect play.weeks() == 1 and play.dried == [at("C1")]
+}
