@@ -1,5 +1,136 @@
 @import "stet/look";
 
-/* The build works out the page's colors from this one. `stet doc PAGE-PARTS.look` has the other settings, and the classes. */
-@palette { color: #2a5bd7 }
-canvas { width: 1100px; aspect-ratio: 11 / 8 }
+@palette { color: #f0a63c; gray: warm }
+
+:root {
+  --radius: 10px;
+  --font-heading: "Iowan Old Style", "Palatino Linotype", Palatino, Georgia, "Liberation Serif", serif;
+  --gold: #ffc95e;
+  --calm: #8fe0cf;
+  --angry: #ff9078;
+  --cream: #fbeed6;
+  --faded: #d3b79c;
+  --well: rgb(20 8 10 / 0.38);
+}
+
+body {
+  min-height: 100dvh;
+  background: #24141b linear-gradient(#1f1420, #3a1d1e 60%, #5a2c1b);
+}
+
+.page {
+  /* The board is as wide as it can be while the whole page still fits the window's height. */
+  --board-width: max(34rem, (100dvh - 10.5rem) * 11 / 8);
+  --side-width: 19rem;
+  max-width: calc(var(--board-width) + var(--side-width) + 4rem);
+  margin-inline: auto;
+  padding: 0 1.25rem 0.75rem;
+  background: none;
+  color: var(--cream);
+}
+
+.page > header {
+  display: flex;
+  align-items: center;
+  gap: 0.5rem;
+  min-height: 4.25rem;
+}
+
+h1 {
+  margin-inline-end: auto;
+  color: var(--gold);
+  font-size: 1.75rem;
+  white-space: nowrap;
+}
+
+main {
+  display: grid;
+  grid-template:
+    "board intro" auto
+    "board tally" auto
+    "board feuds" 1fr
+    "report controls" auto
+    / minmax(0, 1fr) var(--side-width);
+  gap: 0.75rem 1.5rem;
+}
+
+.board { grid-area: board; align-self: start }
+.intro { grid-area: intro }
+.report { grid-area: report }
+.controls { grid-area: controls }
+
+h2 {
+  font-family: var(--font-heading);
+}
+
+.intro h2 {
+  font-size: 1.7rem;
+}
+
+.intro p {
+  color: var(--faded);
+}
+
+.report {
+  display: grid;
+  min-height: 4.75rem;
+  border-radius: 14px;
+  background: var(--well);
+}
+
+.notice {
+  align-content: center;
+  padding: 0.5rem 1.25rem;
+  border-radius: inherit;
+  font-size: 1.05rem;
+  text-align: center;
+  text-wrap: balance;
+}
+
+.refusal-notice {
+  background: rgb(190 44 30 / 0.4);
+  color: #ffe0d6;
+}
+
+.controls {
+  display: grid;
+  grid-template-columns: 1fr 1fr;
+  gap: 0.4rem;
+  align-content: start;
+}
+
+.controls button {
+  min-height: 2.15rem;
+  border-color: rgb(255 220 170 / 0.2);
+  background: rgb(255 220 170 / 0.1);
+  color: var(--cream);
+}
+
+.controls button:enabled:hover {
+  background: rgb(255 220 170 / 0.2);
+}
+
+@media (max-width: 56rem) {
+  .page {
+    max-width: 46rem;
+    padding-inline: 0.5rem;
+  }
+
+  h1 {
+    font-size: 1.35rem;
+  }
+
+  main {
+    grid-template: "intro" "board" "report" "controls" "tally" "feuds" / minmax(0, 1fr);
+  }
+
+  .controls {
+    grid-auto-flow: column;
+    grid-template-columns: none;
+  }
+
+  .controls button {
+    min-height: 2.75rem;
+    padding-inline: 0.4rem;
+  }
+}

@@ -1,19 +1,43 @@
-import browser
-import ./picture/easel { Easel }
-import ./picture/scene { paint_scene }
-import ./rules/levels { levels }
+// The Last Water Hole: dry an oasis a square at a time, until rivals drink from separate pools.
+import icons { Icon }
+import widgets/tooltips
+import ./board { Board }
+import ./game
+import ./herd { Herd }
 
 view Page() {
-  <main>
-    <h1>"The Last Water Hole"</h1>
-    <canvas aria-hidden="true" on.mount={await animate(element)}></canvas>
-  </main>
+  <div class="page dark">
+    <header><h1>"The Last Water Hole"</h1></header>
+    <main>
+      <hgroup class="intro">
+        <h2>{game.level.name}</h2>
+        <p>{game.level.advice}</p>
+      </hgroup>
+      <Board/>
+      <div class="report">
+        if game.is_won {
+          <p role="status">"Peace in {game.play.weeks().with_noun("week", "weeks")}"</p>
+        } else {
+          <p role="status" class="notice {game.notice.tone.name}-notice">{game.notice.text}</p>
+        }
+      </div>
+      <Controls/>
+      <Herd/>
+    </main>
+    <tooltips.Tooltips/>
+  </div>
 }
 
-fn animate(canvas: HTMLCanvasElement) {
-  var easel = Easel.on(canvas) else return
-  loop {
-    now = await Window.next_frame()
-    paint_scene(edit easel, levels[0].start, now / 1000.0)
-  }
+view Controls() {
+  <div class="controls">
+    <button disabled={not game.history.can_undo()} on.click={game.go_back()}>
+      <Icon name={icons.undo_2}/>"Undo"
+    </button>
+    <button disabled={not game.history.can_redo()} on.click={game.go_forward()}>
+      <Icon name={icons.redo_2}/>"Redo"
+    </button>
+    <button disabled={game.play.weeks() == 0} on.click={game.start_over()}>
+      <Icon name={icons.rotate_ccw}/>"Start over"
+    </button>
+  </div>
 }

@@ -17,6 +17,17 @@ pub fn Backdrop.of(terrain: Terrain) -> Backdrop {
   }
 }
 
+// Part of the way from this backdrop to another of the same level.
+pub fn Backdrop.toward(self, other: Backdrop, share: F64) -> Backdrop {
+  var blend = other
+  for square in 0..square_count {
+    blend.water[square] += (@water[square] - other.water[square]) * (1.0 - share)
+    blend.deep[square] += (@deep[square] - other.deep[square]) * (1.0 - share)
+  }
+
+  blend
+}
+
 fn cover_of(terrain: Terrain, is_covered: fn(Ground) -> Bool) -> Cover {
   var cover = [0.0; square_count]
   for square, ground in terrain {

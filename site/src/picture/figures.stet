@@ -1,16 +1,10 @@
 // Puts an animal or a fish together, in the pose that it has at one moment.
 import browser
 import vectors { vec2 }
-import ../rules/animals { Animal, Species }
+import ../rules/animals { Species }
 import ./brush { Pen, dot, fill, line, mirrored, oval, placed, shape, stroke }
 import ./coats { paint_body, paint_head }
-import ./geometry { Point, center_of, heading_of }
-
-pub data Pose { position: Point, heading: F64, is_moving: Bool = false }
-
-pub fn Pose.of(animal: Animal) -> Pose {
-  Pose { position: center_of(animal.square), heading: heading_of(animal.facing) }
-}
+import ./trip { Pose }
 
 // A body is an oval, whose middle is `middle` units ahead of the middle of its square.
 data Build { middle: F64, across: F64, along: F64, color: Literal, tail_color: Literal }
@@ -69,6 +63,26 @@ fn paint_tail(pen: Pen, build: Build, swish: F64) {
   length = build.along * 0.4
   line(pen, "M0 {rump + 2.0} q0 {-length} {swish * length} {-length}", build.tail_color, 2.6)
   dot(pen, swish * length, rump - length, 3.4, build.tail_color)
+}
+
+// Fills a square canvas with an animal's head.
+pub fn paint_portrait(canvas: HTMLCanvasElement, species: Species) {
+  pen = canvas.get_context("2d") else return
+  (middle, span) = match species {
+    :elephant => (34.0, 104.0)
+    :rhino => (36.0, 94.0)
+    :lion => (31.0, 78.0)
+    :giraffe => (49.0, 62.0)
+    else => (40.0, 66.0)
+  }
+
+  pen.scale(F64(canvas.width) / span, F64(canvas.height) / span)
+  paint_animal(
+    pen,
+    species,
+    Pose { position: vec2(span / 2.0, span / 2.0 - middle), heading: 0.0 },
+    0.0,
+  )
 }
 
 // Rings spread from the muzzle of an animal that's drinking.

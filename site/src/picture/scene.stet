@@ -1,20 +1,101 @@
-// Paints one frame of the oasis.
+// The moving picture of one level.
+import browser
+import vectors { vec2 }
 import ../rules/oasis { Oasis }
-import ./backdrop { Backdrop }
+import ./brush { Pen }
 import ./easel { Easel }
-import ./figures { Pose, paint_animal, paint_fish, paint_ripples }
-import ./geometry { center_of }
+import ./figures { paint_animal, paint_fish, paint_ripples }
+import ./geometry { ease, turned }
+import ./mood { Mood, paint_glint, paint_lily, paint_quarrel }
+import ./motion { Motion }
+import ./trip { Pose, Trip }
 
-pub fn paint_scene(edit easel: Easel, oasis: Oasis, time: F64) {
-  pen = easel.begin_frame(Backdrop.of(oasis.terrain))
-  for index, square in oasis.fish {
-    paint_fish(pen, Pose { position: center_of(square), heading: F64(index) }, time)
+// A motion that began this many seconds ago is over.
+const long_ago = 60.0
+
+// `time` is the page's clock, and `began` is when the latest motion started, both in seconds.
+pub type Scene {
+  motion: Motion,
+  last_mood: Mood,
+  mood: Mood,
+  time: F64 = 0.0,
+  began: F64 = -long_ago,
+}
+
+pub fn Scene.new(oasis: Oasis) -> Scene {
+  Scene { motion: Motion.between(oasis, oasis), last_mood: Mood.of(oasis), mood: Mood.of(oasis) }
+}
+
+// A still scene stops its clock, and shows each change as if it were over.
+pub fn Scene.follow(edit self, oasis: Oasis, now: F64, is_still: Bool = false) {
+  if oasis != @motion.after {
+    @motion = Motion.between(@motion.after, oasis)
+    @last_mood = replace(edit @mood, Mood.of(oasis))
+    @began = now
   }
 
-  for index, animal in oasis.animals {
-    // Each keeps its own time, so that they don't all sip together.
-    own_time = time + F64(index) * 1.7
-    paint_ripples(pen, Pose.of(animal), own_time)
-    paint_animal(pen, animal.species, Pose.of(animal), own_time)
+  if is_still { @began = @time - long_ago } else { @time = now }
+}
+
+fn Scene.elapsed(self) -> F64 { @time - @began }
+
+pub fn Scene.paint(self, edit easel: Easel) {
+  pen = easel.begin_frame(@motion.backdrop_at(@elapsed()))
+  for index, swim in @motion.swims { paint_fish(pen, @fish_pose(swim, index), @own_time(index)) }
+  @paint_surface(pen)
+  @paint_animals(pen)
+  @paint_quarrels(pen)
+}
+
+// How far something has faded in, from 0 to 1. What's new waits until everyone has settled.
+fn Scene.presence(self, was_there: Bool, is_there: Bool) -> F64 {
+  if was_there and is_there { return 1.0 }
+  if was_there { return 1.0 - ease(0.0, 0.3, @elapsed()) }
+  if is_there { ease(@motion.end() - 0.1, @motion.end() + 0.4, @elapsed()) } else { 0.0 }
+}
+
+fn Scene.paint_surface(self, pen: Pen) {
+  for square, ground in @motion.after.terrain {
+    if not ground.is_water { continue }
+    paint_glint(pen, square, @time)
+    paint_lily(pen, square, @presence(@last_mood.calm.has(square), @mood.calm.has(square)), @time)
+  }
+}
+
+fn Scene.paint_quarrels(self, pen: Pen) {
+  ended = @last_mood.quarrels.filter(quarrel => not @mood.quarrels.has(quarrel))
+  for quarrel in ended + @mood.quarrels {
+    pen.global_alpha = @presence(@last_mood.quarrels.has(quarrel), @mood.quarrels.has(quarrel))
+    paint_quarrel(pen, quarrel.0, quarrel.1, @time)
+  }
+
+  pen.global_alpha = 1
+}
+
+// Each creature keeps its own time, so that they don't all move together.
+fn Scene.own_time(self, index: Int) -> F64 { @time + F64(index) * 2.6 }
+
+// A fish circles the middle of its square, which also spreads out those that share one.
+fn Scene.fish_pose(self, swim: Trip, index: Int) -> Pose {
+  angle = @own_time(index) * 0.8
+  pose = swim.pose_at(@elapsed())
+  haste = if swim.route.size > 1 {
+    ease(0.0, 0.12, @elapsed()) - ease(swim.end() - 0.1, swim.end() + 0.4, @elapsed())
+  } else {
+    0.0
+  }
+
+  Pose {
+    position: pose.position + vec2(angle.cos(), angle.sin()) * 17.0,
+    heading: turned(angle, pose.heading, haste),
+    is_moving: pose.is_moving,
+  }
+}
+
+fn Scene.paint_animals(self, pen: Pen) {
+  for index, walk in @motion.walks {
+    pose = walk.pose_at(@elapsed())
+    if @elapsed() > walk.end() { paint_ripples(pen, pose, @own_time(index)) }
+    paint_animal(pen, @motion.after.animals[index].species, pose, @own_time(index))
   }
 }

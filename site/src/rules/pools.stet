@@ -1,5 +1,5 @@
 // Which squares make up a pool, and who quarrels over one.
-import ./animals { Animal, are_rivals }
+import ./animals { Animal, Species, are_rivals }
 import ./distances { measure }
 import ./grid { Square, square_count }
 import ./oasis { Oasis }
@@ -58,4 +58,30 @@ pub fn is_peaceful(oasis: Oasis) -> Bool {
   }
 
   oasis.animals.all(animal => rivals_near(oasis, animal).is_empty())
+}
+
+// Whether these two species share a pool anywhere, and mind.
+pub fn are_quarreling(oasis: Oasis, a: Species, b: Species) -> Bool {
+  claim result == any animal in oasis.animals {
+    any other in oasis.animals {
+      animal.species == a and other.species == b and is_quarrel(oasis.terrain, animal, other)
+    }
+  }
+
+  oasis.animals.any(
+    animal => animal.species == a and rivals_near(oasis, animal).any(other => other.species == b)
+  )
+}
+
+// The squares of the pools where somebody drinks, and nobody quarrels.
+pub fn calm_water(oasis: Oasis) -> List<Square> {
+  var calm = List<Square>()
+  for pool in all_pools(oasis.terrain) {
+    drinkers = oasis.animals.filter(animal => animal.drinks_at() is some(water) and pool.has(water))
+    if not drinkers.is_empty() and drinkers.all(animal => rivals_near(oasis, animal).is_empty()) {
+      calm.extend(pool)
+    }
+  }
+
+  calm
 }

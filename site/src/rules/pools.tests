@@ -38,3 +38,21 @@ test "only rivals quarrel, and only those at the same pool" {
 }
 
 expect pool_names(oasis_of(". #")).is_empty()
+
+test "two species quarrel until the last pair of them is parted" {
+  oasis = oasis_of("""
+    Zv .  Zv .  Lv .  Gv
+    ~  ~  ~  ~  ~  ~  ~
+    """)
+  expect are_quarreling(after(oasis, "B2"), :zebra, :lion)
+  expect not are_quarreling(after(oasis, "D2"), :zebra, :lion)
+  expect not are_quarreling(oasis, :giraffe, :lion)
+}
+
+test "water is calm if it has drinkers and no quarrel" {
+  oasis = oasis_of("""
+    Zv Lv .  Zv Gv .  .
+    ~  ~  .  ~  ~  .  ~
+    """)
+  expect calm_water(oasis).map(name_of) == ["D2", "E2"]
+}

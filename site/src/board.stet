@@ -1,0 +1,67 @@
+// The oasis: a canvas that shows it, under an invisible button for each square.
+import browser
+import ./game
+import ./picture/easel { Easel }
+import ./picture/scene { Scene }
+import ./rules/grid { Direction, Square, name_of, next_to, square_count }
+import ./rules/terrain { is_edge }
+import ./words
+
+// Tab stops at just this one square, and the arrow keys lead from it to the others.
+var cursor: Square = 38
+
+pub view Board() {
+  <div class="board">
+    <canvas aria-hidden="true" on.mount={await animate(element)}></canvas>
+    <div class="squares" role="group" aria-label="The oasis">
+      for square in 0..square_count { <SquareButton square={square}/> }
+    </div>
+  </div>
+}
+
+view SquareButton(square: Square) {
+  <button
+    id="square-{name_of(square)}"
+    class="plain"
+    class.edge={not game.is_won and is_edge(game.play.oasis.terrain, square)}
+    aria-label={words.square_label(game.play.oasis, square)}
+    tabindex={if square == @cursor { 0 } else { -1 }}
+    on.focus={@cursor = square}
+    on.keydown={follow_arrow(square, event)}
+    on.click={game.dry(square)}
+  ></button>
+}
+
+table direction_of(key: Str) -> Direction? {
+  "ArrowUp"    => :north
+  "ArrowRight" => :east
+  "ArrowDown"  => :south
+  "ArrowLeft"  => :west
+  else         => none
+}
+
+fn follow_arrow(square: Square, event: KeyEvent) {
+  direction = direction_of(event.key) else return
+  event.prevent_default()
+  if next_to(square, direction) is some(next) { Window.focus("square-{name_of(next)}") }
+}
+
+// The game changes at once, and the picture follows it over the next second or so.
+fn animate(canvas: HTMLCanvasElement) {
+  var easel = Easel.on(canvas) else return
+  var scene = Scene(game.play.oasis), level_index = game.level_index
+  loop {
+    now = await Window.next_frame()
+    if level_index != game.level_index {
+      level_index = game.level_index
+      scene = Scene(game.play.oasis)
+    }
+
+    scene.follow(
+      game.play.oasis,
+      now / 1000.0,
+      is_still: Window.matches_media("(prefers-reduced-motion: reduce)"),
+    )
+    scene.paint(edit easel)
+  }
+}

@@ -1,0 +1,59 @@
+// The state of the game that's being played.
+import extra/undo
+import ./rules/grid { Square, name_of }
+import ./rules/levels { levels }
+import ./rules/play { Play }
+import ./rules/pools { is_peaceful }
+import ./words
+
+pub type Tone = plain | refusal | hint
+pub data Notice { text: Text, tone: Tone = :plain }
+
+const invitation = Notice { text: "Choose a square at the water's edge to dry." }
+
+pub var level_index = 0
+pub var play = Play(levels[0].start)
+pub var history = undo.History<Play>.new()
+
+// What came of the last thing that the player did.
+pub var notice = invitation
+
+pub live level = levels[@level_index]
+pub live is_won = is_peaceful(@play.oasis)
+
+pub fn dry(square: Square) {
+  // The second half of a double click shouldn't talk over the first.
+  if @is_won or @play.dried.last() == some(square) { return }
+  before = @play
+  if @play.dry(square) is some(refusal) {
+    @notice = Notice { text: words.reason_for(before.oasis, square, refusal), tone: :refusal }
+    return
+  }
+
+  @history.record(before)
+  events = words.listed(["{name_of(square)} dries"] + words.changes(before.oasis, @play.oasis))
+  @notice = Notice { text: "Week {@play.weeks()}: {events}." }
+}
+
+pub fn go_back() {
+  if @history.undo(edit @play) { announce_week() }
+}
+
+pub fn go_forward() {
+  if @history.redo(edit @play) { announce_week() }
+}
+
+// Starting over is a step like any other, so Undo takes it back.
+pub fn start_over() {
+  start = Play(@level.start)
+  if @play == start { return }
+  @history.change(edit @play, it => it = start)
+  announce_week()
+}
+
+fn announce_week() {
+  @notice = match @play.dried.last() {
+    some(square) => Notice { text: "This is week {@play.weeks()}, when {name_of(square)} dried." }
+    none => invitation
+  }
+}
