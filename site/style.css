@@ -87,6 +87,10 @@ h2 {
   text-wrap: balance;
 }
 
+.forecast-notice {
+  color: var(--gold);
+}
+
 .refusal-notice {
   background: rgb(190 44 30 / 0.4);
   color: #ffe0d6;

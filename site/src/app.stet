@@ -18,7 +18,12 @@ view Page() {
         if game.is_won {
           <p role="status">"Peace in {game.play.weeks().with_noun("week", "weeks")}"</p>
         } else {
-          <p role="status" class="notice {game.notice.tone.name}-notice">{game.notice.text}</p>
+          <p role="status" class="notice {game.notice.tone.name}-notice">
+            {game.notice.text}
+            if board.is_by_touch and game.notice.tone == :forecast {
+              <strong>" Tap again to dry it."</strong>
+            }
+          </p>
         }
       </div>
       <Controls/>

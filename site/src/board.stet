@@ -10,10 +10,37 @@ import ./words
 // Tab stops at just this one square, and the arrow keys lead from it to the others.
 var cursor: Square = 38
 
+// A finger can't hover, so its first tap on a square shows the forecast, and its second dries it.
+pub var is_by_touch = false
+var is_first_tap = false
+
+fn press(square: Square, event: PointerEvent) {
+  @is_by_touch = event.touch
+  @is_first_tap = event.touch and game.aim != some(square)
+}
+
+fn choose(square: Square) {
+  is_only_looking = @is_first_tap or game.play.oasis.animal_at(square) is not none
+  @is_first_tap = false
+  if is_only_looking { game.aim_at(square) } else { game.dry(square) }
+}
+
+fn hover(square: Square?, event: PointerEvent) {
+  if event.touch { return }
+  @is_by_touch = false
+  game.aim_at(square)
+}
+
 pub view Board() {
   <div class="board">
     <canvas aria-hidden="true" on.mount={await animate(element)}></canvas>
-    <div class="squares" role="group" aria-label="The oasis">
+    <div
+      class="squares"
+      role="group"
+      aria-label="The oasis"
+      on.pointerleave={hover(none, event)}
+      on.focusout={game.aim_at(none)}
+    >
       for square in 0..square_count { <SquareButton square={square}/> }
     </div>
   </div>
@@ -26,9 +53,15 @@ view SquareButton(square: Square) {
     class.edge={not game.is_won and is_edge(game.play.oasis.terrain, square)}
     aria-label={words.square_label(game.play.oasis, square)}
     tabindex={if square == @cursor { 0 } else { -1 }}
-    on.focus={@cursor = square}
+    on.focus={
+      @cursor = square
+      game.aim_at(square)
+    }
+    on.pointerenter={hover(square, event)}
+    on.pointerdown={press(square, event)}
+    on.pointercancel={@is_first_tap = false}
     on.keydown={follow_arrow(square, event)}
-    on.click={game.dry(square)}
+    on.click={choose(square)}
   ></button>
 }
 
@@ -62,6 +95,7 @@ fn animate(canvas: HTMLCanvasElement) {
       now / 1000.0,
       is_still: Window.matches_media("(prefers-reduced-motion: reduce)"),
     )
+    scene.aim_at(game.aim)
     scene.paint(edit easel)
   }
 }

@@ -2,11 +2,12 @@
 import extra/undo
 import ./rules/grid { Square, name_of }
 import ./rules/levels { levels }
+import ./rules/oasis { Oasis }
 import ./rules/play { Play }
 import ./rules/pools { is_peaceful }
 import ./words
 
-pub type Tone = plain | refusal | hint
+pub type Tone = plain | forecast | refusal | hint
 pub data Notice { text: Text, tone: Tone = :plain }
 
 const invitation = Notice { text: "Choose a square at the water's edge to dry." }
@@ -16,23 +17,56 @@ pub var play = Play(levels[0].start)
 pub var history = undo.History<Play>.new()
 
 // What came of the last thing that the player did.
-pub var notice = invitation
+var last_notice = invitation
+
+// The square that the player is considering.
+pub var aim: Square? = none
 
 pub live level = levels[@level_index]
 pub live is_won = is_peaceful(@play.oasis)
+
+pub live notice = notice_for(@play.oasis, @aim) else @last_notice
+
+fn notice_for(oasis: Oasis, aim: Square?) -> Notice? {
+  square = try aim
+  if oasis.animal_at(square) is some(animal) {
+    return Notice { text: words.about_animal(oasis, animal) }
+  }
+
+  match oasis.dry(square) {
+    :dried(next) => Notice {
+      text: "If {name_of(square)} dries, {words.listed(words.changes(oasis, next))}.",
+      tone: :forecast,
+    }
+    :refused(:not_water) => none
+    :refused(:not_at_edge) => Notice { text: words.reason_for(oasis, square, :not_at_edge) }
+    :refused(refusal) => Notice { text: words.reason_for(oasis, square, refusal), tone: :refusal }
+  }
+}
+
+pub fn aim_at(square: Square?) {
+  @aim = if @is_won { none } else { square }
+}
+
+// News takes the place of a forecast, until the player aims again.
+fn tell(take news: Notice) {
+  @last_notice = news
+  @aim = none
+}
 
 pub fn dry(square: Square) {
   // The second half of a double click shouldn't talk over the first.
   if @is_won or @play.dried.last() == some(square) { return }
   before = @play
   if @play.dry(square) is some(refusal) {
-    @notice = Notice { text: words.reason_for(before.oasis, square, refusal), tone: :refusal }
+    tell(Notice { text: words.reason_for(before.oasis, square, refusal), tone: :refusal })
+    @aim = square
     return
   }
 
   @history.record(before)
   events = words.listed(["{name_of(square)} dries"] + words.changes(before.oasis, @play.oasis))
-  @notice = Notice { text: "Week {@play.weeks()}: {events}." }
+  tell(Notice { text: "Week {@play.weeks()}: {events}." })
 }
 
 pub fn go_back() {
@@ -52,8 +86,8 @@ pub fn start_over() {
 }
 
 fn announce_week() {
-  @notice = match @play.dried.last() {
+  tell(match @play.dried.last() {
     some(square) => Notice { text: "This is week {@play.weeks()}, when {name_of(square)} dried." }
     none => invitation
-  }
+  })
 }

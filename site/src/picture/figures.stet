@@ -65,24 +65,25 @@ fn paint_tail(pen: Pen, build: Build, swish: F64) {
   dot(pen, swish * length, rump - length, 3.4, build.tail_color)
 }
 
-// Fills a square canvas with an animal's head.
-pub fn paint_portrait(canvas: HTMLCanvasElement, species: Species) {
-  pen = canvas.get_context("2d") else return
+// An animal's head, upright and `size` units across, with its middle at the origin.
+pub fn paint_face(pen: Pen, species: Species, size: F64) {
   (middle, span) = match species {
     :elephant => (34.0, 104.0)
     :rhino => (36.0, 94.0)
     :lion => (31.0, 78.0)
     :giraffe => (49.0, 62.0)
-    else => (40.0, 66.0)
+    else => (40.0, 68.0)
   }
 
-  pen.scale(F64(canvas.width) / span, F64(canvas.height) / span)
-  paint_animal(
-    pen,
-    species,
-    Pose { position: vec2(span / 2.0, span / 2.0 - middle), heading: 0.0 },
-    0.0,
-  )
+  pen.scale(size / span, size / span)
+  pen.translate(0, -middle)
+  paint_head(pen, species)
+}
+
+pub fn paint_portrait(canvas: HTMLCanvasElement, species: Species) {
+  pen = canvas.get_context("2d") else return
+  size = F64(canvas.width)
+  placed(pen, vec2(size, size) / 2.0, 0.0, () => paint_face(pen, species, size))
 }
 
 // Rings spread from the muzzle of an animal that's drinking.

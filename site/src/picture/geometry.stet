@@ -1,6 +1,7 @@
 // Positions in the picture, which is drawn in units of its own whatever its size on the screen.
 import math { pi, tau }
 import vectors { Vec2, vec2 }
+import ../rules/animals { Animal }
 import ../rules/grid { Direction, Square, column_of, columns, row_of, rows }
 
 pub type Point = Vec2<F64>
@@ -12,6 +13,11 @@ pub const height = side * F64(rows)
 
 pub fn center_of(square: Square) -> Point {
   vec2(F64(column_of(square)) + 0.5, F64(row_of(square)) + 0.5) * side
+}
+
+// A point on the water, just ahead of a drinking animal.
+pub fn muzzle_of(animal: Animal) -> Point {
+  center_of(animal.square) + vec2(F64(animal.facing.across), F64(animal.facing.down)) * 80.0
 }
 
 // Creatures are drawn facing south, and a heading is how far clockwise one has turned from that.

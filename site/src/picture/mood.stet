@@ -3,12 +3,11 @@
 import browser
 import math { tau }
 import vectors { vec2 }
-import ../rules/animals { Animal }
 import ../rules/grid { Square }
 import ../rules/oasis { Oasis }
 import ../rules/pools { calm_water, rivals_near }
 import ./brush { Pen, dot, fill, line, oval, placed, shape, stroke }
-import ./geometry { Point, center_of, scatter }
+import ./geometry { Point, center_of, muzzle_of, scatter }
 
 pub data Mood { quarrels: List<(Point, Point)>, calm: List<Square> }
 
@@ -23,10 +22,6 @@ pub fn Mood.of(oasis: Oasis) -> Mood {
   }
 
   Mood { quarrels, calm: calm_water(oasis) }
-}
-
-fn muzzle_of(animal: Animal) -> Point {
-  center_of(animal.square) + vec2(F64(animal.facing.across), F64(animal.facing.down)) * 80.0
 }
 
 const anger = "#e5391f"

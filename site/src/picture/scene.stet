@@ -1,10 +1,12 @@
 // The moving picture of one level.
 import browser
 import vectors { vec2 }
+import ../rules/grid { Square }
 import ../rules/oasis { Oasis }
 import ./brush { Pen }
 import ./easel { Easel }
 import ./figures { paint_animal, paint_fish, paint_ripples }
+import ./forecast { Forecast }
 import ./geometry { ease, turned }
 import ./mood { Mood, paint_glint, paint_lily, paint_quarrel }
 import ./motion { Motion }
@@ -18,6 +20,7 @@ pub type Scene {
   motion: Motion,
   last_mood: Mood,
   mood: Mood,
+  forecast: Forecast? = none,
   time: F64 = 0.0,
   began: F64 = -long_ago,
 }
@@ -31,20 +34,27 @@ pub fn Scene.follow(edit self, oasis: Oasis, now: F64, is_still: Bool = false) {
   if oasis != @motion.after {
     @motion = Motion.between(@motion.after, oasis)
     @last_mood = replace(edit @mood, Mood.of(oasis))
+    @forecast = none
     @began = now
   }
 
   if is_still { @began = @time - long_ago } else { @time = now }
 }
 
+pub fn Scene.aim_at(edit self, square: Square?) {
+  if square != @forecast?.square { @forecast = square.map(it => Forecast.of(@motion.after, it)) }
+}
+
 fn Scene.elapsed(self) -> F64 { @time - @began }
 
 pub fn Scene.paint(self, edit easel: Easel) {
   pen = easel.begin_frame(@motion.backdrop_at(@elapsed()))
+  if @forecast is some(forecast) { forecast.paint_below(pen) }
   for index, swim in @motion.swims { paint_fish(pen, @fish_pose(swim, index), @own_time(index)) }
   @paint_surface(pen)
   @paint_animals(pen)
   @paint_quarrels(pen)
+  if @forecast is some(forecast) { forecast.paint_above(pen, @time) }
 }
 
 // How far something has faded in, from 0 to 1. What's new waits until everyone has settled.

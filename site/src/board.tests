@@ -1,0 +1,77 @@
+import test_tabs { BrowserTab, css, open_blank_tab }
+import ./helpers { color_in, dry_in_turn, is_watery, let_settle, notice, open_game, square }
+
+with test_tabs
+
+const invitation = "Choose a square at the water's edge to dry."
+const elephant_forecast = "If D6 dries, the elephant steps to C7 and fish swim toward the deep."
+
+test "pointing at a square shows what would happen, until the pointer leaves" {
+  tab = open_game()
+  tab.hover(square("D6"))
+  let_settle()
+  expect notice(tab) == elephant_forecast and tab.is_disabled("Undo")
+  expect not is_watery(color_in(tab, "D6", across: 0.2, down: 0.2))
+  token = color_in(tab, "C6", across: 0.25, down: 0.7)
+  expect (token.r, token.g, token.b) == (255, 250, 240)
+
+  tab.hover(css("h1"))
+  let_settle()
+  expect notice(tab) == invitation
+  expect is_watery(color_in(tab, "D6", across: 0.2, down: 0.2))
+  expect is_watery(color_in(tab, "C6", across: 0.25, down: 0.7))
+}
+
+test "a square that would strand a fish is crossed out before it's chosen" {
+  tab = open_game()
+  dry_in_turn(tab, "E5 D5 D4")
+  tab.hover(square("F4"))
+  let_settle()
+  expect notice(tab) == "F4 can't dry: the fish at E4 would be stranded, with no way to deep water."
+  cross = color_in(tab, "F4")
+  expect (cross.r, cross.g, cross.b) == (217, 43, 22)
+}
+
+test "the keyboard's square has a forecast too" {
+  tab = open_game()
+  tab.focus(square("C6"))
+  tab.press("right")
+  expect notice(tab) == elephant_forecast
+  tab.press("shift+tab")
+  expect notice(tab) == invitation
+}
+
+test "an animal tells of its rivals, and clicking it is no mistake" {
+  tab = open_game()
+  tab.click(square("K4"))
+  expect notice(tab) == "The lion at K4 quarrels with the zebra at B4."
+  tab.hover(css("h1"))
+  expect notice(tab) == invitation
+}
+
+fn open_on_phone() -> BrowserTab {
+  tab = open_blank_tab()
+  tab.set_frame_rate(4)
+  tab.add_touch_screen()
+  tab.resize(390, 800)
+  tab.visit("/")
+  tab
+}
+
+test "a finger has to tap the same square twice running" {
+  tab = open_on_phone()
+  for name in ["D6", "F4", "D6"] { tab.tap(square(name)) }
+  expect notice(tab) == "{elephant_forecast} Tap again to dry it." and tab.is_disabled("Undo")
+  tab.tap(square("D6"))
+  expect notice(tab).starts_with("Week 1: D6 dries")
+  expect not tab.overflows_horizontally(css("html"))
+}
+
+test "a touch that's interrupted dries nothing, and leaves the keyboard working" {
+  tab = open_on_phone()
+  tab.finger_down(square("F4"), 10.0, 10.0)
+  tab.cancel_touch()
+  expect tab.is_disabled("Undo")
+  tab.press_in(square("D6"), "enter")
+  expect notice(tab).starts_with("Week 1: D6 dries")
+}
