@@ -33,4 +33,169 @@ pub const levels: List<Level> = [
       #  .  .  .  .  .  .  .  .  #  #
       """,
   ),
+  level(
+    "A Turn of the Head",
+    advice: "An animal drinks from the square that it faces. If that dries, it turns to any other water beside it.",
+    way: "D5 D4",
+    map: """
+      .  .  .  .  .  .  .  .  .  .  .
+      .  T  .  .  .  .  .  .  .  #  .
+      .  .  ~  ~  .  .  .  ~  ~  .  .
+      .  ~  =  ~  ~  ~  ~  ~  =  f  .
+      .  ~  =  ~  Z< .  ~  =  =  ~  .
+      .  L^ ~  ~  .  .  .  ~  ~  .  .
+      #  .  .  .  .  .  .  .  .  .  T
+      .  .  .  .  .  .  .  .  .  .  .
+      """,
+  ),
+  level(
+    "Make Way",
+    advice: "An animal with no water beside it takes the nearest place, going left if it can, and pushes smaller ones aside.",
+    way: "C2 E4",
+    map: """
+      .  .  Ev Zv .  .  .  .  .  T  .
+      .  ~  f  ~  Lv .  .  .  .  .  .
+      .  ~  =  =  ~  Wv .  .  .  #  .
+      .  ~  ~  ~  ~  ~  ~  .  .  .  .
+      .  .  .  ~  .  .  ~  ~  ~  .  .
+      .  #  .  .  .  .  ~  =  =  ~  .
+      T  .  .  .  .  .  .  ~  ~  ~  .
+      .  .  .  .  .  .  .  .  .  .  .
+      """,
+  ),
+  level(
+    "Slow Swimmers",
+    advice: "Fish swim one square a week toward the dark, deep water. Don't cut one off before it's through.",
+    way: "C6 B4 G4",
+    map: """
+      .  .  .  .  .  .  .  .  Gv .  .
+      T  .  .  .  .  .  .  ~  ~  .  .
+      .  .  ~  ~  .  Zv ~  ~  ~  ~  .
+      .  f  =  =  ~  ~  ~  ~  ~  ~  .
+      .  ~  =  =  ~  .  L^ f  ~  .  .
+      .  W^ ~  ~  .  .  .  .  ~  .  #
+      .  .  .  .  .  T  .  .  .  .  .
+      #  .  .  .  .  .  .  .  .  .  .
+      """,
+  ),
+  level(
+    "Split Rock",
+    advice: "Two quarrels now, and one well-placed cut can end both. Nobody walks through a rock.",
+    way: "I5 F4 G4",
+    map: """
+      .  .  .  .  #  .  .  .  .  .  .
+      .  ~  ~  .  #  .  .  ~  ~  .  .
+      .  ~  =  ~  #  Av ~  =  f  ~  .
+      .  f  =  ~  ~  ~  ~  =  =  ~  .
+      .  H> ~  ~  ~  ~  G< ~  ~  .  .
+      .  .  .  ~  .  #  .  R^ E^ .  .
+      T  .  .  .  .  #  .  .  .  T  .
+      .  .  .  .  .  #  #  .  .  .  .
+      """,
+  ),
+  level(
+    "Heavyweights",
+    advice: "The elephant chooses first and the rhino next. Everyone else makes do with what's left.",
+    way: "I7 G3 G4 H6",
+    map: """
+      .  #  .  .  .  .  .  .  .  .  .
+      .  .  .  ~  ~  ~  .  .  .  T  .
+      .  .  ~  =  =  ~  ~  L< .  .  .
+      .  .  ~  ~  ~  ~  f  W< .  .  .
+      .  .  .  Z> ~  ~  .  .  ~  .  .
+      T  .  .  .  ~  ~  ~  ~  =  ~  .
+      .  .  .  .  .  .  ~  =  =  ~  E<
+      .  #  .  .  .  .  .  .  R^ .  .
+      """,
+  ),
+  level(
+    "The Island",
+    advice: "A ring of water takes two cuts to part. Pools that touch only at a corner are separate.",
+    way: "D4 E2 C4 F2",
+    map: """
+      .  .  .  .  Zv .  Wv .  .  .  .
+      .  .  .  ~  f  ~  f  ~  Gv .  T
+      .  .  ~  =  ~  L^ .  ~  ~  .  .
+      .  ~  =  =  .  .  T  .  ~  ~  .
+      .  ~  =  ~  .  .  .  .  =  ~  .
+      .  Z^ ~  ~  ~  .  .  ~  =  ~  .
+      #  .  .  .  ~  ~  ~  ~  ~  .  .
+      .  .  .  .  .  .  .  .  .  .  .
+      """,
+  ),
+  level(
+    "Three's a Crowd",
+    advice: "The lion, the hyena and the gazelle each need a pool that the other two don't share.",
+    way: "G3 I4 H3 F4",
+    map: """
+      .  .  .  .  .  .  .  .  .  .  .
+      .  ~  ~  f  .  Lv .  ~  ~  f  .
+      W> ~  =  ~  ~  ~  ~  ~  =  ~  .
+      .  .  ~  .  .  ~  .  H^ ~  A< .
+      .  .  .  .  .  ~  .  .  .  .  .
+      T  .  .  ~  ~  =  ~  ~  .  .  #
+      .  .  .  G^ ~  =  ~  .  .  .  .
+      .  #  .  .  .  .  .  .  .  .  T
+      """,
+  ),
+  level(
+    "The Horseshoe",
+    advice: "One zebra can't push another. The fish at the far tip has a long way to swim.",
+    way: "E4 C6 D5 G2 F3",
+    map: """
+      .  .  .  .  .  Lv .  .  .  T  .
+      .  .  .  ~  ~  ~  ~  ~  .  .  .
+      .  .  ~  =  f  ~  Z^ ~  f  .  .
+      R> ~  =  =  ~  .  .  .  ~  .  .
+      .  ~  =  ~  Z^ .  #  .  .  .  .
+      .  ~  ~  ~  W< .  .  .  ~  ~  .
+      .  .  .  ~  ~  ~  ~  ~  =  ~  E<
+      T  .  .  .  .  .  .  .  .  .  .
+      """,
+  ),
+  level(
+    "Two Channels",
+    advice: "The lion wants nothing to do with the zebras or the hyena, but they don't mind each other.",
+    way: "I6 H6 D3 C4 F4",
+    map: """
+      T  .  .  .  .  Zv .  .  .  .  .
+      .  ~  f  .  .  f  ~  .  Zv .  .
+      .  ~  =  ~  ~  ~  ~  ~  ~  .  .
+      .  ~  ~  L^ .  f  .  .  ~  ~  .
+      .  H^ ~  .  .  ~  .  Rv =  ~  .
+      .  .  ~  ~  ~  ~  ~  ~  =  ~  .
+      .  .  .  .  ~  =  ~  .  E^ .  .
+      #  .  .  .  .  .  .  .  .  .  T
+      """,
+  ),
+  level(
+    "The Gorge",
+    advice: "Rocks wall off the middle of the bank, so a short hop can be a long walk.",
+    way: "B4 C4 F3 G3 H5 I5",
+    map: """
+      .  .  .  .  .  .  #  .  .  .  T
+      .  .  ~  ~  ~  Rv #  .  ~  .  .
+      L> ~  =  =  ~  ~  ~  ~  ~  ~  .
+      .  ~  ~  ~  W^ T  .  ~  =  f  E<
+      .  A> ~  .  .  #  .  ~  =  ~  .
+      .  .  ~  ~  f  ~  ~  ~  ~  R< .
+      T  .  .  ~  ~  .  #  .  .  .  .
+      .  .  .  Z^ .  .  #  .  .  .  .
+      """,
+  ),
+  level(
+    "The Last Water Hole",
+    advice: "It's the height of summer, and everyone has come. Find the six weeks that bring peace.",
+    way: "G3 E5 H4 F4 F6 I4",
+    map: """
+      T  .  .  .  .  .  .  .  .  .  .
+      .  .  ~  ~  ~  .  .  ~  ~  .  .
+      .  ~  =  =  ~  ~  ~  ~  =  ~  W<
+      H> ~  ~  f  ~  ~  A> f  ~  ~  L<
+      .  .  G> ~  ~  R< .  .  ~  Z< .
+      .  .  ~  ~  =  ~  ~  ~  ~  .  .
+      .  .  .  ~  f  ~  .  .  .  .  T
+      #  .  .  E^ .  .  .  .  .  .  #
+      """,
+  ),
 ]
