@@ -34,6 +34,8 @@ body {
   align-items: center;
   gap: 0.5rem;
   min-height: 4.25rem;
+  margin: 0;
+  padding: 0;
 }
 
 h1 {
@@ -58,6 +60,12 @@ main {
 .intro { grid-area: intro }
 .report { grid-area: report }
 .controls { grid-area: controls }
+
+h1,
+h2,
+.report p {
+  margin: 0;
+}
 
 h2 {
   font-family: var(--font-heading);
@@ -118,6 +126,16 @@ h2 {
   .page {
     max-width: 46rem;
     padding-inline: 0.5rem;
+  }
+
+  .page > header {
+    flex-wrap: wrap;
+    padding-block: 0.6rem;
+  }
+
+  .page > header nav {
+    flex-basis: 100%;
+    order: 1;
   }
 
   h1 {

@@ -4,10 +4,11 @@ import widgets/tooltips
 import ./board { Board }
 import ./game
 import ./herd { Herd }
+import ./scoreboard { LevelList, Tally, Victory }
 
 view Page() {
   <div class="page dark">
-    <header><h1>"The Last Water Hole"</h1></header>
+    <header><h1>"The Last Water Hole"</h1><LevelList/></header>
     <main>
       <hgroup class="intro">
         <h2>{game.level.name}</h2>
@@ -16,7 +17,7 @@ view Page() {
       <Board/>
       <div class="report">
         if game.is_won {
-          <p role="status">"Peace in {game.play.weeks().with_noun("week", "weeks")}"</p>
+          <Victory/>
         } else {
           <p role="status" class="notice {game.notice.tone.name}-notice">
             {game.notice.text}
@@ -27,6 +28,7 @@ view Page() {
         }
       </div>
       <Controls/>
+      <Tally/>
       <Herd/>
     </main>
     <tooltips.Tooltips/>

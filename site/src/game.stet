@@ -1,5 +1,6 @@
 // The state of the game that's being played.
 import extra/undo
+import ./progress
 import ./rules/grid { Square, name_of }
 import ./rules/levels { levels }
 import ./rules/oasis { Oasis }
@@ -12,8 +13,8 @@ pub data Notice { text: Text, tone: Tone = :plain }
 
 const invitation = Notice { text: "Choose a square at the water's edge to dry." }
 
-pub var level_index = 0
-pub var play = Play(levels[0].start)
+pub var level_index = progress.next_unwon(0) else 0
+pub var play = Play(levels[@level_index].start)
 pub var history = undo.History<Play>.new()
 
 // What came of the last thing that the player did.
@@ -24,6 +25,13 @@ pub var aim: Square? = none
 
 pub live level = levels[@level_index]
 pub live is_won = is_peaceful(@play.oasis)
+
+// After the last level, it's any that was skipped.
+pub live next_level = if @level_index + 1 < levels.size {
+  some(@level_index + 1)
+} else {
+  progress.next_unwon(0)
+}
 
 pub live notice = notice_for(@play.oasis, @aim) else @last_notice
 
@@ -65,6 +73,7 @@ pub fn dry(square: Square) {
   }
 
   @history.record(before)
+  if @is_won { progress.record(@level, @play.weeks()) }
   events = words.listed(["{name_of(square)} dries"] + words.changes(before.oasis, @play.oasis))
   tell(Notice { text: "Week {@play.weeks()}: {events}." })
 }
@@ -83,6 +92,14 @@ pub fn start_over() {
   if @play == start { return }
   @history.change(edit @play, it => it = start)
   announce_week()
+}
+
+pub fn open_level(index: Int) {
+  if index == @level_index { return }
+  @level_index = index
+  @play = Play(levels[index].start)
+  @history.clear()
+  tell(invitation)
 }
 
 fn announce_week() {

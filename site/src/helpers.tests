@@ -10,6 +10,11 @@ pub fn open_game() -> BrowserTab {
   tab
 }
 
+// Levels are numbered from 1, as on the page.
+pub fn go_to_level(tab: BrowserTab, number: Int) {
+  tab.click(css("nav button:nth-child({number})"))
+}
+
 pub fn square(name: Str) -> Text { css("#square-{name}") }
 
 pub fn dry_in_turn(tab: BrowserTab, names: Str) {

@@ -50,7 +50,7 @@ pub const levels: List<Level> = [
   ),
   level(
     "Make Way",
-    advice: "An animal with no water beside it takes the nearest place, going left if it can, and pushes smaller ones aside.",
+    advice: "An animal with no water beside it walks to the nearest place, and pushes smaller ones aside. On a tie, it goes to its own left.",
     way: "C2 E4",
     map: """
       .  .  Ev Zv .  .  .  .  .  T  .

@@ -1,0 +1,83 @@
+import test_tabs { BrowserTab, css, role }
+import ./helpers { dry_in_turn, go_to_level, notice, open_game, square }
+import ./rules/grid { name_of }
+
+with test_tabs
+
+// The weeks so far, the par and the best result.
+fn tally(tab: BrowserTab) -> List<Text> { tab.texts(css(".tally dd")) }
+
+fn title(tab: BrowserTab) -> List<Text> { tab.texts(css(".intro h2")) }
+
+test "the stars go by the weeks over par, and the best result is kept" {
+  tab = open_game()
+  expect tally(tab) == ["0", "1", "–"]
+  for (moves, stars, weeks, best) in [
+    ("H2 I2 J3 F4", 1, "4", "4"), ("F4", 3, "1", "1"), ("H2 I2 F4", 2, "3", "1"),
+  ] {
+    dry_in_turn(tab, moves)
+    expect tally(tab) == [weeks, "1", best] and tab.count(css(".victory .earned")) == stars
+    expect tab.is_visible(
+      if stars == 3 { "It can't be done in fewer." } else { "It can be done in 1." }
+    )
+    tab.click("Start over")
+  }
+
+  expect tab.is_visible("Oasis 1, The Narrow Neck, 3 stars") and tab.count(css("nav .earned")) == 3
+}
+
+test "a later visit keeps the stars, and opens the first oasis that's still to win" {
+  tab = open_game()
+  dry_in_turn(tab, "H2 F4")
+  tab.reload()
+  expect title(tab) == ["A Turn of the Head"] and tally(tab) == ["0", "2", "–"]
+  expect tab.is_visible("Oasis 1, The Narrow Neck, 2 stars")
+}
+
+test "two tabs don't lose each other's results" {
+  (first, second) = (open_game(), open_game())
+  go_to_level(second, 2)
+  dry_in_turn(first, "F4")
+  dry_in_turn(second, "D5 D4")
+  first.reload()
+  expect title(first) == ["Make Way"] and first.count(css("nav .earned")) == 6
+}
+
+test "saved scores that make no sense are ignored" {
+  tab = open_game()
+  tab.store(:local, "scores", `{"best":{"The Narrow Neck":-4}}`)
+  tab.reload()
+  expect title(tab) == ["The Narrow Neck"] and tally(tab) == ["0", "1", "–"]
+}
+
+test "another oasis starts afresh, but choosing the open one loses nothing" {
+  tab = open_game()
+  dry_in_turn(tab, "H2")
+  go_to_level(tab, 1)
+  expect tally(tab)[0] == "1"
+  go_to_level(tab, 12)
+  expect tally(tab) == ["0", "6", "–"] and tab.is_disabled("Undo")
+  expect tab.count(css(".feuds li")) == 5
+}
+
+test "the last oasis leads back to one that was skipped" {
+  tab = open_game()
+  go_to_level(tab, 12)
+  dry_in_turn(tab, "G3 E5 H4 F4 F6 I4")
+  tab.click("Next oasis")
+  expect title(tab) == ["The Narrow Neck"]
+}
+
+test "the whole summer can be played to the end" {
+  set_time_limit(2m)
+  tab = open_game()
+  for index, level in levels {
+    expect title(tab) == [level.name]
+    dry_in_turn(tab, level.way.map(name_of).join(" "))
+    if index < levels.size - 1 { tab.press("enter") }
+  }
+
+  expect tab.texts(css(".verdict p"))
+    == ["It can't be done in fewer. The rains have come, and you have 36 of 36 stars."]
+  expect not tab.is_visible("Next oasis")
+}
