@@ -99,6 +99,11 @@ h2 {
   color: var(--gold);
 }
 
+.hint-notice {
+  background: rgb(255 201 94 / 0.16);
+  color: var(--gold);
+}
+
 .refusal-notice {
   background: rgb(190 44 30 / 0.4);
   color: #ffe0d6;

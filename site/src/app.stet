@@ -4,6 +4,7 @@ import widgets/tooltips
 import ./board { Board }
 import ./game
 import ./herd { Herd }
+import ./hint
 import ./scoreboard { LevelList, Tally, Victory }
 
 view Page() {
@@ -45,6 +46,9 @@ view Controls() {
     </button>
     <button disabled={game.play.weeks() == 0} on.click={game.start_over()}>
       <Icon name={icons.rotate_ccw}/>"Start over"
+    </button>
+    <button disabled={game.is_won} aria-busy={hint.ask.running} on.click={hint.ask()}>
+      <Icon name={icons.lightbulb}/>"Hint"
     </button>
   </div>
 }

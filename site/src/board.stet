@@ -1,6 +1,7 @@
 // The oasis: a canvas that shows it, under an invisible button for each square.
 import browser
 import ./game
+import ./hint
 import ./picture/easel { Easel }
 import ./picture/scene { Scene }
 import ./rules/grid { Direction, Square, name_of, next_to, square_count }
@@ -96,6 +97,6 @@ fn animate(canvas: HTMLCanvasElement) {
       is_still: Window.matches_media("(prefers-reduced-motion: reduce)"),
     )
     scene.aim_at(game.aim)
-    scene.paint(edit easel)
+    scene.paint(edit easel, hint.square)
   }
 }

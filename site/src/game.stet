@@ -57,7 +57,7 @@ pub fn aim_at(square: Square?) {
 }
 
 // News takes the place of a forecast, until the player aims again.
-fn tell(take news: Notice) {
+pub fn tell(take news: Notice) {
   @last_notice = news
   @aim = none
 }

@@ -23,6 +23,7 @@ pub fn Forecast.of(oasis: Oasis, square: Square) -> Forecast {
 
 const chalk = "#fffaf0"
 const charcoal = "#3a2014"
+const gold = "#ffd23f"
 const alarm = "#d92b16"
 
 const tile =
@@ -110,4 +111,16 @@ fn paint_harm(pen: Pen, square: Square, victim: Square, time: F64) {
       () => line(pen, oval(0.0, 0.0, radius, radius), color, width),
     )
   }
+}
+
+// A golden beacon on the square that a hint names.
+pub fn paint_hint(pen: Pen, square: Square, time: F64) {
+  placed(pen, center_of(square), 0.0, () => {
+    line(pen, tile, charcoal, 9.0)
+    line(pen, tile, gold, 5.5)
+    age = time.floor_mod(1.2) / 1.2
+    pen.scale(1.0 + age * 0.45, 1.0 + age * 0.45)
+    pen.global_alpha = 1.0 - age
+    line(pen, tile, gold, 3.0)
+  })
 }

@@ -6,7 +6,7 @@ import ../rules/oasis { Oasis }
 import ./brush { Pen }
 import ./easel { Easel }
 import ./figures { paint_animal, paint_fish, paint_ripples }
-import ./forecast { Forecast }
+import ./forecast { Forecast, paint_hint }
 import ./geometry { ease, turned }
 import ./mood { Mood, paint_glint, paint_lily, paint_quarrel }
 import ./motion { Motion }
@@ -47,11 +47,12 @@ pub fn Scene.aim_at(edit self, square: Square?) {
 
 fn Scene.elapsed(self) -> F64 { @time - @began }
 
-pub fn Scene.paint(self, edit easel: Easel) {
+pub fn Scene.paint(self, edit easel: Easel, hint: Square?) {
   pen = easel.begin_frame(@motion.backdrop_at(@elapsed()))
   if @forecast is some(forecast) { forecast.paint_below(pen) }
   for index, swim in @motion.swims { paint_fish(pen, @fish_pose(swim, index), @own_time(index)) }
   @paint_surface(pen)
+  if hint is some(square) { paint_hint(pen, square, @time) }
   @paint_animals(pen)
   @paint_quarrels(pen)
   if @forecast is some(forecast) { forecast.paint_above(pen, @time) }

@@ -1,0 +1,49 @@
+// Works out a hint, a little in each frame, and keeps it until the oasis changes.
+import ./game { Notice }
+import ./rules/advice { Advice, foresight, last_week_on_the_way, on_the_way }
+import ./rules/grid { Square, name_of }
+import ./rules/solver { Search }
+
+const positions_a_frame = 60
+
+pub var square: Square? = none
+
+task forget {
+  restart on game.play
+
+  ask.stop()
+  @square = none
+}
+
+pub action ask() {
+  skip if running
+
+  if game.is_won { return }
+  advice = on_the_way(game.level, game.play) else await search()
+  if advice is :dry(next, _) { @square = next }
+  game.tell(Notice { text: wording(advice), tone: :hint })
+}
+
+fn search() -> Advice {
+  game.tell(Notice { text: "Looking for a way…", tone: :hint })
+  var ahead = Search(game.play.oasis, foresight)
+  loop {
+    _ = await Window.next_frame()
+    match ahead.run(positions_a_frame) {
+      :way(moves) => return :dry(moves[0], moves.size)
+      :no_way => return :go_back(last_week_on_the_way(game.level, game.play))
+      :unfinished => continue
+    }
+  }
+}
+
+fn wording(advice: Advice) -> Text {
+  match advice {
+    :dry(next, 1) => "Dry {name_of(next)}, and there will be peace."
+    :dry(next, weeks) => "Dry {name_of(next)}. Peace is {weeks} weeks away."
+    :go_back(week) => {
+      remedy = if week == 0 { "Start over" } else { "Undo to week {week}" }
+      "There's no way to peace within {foresight} weeks from here. {remedy}, and ask again."
+    }
+  }
+}
