@@ -3,48 +3,65 @@
 import browser
 import math { tau }
 import vectors { vec2 }
+import ../rules/animals { Animal }
+import ../rules/distances { measure, route_to }
 import ../rules/grid { Square }
 import ../rules/oasis { Oasis }
-import ../rules/pools { calm_water, rivals_near }
+import ../rules/pools { calm_water, rivals_near, swim_from }
 import ./brush { Pen, dot, fill, line, oval, placed, shape, stroke }
 import ./geometry { Point, center_of, muzzle_of, scatter }
 
-pub data Mood { quarrels: List<(Point, Point)>, calm: List<Square> }
+// A quarrel is the line that's drawn for it.
+pub data Mood { quarrels: List<List<Point>>, calm: List<Square> }
 
 // Each animal is joined only to its nearest rival, or a crowded pool would be a tangle.
 pub fn Mood.of(oasis: Oasis) -> Mood {
-  var quarrels = List<(Point, Point)>()
+  var pairs = List<(Animal, Animal)>()
   for animal in oasis.animals {
-    here = muzzle_of(animal)
-    there =
-      rivals_near(oasis, animal).map(muzzle_of).min_by(it => (it - here).length()) else continue
-    if not quarrels.has((there, here)) { quarrels.push((here, there)) }
+    rival = rivals_near(oasis, animal).min_by(it => channel(oasis, animal, it).size) else continue
+    if not pairs.has((rival, animal)) { pairs.push((animal, rival)) }
   }
 
+  quarrels = pairs.map(((a, b)) => rounded([muzzle_of(a)] + channel(oasis, a, b) + [muzzle_of(b)]))
   Mood { quarrels, calm: calm_water(oasis) }
+}
+
+// The shortest way through the water from one animal to another, which shows where a cut is needed.
+fn channel(oasis: Oasis, from: Animal, to: Animal) -> List<Point> {
+  (some(start), some(end)) =
+    (from.drinks_at(), to.drinks_at()) else panic("every animal faces water")
+  route_to(measure(swim_from(oasis.terrain, start)), end).map(center_of)
+}
+
+// Cuts the corners off a line twice over, and leaves its ends where they are.
+fn rounded(line: [Point]) -> List<Point> { cut_corners(cut_corners(line)) }
+
+fn cut_corners(line: [Point]) -> List<Point> {
+  var points: List<Point> = [line[0]]
+  for index in 1..line.size {
+    for share in [0.25, 0.75] { points.push(line[index - 1].mix(line[index], share)) }
+  }
+
+  points + [line[line.size - 1]]
 }
 
 const anger = "#e5391f"
 
-pub fn paint_quarrel(pen: Pen, from: Point, to: Point, time: F64) {
+pub fn paint_quarrel(pen: Pen, points: [Point], time: F64) {
   zigzag = Path2D()
-  teeth = max(((to - from).length() / 13.0).to_int_clamped(), 2)
-  sideways = (to - from).normalize_or_zero().perpendicular()
-  for tooth in 0..=teeth {
-    share = F64(tooth) / F64(teeth)
-    bow = share * (1.0 - share) * F64(teeth) * 4.0
-    bite = (if tooth % 2 == 0 { 1.0 } else { -1.0 })
-      * (3.5 + 2.0 * (time * 6.0 + F64(tooth) * 0.5).sin())
-    point = from.mix(to, share) + sideways * (bow + bite)
-    zigzag.line_to(point.x, point.y)
+  for index in 1..points.size {
+    (from, to) = (points[index - 1], points[index])
+    bite = (to - from).perpendicular() * (0.2 + 0.1 * (time * 6.0 + F64(index)).sin())
+    for point in [from.mix(to, 0.25) + bite, from.mix(to, 0.75) - bite] {
+      zigzag.line_to(point.x, point.y)
+    }
   }
 
-  stroke(pen, zigzag, "rgb(255 244 220 / 0.55)", 6.0)
+  stroke(pen, zigzag, "rgb(255 244 220 / 0.6)", 6.0)
   stroke(pen, zigzag, anger, 2.8)
-  for end in [from, to] { paint_spark(pen, end, time) }
 }
 
-fn paint_spark(pen: Pen, position: Point, time: F64) {
+pub fn paint_spark(pen: Pen, position: Point, time: F64) {
   placed(pen, position, 0.0, () => {
     dot(pen, 0.0, 0.0, 13.5 + (time * 6.0).sin(), "#fff4dc")
     dot(pen, 0.0, 0.0, 11.5 + (time * 6.0).sin(), anger)

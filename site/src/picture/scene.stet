@@ -7,8 +7,8 @@ import ./brush { Pen }
 import ./easel { Easel }
 import ./figures { paint_animal, paint_fish, paint_ripples }
 import ./forecast { Forecast, paint_hint }
-import ./geometry { ease, turned }
-import ./mood { Mood, paint_glint, paint_lily, paint_quarrel }
+import ./geometry { Point, ease, turned }
+import ./mood { Mood, paint_glint, paint_lily, paint_quarrel, paint_spark }
 import ./motion { Motion }
 import ./trip { Pose, Trip }
 
@@ -49,12 +49,13 @@ fn Scene.elapsed(self) -> F64 { @time - @began }
 
 pub fn Scene.paint(self, edit easel: Easel, hint: Square?) {
   pen = easel.begin_frame(@motion.backdrop_at(@elapsed()))
+  @paint_quarrels(pen, line => paint_quarrel(pen, line, @time))
   if @forecast is some(forecast) { forecast.paint_below(pen) }
   for index, swim in @motion.swims { paint_fish(pen, @fish_pose(swim, index), @own_time(index)) }
   @paint_surface(pen)
   if hint is some(square) { paint_hint(pen, square, @time) }
   @paint_animals(pen)
-  @paint_quarrels(pen)
+  @paint_quarrels(pen, line => for end in [line[0], line[line.size - 1]] { paint_spark(pen, end, @time) })
   if @forecast is some(forecast) { forecast.paint_above(pen, @time) }
 }
 
@@ -73,11 +74,12 @@ fn Scene.paint_surface(self, pen: Pen) {
   }
 }
 
-fn Scene.paint_quarrels(self, pen: Pen) {
+// Paints something for each quarrel, fading out those that have just ended.
+fn Scene.paint_quarrels(self, pen: Pen, paint_one: fn([Point])) {
   ended = @last_mood.quarrels.filter(quarrel => not @mood.quarrels.has(quarrel))
   for quarrel in ended + @mood.quarrels {
     pen.global_alpha = @presence(@last_mood.quarrels.has(quarrel), @mood.quarrels.has(quarrel))
-    paint_quarrel(pen, quarrel.0, quarrel.1, @time)
+    paint_one(quarrel)
   }
 
   pen.global_alpha = 1

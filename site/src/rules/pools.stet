@@ -6,7 +6,7 @@ import ./oasis { Oasis }
 import ./reach { Journey }
 import ./terrain { Terrain, squares_where }
 
-fn swim_from(terrain: Terrain, water: Square) -> Journey {
+pub fn swim_from(terrain: Terrain, water: Square) -> Journey {
   Journey { terrain, travel: :swim, starts: [water] }
 }
 
