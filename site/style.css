@@ -39,7 +39,7 @@ body {
 }
 
 h1 {
-  margin-inline-end: auto;
+  margin: 0 auto 0 0;
   color: var(--gold);
   font-size: 1.75rem;
   white-space: nowrap;
@@ -61,7 +61,6 @@ main {
 .report { grid-area: report }
 .controls { grid-area: controls }
 
-h1,
 h2,
 .report p {
   margin: 0;
@@ -125,6 +124,45 @@ h2 {
 
 .controls button:enabled:hover {
   background: rgb(255 220 170 / 0.2);
+}
+
+.page > header > button svg {
+  width: 1.35rem;
+  height: 1.35rem;
+}
+
+.page > header > button {
+  flex: none;
+  width: 2.75rem;
+  height: 2.75rem;
+  color: var(--faded);
+}
+
+dialog.help {
+  width: min(40rem, 100vw - 1rem);
+  max-width: none;
+  background: #2e191e;
+  color: var(--cream);
+}
+
+.help h2 {
+  margin-bottom: 1rem;
+  color: var(--gold);
+  font-size: 1.7rem;
+  outline: none;
+}
+
+.help p,
+.help li {
+  color: var(--faded);
+}
+
+.help li + li {
+  margin-top: 0.5rem;
+}
+
+.help b {
+  color: var(--cream);
 }
 
 @media (max-width: 56rem) {

@@ -2,14 +2,20 @@
 import icons { Icon }
 import widgets/tooltips
 import ./board { Board }
+import ./commands
 import ./game
+import ./help { Help }
 import ./herd { Herd }
 import ./hint
 import ./scoreboard { LevelList, Tally, Victory }
 
 view Page() {
-  <div class="page dark">
-    <header><h1>"The Last Water Hole"</h1><LevelList/></header>
+  <div class="page dark" on.keydown={commands.press(event)}>
+    <header>
+      <h1>"The Last Water Hole"</h1>
+      <LevelList/>
+      <button class="ghost icon" aria-label="How to play" data-tip="How to play" on.click={commands.run(:help)}><Icon name={icons.circle_question_mark}/></button>
+    </header>
     <main>
       <hgroup class="intro">
         <h2>{game.level.name}</h2>
@@ -32,6 +38,7 @@ view Page() {
       <Tally/>
       <Herd/>
     </main>
+    if commands.is_help_open { <Help on.close={commands.close_help()}/> }
     <tooltips.Tooltips/>
   </div>
 }

@@ -74,10 +74,14 @@ table direction_of(key: Str) -> Direction? {
   else         => none
 }
 
+pub fn take_focus() { focus_on(@cursor) }
+
+fn focus_on(square: Square) { Window.focus("square-{name_of(square)}") }
+
 fn follow_arrow(square: Square, event: KeyEvent) {
   direction = direction_of(event.key) else return
   event.prevent_default()
-  if next_to(square, direction) is some(next) { Window.focus("square-{name_of(next)}") }
+  if next_to(square, direction) is some(next) { focus_on(next) }
 }
 
 // The game changes at once, and the picture follows it over the next second or so.

@@ -82,3 +82,27 @@ canvas {
 .sizes canvas {
   width: 100%;
 }
+
+/* In a low window, each pair takes one line, so that five of them still fit beside the board. */
+@media (max-height: 44rem) and (min-width: 56rem) {
+  canvas {
+    width: 1.6rem;
+  }
+
+  .feuds li {
+    padding-block: 0.15rem;
+  }
+
+  .feuds div {
+    display: flex;
+    flex: 1;
+    align-items: baseline;
+    justify-content: space-between;
+    margin-inline: 0.1rem 0.2rem;
+    font-size: 0.8rem;
+  }
+
+  .feuds small {
+    font-size: 0.7rem;
+  }
+}

@@ -1,5 +1,6 @@
 // The views that keep score: the row of levels, the count of weeks, and the result of a win.
 import icons { Icon }
+import ./board
 import ./game
 import ./progress
 import ./rules/levels { levels }
@@ -46,6 +47,12 @@ pub view Tally() {
   </dl>
 }
 
+// The button goes when it's pressed, so someone at the keyboard is put back on the board.
+fn move_on(index: Int, event: PointerEvent) {
+  game.open_level(index)
+  if event.click_count == 0 { board.take_focus() }
+}
+
 pub view Victory() {
   live weeks = game.play.weeks()
   live par = game.level.par()
@@ -63,7 +70,7 @@ pub view Victory() {
       </p>
     </div>
     if game.next_level is some(next) {
-      <button class="primary" autofocus on.click={game.open_level(next)}>
+      <button class="primary" autofocus on.click={move_on(next, event)}>
         "Next oasis"<Icon name={icons.arrow_right}/>
       </button>
     }

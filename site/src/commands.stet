@@ -1,0 +1,39 @@
+// The keyboard's shortcuts, and what they do.
+import widgets/shortcuts
+import ./game
+import ./hint
+
+pub type Command = undo | redo | start_over | hint | help
+
+pub const all: List<shortcuts.Command<Command>> = [
+  shortcuts.Command { id: :undo, label: "Undo", keys: "z" },
+  shortcuts.Command { id: :redo, label: "Redo", keys: "y" },
+  shortcuts.Command { id: :start_over, label: "Start over", keys: "r" },
+  shortcuts.Command { id: :hint, label: "Hint", keys: "h" },
+  shortcuts.Command { id: :help, label: "How to play", keys: "?" },
+]
+
+// These work too, for those who try them out of habit.
+const customary: List<shortcuts.Command<Command>> = [
+  shortcuts.Command { id: :undo, label: "Undo", keys: "mod+z" },
+  shortcuts.Command { id: :redo, label: "Redo", keys: "mod+shift+z" },
+]
+
+pub var is_help_open = false
+var listener = shortcuts.Listener()
+
+pub fn press(event: KeyEvent) {
+  if @listener.press(event, all + customary) is some(command) { run(command) }
+}
+
+pub fn run(command: Command) {
+  match command {
+    :undo => game.go_back()
+    :redo => game.go_forward()
+    :start_over => game.start_over()
+    :hint => hint.ask()
+    :help => @is_help_open = true
+  }
+}
+
+pub fn close_help() { @is_help_open = false }

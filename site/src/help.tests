@@ -1,0 +1,39 @@
+import test_tabs { css, role }
+import ./helpers { dry_in_turn, notice, open_game, square }
+
+with test_tabs
+
+test "the rules open by their button or their key, and keys do nothing behind them" {
+  tab = open_game()
+  dry_in_turn(tab, "H2")
+  tab.click("How to play")
+  expect tab.is_visible(role(:dialog, "How to play"))
+  tab.press("z")
+  tab.click("Back to the oasis")
+  expect not tab.is_visible(role(:dialog)) and tab.texts(css(".tally dd"))[0] == "1"
+  tab.press("?")
+  expect tab.is_visible(role(:dialog))
+  tab.press("escape")
+  expect not tab.is_visible(role(:dialog))
+}
+
+test "each key does what the rules say" {
+  tab = open_game()
+  dry_in_turn(tab, "H2 I2")
+  for (key, weeks) in [
+    ("z", "1"), ("y", "2"), ("y", "2"), ("r", "0"), ("r", "0"), ("ctrl+z", "2"), ("r", "0"),
+  ] {
+    tab.press(key)
+    expect tab.texts(css(".tally dd"))[0] == weeks
+  }
+
+  tab.press("h")
+  expect notice(tab) == "Dry F4, and there will be peace."
+}
+
+test "the keyboard goes from a win straight to the next oasis's squares" {
+  tab = open_game()
+  tab.press_in(square("F4"), "enter")
+  tab.press("enter")
+  expect tab.is_visible("A Turn of the Head") and tab.is_focused(square("F4"))
+}
