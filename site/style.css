@@ -135,6 +135,7 @@ h2 {
   flex: none;
   width: 2.75rem;
   height: 2.75rem;
+  background: none;
   color: var(--faded);
 }
 

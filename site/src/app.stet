@@ -8,13 +8,30 @@ import ./help { Help }
 import ./herd { Herd }
 import ./hint
 import ./scoreboard { LevelList, Tally, Victory }
+import ./sound
 
 view Page() {
   <div class="page dark" on.keydown={commands.press(event)}>
     <header>
       <h1>"The Last Water Hole"</h1>
       <LevelList/>
-      <button class="ghost icon" aria-label="How to play" data-tip="How to play" on.click={commands.run(:help)}><Icon name={icons.circle_question_mark}/></button>
+      <button
+        class="ghost icon"
+        aria-label="Sound"
+        aria-pressed={sound.is_on}
+        data-tip="Sound"
+        on.click={sound.toggle()}
+      >
+        <Icon name={if sound.is_on { icons.volume_2 } else { icons.volume_x }}/>
+      </button>
+      <button
+        class="ghost icon"
+        aria-label="How to play"
+        data-tip="How to play"
+        on.click={commands.run(:help)}
+      >
+        <Icon name={icons.circle_question_mark}/>
+      </button>
     </header>
     <main>
       <hgroup class="intro">

@@ -5,7 +5,8 @@ import ./rules/grid { Square, name_of }
 import ./rules/levels { levels }
 import ./rules/oasis { Oasis }
 import ./rules/play { Play }
-import ./rules/pools { is_peaceful }
+import ./rules/pools { all_pools, is_peaceful }
+import ./sound
 import ./words
 
 pub type Tone = plain | forecast | refusal | hint
@@ -69,6 +70,7 @@ pub fn dry(square: Square) {
   if @play.dry(square) is some(refusal) {
     tell(Notice { text: words.reason_for(before.oasis, square, refusal), tone: :refusal })
     @aim = square
+    sound.play(:refused)
     return
   }
 
@@ -76,6 +78,8 @@ pub fn dry(square: Square) {
   if @is_won { progress.record(@level, @play.weeks()) }
   events = words.listed(["{name_of(square)} dries"] + words.changes(before.oasis, @play.oasis))
   tell(Notice { text: "Week {@play.weeks()}: {events}." })
+  has_split = all_pools(@play.oasis.terrain).size > all_pools(before.oasis.terrain).size
+  sound.play(if @is_won { :won } else if has_split { :split } else { :dried })
 }
 
 pub fn go_back() {
@@ -103,6 +107,7 @@ pub fn open_level(index: Int) {
 }
 
 fn announce_week() {
+  sound.play(:undone)
   tell(match @play.dried.last() {
     some(square) => Notice { text: "This is week {@play.weeks()}, when {name_of(square)} dried." }
     none => invitation

@@ -55,7 +55,10 @@ pub fn Scene.paint(self, edit easel: Easel, hint: Square?) {
   @paint_surface(pen)
   if hint is some(square) { paint_hint(pen, square, @time) }
   @paint_animals(pen)
-  @paint_quarrels(pen, line => for end in [line[0], line[line.size - 1]] { paint_spark(pen, end, @time) })
+  @paint_quarrels(
+    pen,
+    line => for end in [line[0], line[line.size - 1]] { paint_spark(pen, end, @time) },
+  )
   if @forecast is some(forecast) { forecast.paint_above(pen, @time) }
 }
 
