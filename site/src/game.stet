@@ -1,18 +1,12 @@
 // The state of the game that's being played.
 import extra/undo
+import ./notices { Notice, invitation }
 import ./progress
-import ./rules/grid { Square, name_of }
+import ./rules/grid { Square }
 import ./rules/levels { levels }
-import ./rules/oasis { Oasis }
 import ./rules/play { Play }
 import ./rules/pools { all_pools, is_peaceful }
 import ./sound
-import ./words
-
-pub type Tone = plain | forecast | refusal | hint
-pub data Notice { text: Text, tone: Tone = :plain }
-
-const invitation = Notice { text: "Choose a square at the water's edge to dry." }
 
 pub var level_index = progress.next_unwon(0) else 0
 pub var play = Play(levels[@level_index].start)
@@ -34,23 +28,11 @@ pub live next_level = if @level_index + 1 < levels.size {
   progress.next_unwon(0)
 }
 
-pub live notice = notice_for(@play.oasis, @aim) else @last_notice
-
-fn notice_for(oasis: Oasis, aim: Square?) -> Notice? {
-  square = try aim
-  if oasis.animal_at(square) is some(animal) {
-    return Notice { text: words.about_animal(oasis, animal) }
-  }
-
-  match oasis.dry(square) {
-    :dried(next) => Notice {
-      text: "If {name_of(square)} dries, {words.listed(words.changes(oasis, next))}.",
-      tone: :forecast,
-    }
-    :refused(:not_water) => none
-    :refused(:not_at_edge) => Notice { text: words.reason_for(oasis, square, :not_at_edge) }
-    :refused(refusal) => Notice { text: words.reason_for(oasis, square, refusal), tone: :refusal }
-  }
+pub live notice = if @aim is some(square)
+    and notices.about_square(@play.oasis, square) is some(about) {
+  about
+} else {
+  @last_notice
 }
 
 pub fn aim_at(square: Square?) {
@@ -68,7 +50,7 @@ pub fn dry(square: Square) {
   if @is_won or @play.dried.last() == some(square) { return }
   before = @play
   if @play.dry(square) is some(refusal) {
-    tell(Notice { text: words.reason_for(before.oasis, square, refusal), tone: :refusal })
+    tell(notices.about_refusal(before.oasis, square, refusal))
     @aim = square
     sound.play(:refused)
     return
@@ -76,8 +58,7 @@ pub fn dry(square: Square) {
 
   @history.record(before)
   if @is_won { progress.record(@level, @play.weeks()) }
-  events = words.listed(["{name_of(square)} dries"] + words.changes(before.oasis, @play.oasis))
-  tell(Notice { text: "Week {@play.weeks()}: {events}." })
+  tell(notices.about_move(before.oasis, square, @play))
   has_split = all_pools(@play.oasis.terrain).size > all_pools(before.oasis.terrain).size
   sound.play(if @is_won { :won } else if has_split { :split } else { :dried })
 }
@@ -108,8 +89,5 @@ pub fn open_level(index: Int) {
 
 fn announce_week() {
   sound.play(:undone)
-  tell(match @play.dried.last() {
-    some(square) => Notice { text: "This is week {@play.weeks()}, when {name_of(square)} dried." }
-    none => invitation
-  })
+  tell(notices.about_week(@play))
 }

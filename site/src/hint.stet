@@ -1,5 +1,6 @@
 // Works out a hint, a little in each frame, and keeps it until the oasis changes.
-import ./game { Notice }
+import ./game
+import ./notices { Notice }
 import ./rules/advice { Advice, foresight, last_week_on_the_way, on_the_way }
 import ./rules/grid { Square, name_of }
 import ./rules/solver { Search }
