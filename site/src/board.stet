@@ -101,6 +101,6 @@ fn animate(canvas: HTMLCanvasElement) {
       is_still: Window.matches_media("(prefers-reduced-motion: reduce)"),
     )
     scene.aim_at(game.aim)
-    scene.paint(edit easel, hint.square)
+    scene.paint(edit easel, hint.square, is_raining: game.is_summer_over)
   }
 }

@@ -64,7 +64,7 @@ pub view Victory() {
       <h2 role="status">"Peace in {@weeks.with_noun("week", "weeks")}"</h2>
       <p>
         if @weeks <= @par { "It can't be done in fewer." } else { "It can be done in {@par}." }
-        if game.next_level is none {
+        if game.is_summer_over {
           " The rains have come, and you have {progress.total_stars} of {levels.size * most_stars} stars."
         }
       </p>

@@ -1,5 +1,5 @@
 import test_tabs { BrowserTab, css, role }
-import ./helpers { dry_in_turn, go_to_level, notice, open_game, square }
+import ./helpers { color_in, dry_in_turn, go_to_level, let_settle, notice, open_game, square }
 import ./rules/grid { name_of }
 
 with test_tabs
@@ -80,4 +80,11 @@ test "the whole summer can be played to the end" {
   expect tab.texts(css(".verdict p"))
     == ["It can't be done in fewer. The rains have come, and you have 36 of 36 stars."]
   expect not tab.is_visible("Next oasis")
+
+  // The clouds darken the sand, and lift if the win is taken back.
+  let_settle()
+  clouded = color_in(tab, "F8")
+  tab.click("Undo")
+  let_settle()
+  expect color_in(tab, "F8").r > clouded.r + 30
 }

@@ -35,7 +35,7 @@ pub fn Forecast.paint_below(self, pen: Pen) {
     :moves(_) => ("rgb(240 200 130 / 0.72)", chalk)
     :refused(:not_water) => return
     :refused(:not_at_edge) => ("transparent", "rgb(255 255 255 / 0.4)")
-    :refused(_) => ("rgb(230 60 40 / 0.5)", alarm)
+    :refused(_) => ("rgb(255 120 96 / 0.75)", alarm)
   }
 
   placed(pen, center_of(@square), 0.0, () => {

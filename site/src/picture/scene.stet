@@ -10,6 +10,7 @@ import ./forecast { Forecast, paint_hint }
 import ./geometry { Point, ease, turned }
 import ./mood { Mood, paint_glint, paint_lily, paint_quarrel, paint_spark }
 import ./motion { Motion }
+import ./rain { paint_rain }
 import ./trip { Pose, Trip }
 
 // A motion that began this many seconds ago is over.
@@ -47,7 +48,7 @@ pub fn Scene.aim_at(edit self, square: Square?) {
 
 fn Scene.elapsed(self) -> F64 { @time - @began }
 
-pub fn Scene.paint(self, edit easel: Easel, hint: Square?) {
+pub fn Scene.paint(self, edit easel: Easel, hint: Square?, is_raining: Bool) {
   pen = easel.begin_frame(@motion.backdrop_at(@elapsed()))
   @paint_quarrels(pen, line => paint_quarrel(pen, line, @time))
   if @forecast is some(forecast) { forecast.paint_below(pen) }
@@ -60,6 +61,7 @@ pub fn Scene.paint(self, edit easel: Easel, hint: Square?) {
     line => for end in [line[0], line[line.size - 1]] { paint_spark(pen, end, @time) },
   )
   if @forecast is some(forecast) { forecast.paint_above(pen, @time) }
+  if is_raining { paint_rain(pen, ease(0.8, 3.0, @elapsed()), @time) }
 }
 
 // How far something has faded in, from 0 to 1. What's new waits until everyone has settled.
