@@ -5,7 +5,7 @@ import ./rules/advice { Advice, foresight, last_week_on_the_way, on_the_way }
 import ./rules/grid { Square, name_of }
 import ./rules/solver { Search }
 
-const positions_a_frame = 60
+const positions_a_frame = 40
 
 pub var square: Square? = none
 

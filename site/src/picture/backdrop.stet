@@ -3,7 +3,7 @@ import browser
 import ../rules/grid { square_count }
 import ../rules/terrain { Ground, Terrain }
 import ./brush { Pen, smooth_path, stroke }
-import ./land { grid_lines, paint_bed, paint_grass, paint_labels, paint_sand }
+import ./land { grid_lines, paint_labels }
 import ./outline { Cover, outlines }
 import ./scenery { paint_palm, paint_rock }
 
@@ -37,13 +37,13 @@ fn cover_of(terrain: Terrain, is_covered: fn(Ground) -> Bool) -> Cover {
   cover
 }
 
+// The squares that have held water, which are the same in every week of a level.
+pub fn Backdrop.basin(self) -> Cover {
+  cover_of(@terrain, ground => ground.is_water or ground == :mud)
+}
+
+// Paints the water and the scenery, over land that `paint_land` has painted.
 pub fn Backdrop.paint(self, pen: Pen) {
-  bank = outlines(cover_of(@terrain, ground => ground.is_water or ground == :mud))
-  basin = smooth_path(bank)
-  paint_sand(pen)
-  paint_grass(pen, bank, basin)
-  paint_bed(pen, basin)
-  stroke(pen, grid_lines(), "rgb(130 84 38 / 0.13)", 1.5)
   paint_water(pen, smooth_path(outlines(@water)), smooth_path(outlines(@deep)))
   for square, ground in @terrain {
     if ground == :rock { paint_rock(pen, square) }

@@ -1,35 +1,43 @@
-// Keeps a canvas as sharp as the screen it's on, and saves repainting a backdrop that hasn't
-// changed.
+// Keeps a canvas as sharp as the screen it's on, and repaints only the layers that have changed.
 import browser
 import ./backdrop { Backdrop }
 import ./brush { Pen }
 import ./geometry { height, width }
+import ./land { paint_land }
 
-pub type Easel { pen: Pen, spare: Pen, painted: Backdrop? = none }
+// The two layers are canvases that aren't on the page. The land changes with the level, and the
+// backdrop, which is a copy of the land with the water on top, changes while a square dries.
+pub type Easel { screen: Pen, land: Pen, backdrop: Pen, painted: Backdrop? = none }
 
 pub fn Easel.on(canvas: HTMLCanvasElement) -> Easel? {
-  spare = try document.create_element("canvas").as<HTMLCanvasElement>()
-  Easel { pen: try canvas.get_context("2d"), spare: try spare.get_context("2d") }
+  Easel { screen: try canvas.get_context("2d"), land: try new_layer(), backdrop: try new_layer() }
+}
+
+fn new_layer() -> Pen? {
+  canvas = try document.create_element("canvas").as<HTMLCanvasElement>()
+  canvas.get_context("2d")
 }
 
 // Covers the canvas with the backdrop, and returns a pen that works in the picture's units.
 pub fn Easel.begin_frame(edit self, backdrop: Backdrop) -> Pen {
   @fit_screen()
   if @painted != some(backdrop) {
-    backdrop.paint(@spare)
+    if @painted?.basin() != some(backdrop.basin()) { paint_land(@land, backdrop.basin()) }
+    @backdrop.draw_image(@land.canvas, 0, 0, width, height)
+    backdrop.paint(@backdrop)
     @painted = backdrop
   }
 
-  @pen.draw_image(@spare.canvas, 0, 0, width, height)
-  @pen
+  @screen.draw_image(@backdrop.canvas, 0, 0, width, height)
+  @screen
 }
 
 fn Easel.fit_screen(edit self) {
-  wanted = F64(@pen.canvas.client_width) * min(window.device_pixel_ratio, 2.0)
-  across = wanted.round().to_int_clamped(100, 4000)
-  if across == @spare.canvas.width and @painted is not none { return }
+  wanted = F64(@screen.canvas.client_width) * min(window.device_pixel_ratio, 3.0)
+  across = wanted.round().to_int_clamped(100, 2400)
+  if across == @screen.canvas.width and @painted is not none { return }
   down = (F64(across) * height / width).round().to_int_clamped()
-  for pen in [@pen, @spare] {
+  for pen in [@screen, @land, @backdrop] {
     pen.canvas.width = across
     pen.canvas.height = down
     pen.scale(F64(across) / width, F64(down) / height)

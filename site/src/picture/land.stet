@@ -2,10 +2,20 @@
 import browser
 import vectors { vec2 }
 import ../rules/grid { column_name, columns, rows }
-import ./brush { Pen, dot, line, placed, stroke }
+import ./brush { Pen, dot, line, placed, smooth_path, stroke }
 import ./geometry { Point, height, scatter, side, width }
+import ./outline { Cover, outlines }
 
-pub fn paint_sand(pen: Pen) {
+pub fn paint_land(pen: Pen, cover: Cover) {
+  bank = outlines(cover)
+  basin = smooth_path(bank)
+  paint_sand(pen)
+  paint_grass(pen, bank, basin)
+  paint_bed(pen, basin)
+  stroke(pen, grid_lines(), "rgb(130 84 38 / 0.13)", 1.5)
+}
+
+fn paint_sand(pen: Pen) {
   light =
     pen.create_radial_gradient(width * 0.45, height * 0.4, 100, width / 2.0, height / 2.0, 760)
   light.add_color_stop(0, "#f7e0a8")
@@ -29,7 +39,7 @@ pub fn paint_sand(pen: Pen) {
 fn anywhere(seed: Int) -> Point { vec2(scatter(seed, 1) * width, scatter(seed, 2) * height) }
 
 // `bank` is the line that the water came up to in the first week.
-pub fn paint_grass(pen: Pen, bank: [List<Point>], basin: Path2D) {
+fn paint_grass(pen: Pen, bank: [List<Point>], basin: Path2D) {
   for reach in [150.0, 112.0, 74.0, 40.0] { stroke(pen, basin, "rgb(134 166 72 / 0.17)", reach) }
   for points in bank {
     for seed, point in points {
@@ -46,7 +56,7 @@ pub fn paint_grass(pen: Pen, bank: [List<Point>], basin: Path2D) {
   }
 }
 
-pub fn paint_bed(pen: Pen, basin: Path2D) {
+fn paint_bed(pen: Pen, basin: Path2D) {
   stroke(pen, basin, "#b98d5a", 12.0)
   pen.fill_style = "#cfa26c"
   pen.fill(basin, :nonzero)

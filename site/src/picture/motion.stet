@@ -15,7 +15,7 @@ const drying_time = 0.55
 pub data Motion { before: Oasis, after: Oasis, walks: List<Trip>, swims: List<Trip> }
 
 // Both are weeks of one level. `after` may be the earlier, when a move is undone.
-pub fn Motion.between(before: Oasis, after: Oasis) -> Motion {
+pub fn Motion.between(take before: Oasis, take after: Oasis) -> Motion {
   Motion { before, after, walks: plan_walks(before, after), swims: plan_swims(before, after) }
 }
 

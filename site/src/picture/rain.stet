@@ -30,6 +30,11 @@ fn paint_drop(pen: Pen, age: F64) {
     line(pen, "M{above * 0.25} {-above} l7 -28", "rgb(235 246 255 / {age})", 2.0)
   } else {
     spread = (age - falling) / (1.0 - falling)
-    line(pen, oval(0.0, 0.0, 3.0 + spread * 15.0, 2.0 + spread * 10.0), "rgb(235 246 255 / {0.7 * (1.0 - spread)})", 2.0)
+    line(
+      pen,
+      oval(0.0, 0.0, 3.0 + spread * 15.0, 2.0 + spread * 10.0),
+      "rgb(235 246 255 / {0.7 * (1.0 - spread)})",
+      2.0,
+    )
   }
 }
