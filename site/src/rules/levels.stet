@@ -154,7 +154,7 @@ pub const levels: List<Level> = [
       """,
   ),
   level(
-    "Two Channels",
+    "The Loop",
     advice: "The lion wants nothing to do with the zebras or the hyena, but they don't mind each other.",
     way: "I6 H6 D3 C4 F4",
     map: """
@@ -170,17 +170,17 @@ pub const levels: List<Level> = [
   ),
   level(
     "The Gorge",
-    advice: "Rocks wall off the middle of the bank, so a short hop can be a long walk.",
-    way: "B4 C4 F3 G3 H5 I5",
+    advice: "Two channels run through the gorge, and closing both of them is only the start.",
+    way: "G6 H4 H5 G3 B4 C4",
     map: """
-      .  .  .  .  .  .  #  .  .  .  T
-      .  .  ~  ~  ~  Rv #  .  ~  .  .
-      L> ~  =  =  ~  ~  ~  ~  ~  ~  .
-      .  ~  ~  ~  W^ T  .  ~  =  f  E<
-      .  A> ~  .  .  #  .  ~  =  ~  .
-      .  .  ~  ~  f  ~  ~  ~  ~  R< .
-      T  .  .  ~  ~  .  #  .  .  .  .
-      .  .  .  Z^ .  .  #  .  .  .  .
+      .  .  Rv .  .  .  #  .  .  .  T
+      .  .  ~  f  ~  .  #  .  f  Zv .
+      .  ~  =  =  ~  ~  ~  ~  ~  ~  .
+      .  ~  ~  ~  .  T  .  ~  =  ~  .
+      .  E^ ~  .  .  #  L> ~  =  ~  W<
+      .  .  ~  ~  ~  ~  ~  ~  ~  .  .
+      T  .  .  ~  ~  .  #  Z^ .  .  .
+      .  .  .  .  .  .  #  .  .  .  .
       """,
   ),
   level(
