@@ -1,4 +1,4 @@
-import test_tabs { TestColor, css, wait }
+import test_tabs { BrowserTab, TestColor, css, wait }
 import ./helpers { color_in, dry_in_turn, is_watery, let_settle, notice, open_game, square }
 
 with test_tabs
@@ -81,4 +81,47 @@ test "an animal takes a moment to walk, unless the device asks for less motion" 
   dry_in_turn(tab, "D6")
   wait(260ms)
   expect (color_in(tab, "C7", down: 0.55) == elephant_gray) == is_still
+}
+
+test "a move that would leave an animal thirsty is refused with the reason" {
+  set_time_limit(2m)
+  tab = open_game()
+
+  // This leaves C4 and D4. One square has only four sides, and there are five animals.
+  dry_in_turn(tab, "J3 J4 J5 I2 I3 I6 I5 I4 H2 H3 H6 H5 H4 G3 G5 G4 F4 E3 E5 E4 C6 D6 C5 D5 C3 D3")
+  dry_in_turn(tab, "C4")
+  expect notice(tab).starts_with("C4 can't dry: the warthog at ")
+  expect notice(tab).ends_with(" would have nowhere to drink.")
+  expect tab.texts(css(".tally dd"))[0] == "26"
+}
+
+// What's painted near the corner of each square of a row: = for deep water and ~ for shallow.
+fn painted_row(tab: BrowserTab, row: Int) -> Text {
+  var marks = ""
+  for column in "CDEFGHIJ".chars {
+    color = color_in(tab, "{column}{row}", across: 0.5, down: 0.22)
+    marks.add(if not is_watery(color) { "." } else if color.g < 150 { "=" } else { "~" })
+  }
+
+  marks
+}
+
+test "the picture has the water and the fish where the game does" {
+  set_time_limit(2m)
+  tab = open_game()
+  tab.set_reduced_motion(true)
+  dry_in_turn(tab, "G5 H5")
+  tab.hover(css("h1"))
+  let_settle()
+  expect [4, 5].map(row => painted_row(tab, row)) == ["~=~~~==~", "~=~...~~"]
+
+  // With the clock stopped, the first fish is always at the same point of its circle.
+  fish = color_in(tab, "I4", across: 0.67, down: 0.62)
+  expect fish.r > 230 and fish.b < 100
+  expect is_watery(color_in(tab, "I3", across: 0.67, down: 0.62))
+}
+
+test "no run of clicks and keys breaks the page" {
+  set_time_limit(2m)
+  open_game().run_random_steps(80)
 }

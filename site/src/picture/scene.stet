@@ -39,7 +39,8 @@ pub fn Scene.follow(edit self, oasis: Oasis, now: F64, is_still: Bool = false) {
     @began = now
   }
 
-  if is_still { @began = @time - long_ago } else { @time = now }
+  @time = if is_still { 0.0 } else { now }
+  if is_still { @began = -long_ago }
 }
 
 pub fn Scene.aim_at(edit self, square: Square?) {

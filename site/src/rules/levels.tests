@@ -28,3 +28,25 @@ test "the levels never get shorter, and each has its own name to save a score un
   expect pars == pars.sorted()
   expect Set.of(levels.map(it => it.name)).size == levels.size
 }
+
+// This is what a player would notice going wrong, checked without the rules' own helpers.
+test "in any game, the water shrinks by a square a week and nobody comes to harm" (
+  number: u8,
+  picks: List<u8>,
+) {
+  start = levels[Int(number) % levels.size].start
+  var oasis = start, weeks = 0
+  for pick in picks {
+    pools = all_pools(oasis.terrain).flat_map(pool => pool)
+    :dried(next) = oasis.dry(pools[Int(pick) % pools.size]) else continue
+    oasis = next
+    weeks += 1
+    expect oasis.terrain.count(it => it.is_water) == start.terrain.count(it => it.is_water) - weeks
+    expect oasis.fish.size == start.fish.size and oasis.fish.all(it => oasis.terrain[it].is_water)
+    expect Set.of(oasis.animals.map(it => it.square)).size == start.animals.size
+    for animal in oasis.animals {
+      ahead = animal.square + animal.facing.across + animal.facing.down * columns
+      expect oasis.terrain[animal.square].is_land and oasis.terrain[ahead].is_water
+    }
+  }
+}
