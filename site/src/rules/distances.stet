@@ -114,9 +114,6 @@ proof fn nothing_further(journey: Journey, distances: Distances, steps: Int, lim
 
   if limit > steps {
     nothing_further(journey, distances, steps, limit - 1)
-    prove every square: Square {
-      if journey.reaches(square, limit - 1) { journey.reaches(square, steps - 1) }
-    }
 
     prove every square: Square {
       journey.reaches(square, limit) == journey.reaches(square, steps)

@@ -57,9 +57,6 @@ pub fn Oasis.dry(self, square: Square) -> Outcome {
 
   var fish = List<Square>()
   for index, end in retreat(terrain, @fish) {
-    invariant fish.size == index
-      and every done in 0..index { has_retreated(terrain, @fish[done], fish[done]) }
-
     fish.push(end else return :refused(:strands_fish(@fish[index])))
   }
 

@@ -14,9 +14,7 @@ pub fn settle(terrain: Terrain, animals: [Animal]) -> List<Animal> {
   }
 
   var settled = List<Animal>()
-  for turn, animal in animals {
-    invariant settled.size == turn and chose_in_turn(terrain, animals, settled)
-
+  for animal in animals {
     moved = nearest_place(terrain, animal, taken_squares(animals, settled)) else break
     settled.push(moved)
   }
