@@ -1,5 +1,7 @@
 import test_tabs { BrowserTab, TestColor, css, wait }
-import ./helpers { color_in, dry_in_turn, is_watery, let_settle, notice, open_game, square }
+import ./helpers {
+  color_in, dry_in_turn, go_to_level, is_watery, let_settle, notice, open_game, square,
+}
 
 with test_tabs
 
@@ -119,6 +121,18 @@ test "the picture has the water and the fish where the game does" {
   fish = color_in(tab, "I4", across: 0.67, down: 0.62)
   expect fish.r > 230 and fish.b < 100
   expect is_watery(color_in(tab, "I3", across: 0.67, down: 0.62))
+}
+
+test "another oasis is painted afresh, with each species in its own coat" {
+  tab = open_game()
+  tab.set_reduced_motion(true)
+  let_settle()
+  go_to_level(tab, 12)
+  let_settle()
+  expect is_watery(color_in(tab, "G6")) and not is_watery(color_in(tab, "H5"))
+  expect color_in(tab, "D8", down: 0.55) == elephant_gray
+  expect color_in(tab, "F5", across: 0.6) == TestColor { r: 168, g: 155, b: 143, a: 255 }
+  expect color_in(tab, "K4", across: 0.7) == TestColor { r: 210, g: 149, b: 64, a: 255 }
 }
 
 test "no run of clicks and keys breaks the page" {

@@ -24,12 +24,16 @@ test "pointing at a square shows what would happen, until the pointer leaves" {
 
 test "a square that would strand a fish is crossed out before it's chosen" {
   tab = open_game()
+  tab.set_reduced_motion(true)
   dry_in_turn(tab, "E5 D5 D4")
   tab.hover(square("F4"))
   let_settle()
   expect notice(tab) == "F4 can't dry: the fish at E4 would be stranded, with no way to deep water."
   cross = color_in(tab, "F4")
   expect (cross.r, cross.g, cross.b) == (217, 43, 22)
+
+  // The fish has a ring round it.
+  expect color_in(tab, "E4", across: 0.04) == cross
 }
 
 test "the keyboard's square has a forecast too" {

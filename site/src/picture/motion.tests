@@ -5,7 +5,7 @@ import ../rules/oasis { after }
 fn queue() -> Oasis {
   oasis_of("""
     .  Ev Zv .  .
-    .  ~  ~  ~  .
+    .  ~  ~  .  .
     .  f  =  ~  .
     """)
 }
@@ -17,6 +17,11 @@ test "everyone starts in the old place and ends in the new one, forward or back"
   for (oasis, time) in [(from, 0.0), (to, motion.end())] {
     expect motion.walks.map(walk => walk.pose_at(time).position)
       == oasis.animals.map(it => center_of(it.square))
+    for index, walk in motion.walks {
+      error = walk.pose_at(time).heading - heading_of(oasis.animals[index].facing)
+      expect error.cos() > 0.999
+    }
+
     expect motion.swims.map(swim => swim.pose_at(time).position) == oasis.fish.map(center_of)
     expect motion.backdrop_at(time).water == Backdrop.of(oasis.terrain).water
   }
