@@ -40,3 +40,10 @@ test "a walk goes round what's in the way" {
   walk = Motion.between(oasis, after(oasis, "A1")).walks[0]
   expect walk.route == ["B1", "B2", "C2", "D2", "D1"].map(name => center_of(at(name)))
 }
+
+test "an animal that only turns ends up facing its new water" {
+  oasis = oasis_of("~ L< ~")
+  motion = Motion.between(oasis, after(oasis, "A1"))
+  expect (motion.walks[0].pose_at(0.0).heading - heading_of(:west)).cos() > 0.999
+  expect (motion.walks[0].pose_at(motion.end()).heading - heading_of(:east)).cos() > 0.999
+}
