@@ -4,12 +4,13 @@ import ./game
 import ./hint
 import ./picture/easel { Easel }
 import ./picture/scene { Scene }
-import ./rules/grid { Direction, Square, name_of, next_to, square_count }
+import ./rules/grid { Direction, Square, columns, name_of, next_to, rows, square_count }
 import ./rules/terrain { is_edge }
 import ./words
 
-// Tab stops at just this one square, and the arrow keys lead from it to the others.
-var cursor: Square = 38
+// Tab stops at just this one square, and the arrow keys lead from it to the others. It starts in
+// the middle.
+var cursor: Square = rows / 2 * columns + columns / 2
 
 // A finger can't hover, so its first tap on a square shows the forecast, and its second dries it.
 pub var is_by_touch = false

@@ -6,37 +6,30 @@ import ./brush { Pen, dot, fill, line, mirrored, oval, shape }
 const dark = "#2b211d"
 const ivory = "#fff7e2"
 
+const giraffe_patches = [
+  (-13, -42), (1, -43), (-18, -29), (-5, -31), (8, -30), (-12, -18), (2, -18), (-5, -7),
+]
+
+const hyena_spots = [(5.0, -19.0), (10.0, -10.0), (3.0, -7.0), (9.0, 1.0), (3.0, 7.0), (11.0, 11.0)]
+
+// Paints the markings on an animal's back.
 pub fn paint_body(pen: Pen, species: Species) {
   match species {
     :elephant => line(pen, "M-20 -26 q20 -9 40 0 M-24 -14 q24 -9 48 0", "#7b8194", 2.0)
     :rhino => line(pen, "M-23 -26 q23 9 46 0 M-26 -3 q26 9 52 0", "#87796e", 2.5)
-    :giraffe => giraffe_body(pen)
+    :giraffe => for (x, y) in giraffe_patches {
+      fill(pen, "M{x} {y} l5 -3 l5 4 l-1 7 l-7 1Z", "#a95f26")
+    }
     :zebra => for y in [-36, -26, -16, -6, 4] {
       line(pen, "M-20 {y - 5} Q-8 {y - 3} 0 {y + 3} Q8 {y - 3} 20 {y - 5}", dark, 4.5)
     }
     :lion => fill(pen, oval(0.0, -14.0, 8.0, 22.0), "#d29540")
     :warthog => line(pen, "M0 -16 v34 M-4 -8 l4 6 l4 -6 M-5 2 l5 7 l5 -7", "#3f2b25", 3.5)
-    :hyena => mirrored(
-      pen,
-      () => for (x, y) in [
-        (5.0, -19.0), (10.0, -10.0), (3.0, -7.0), (9.0, 1.0), (3.0, 7.0), (11.0, 11.0),
-      ] {
-        dot(pen, x, y, 2.5, "#4f3d2a")
-      },
-    )
+    :hyena => mirrored(pen, () => for (x, y) in hyena_spots { dot(pen, x, y, 2.5, "#4f3d2a") })
     :gazelle => {
       fill(pen, oval(0.0, -15.0, 9.0, 7.0), ivory)
       mirrored(pen, () => line(pen, "M11 -6 q2 10 -1 20", dark, 3.0))
     }
-  }
-}
-
-fn giraffe_body(pen: Pen) {
-  for (x, y) in [
-    (-8.0, -39.0), (6.0, -40.0), (-13.0, -26.0), (0.0, -28.0), (13.0, -27.0), (-7.0, -15.0),
-    (7.0, -15.0), (0.0, -4.0),
-  ] {
-    fill(pen, "M{x - 5.0} {y - 3.0} l5 -3 l5 4 l-1 7 l-7 1Z", "#a95f26")
   }
 }
 
