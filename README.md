@@ -38,6 +38,8 @@ keeps your best results, but not a game that's half played.
   animal may push a small one even when an empty place is just as near.
 - Between places that are equally near, an animal goes furthest to its own left, and then furthest
   ahead. That sends a line of pushed animals clockwise round a pool.
+- Between ways to deep water that are equally short, a fish takes the first of north, east, south
+  and west. North is the top of the board.
 - A fish is *stranded* if no water would lead from it to deep water, even if it's still in a puddle.
   Fish can share a square.
 - A move that would leave an animal nowhere to drink is refused too, and doesn't lose the game.
@@ -59,7 +61,7 @@ that return.
   away (shore.stet). None moves unless its own water dried or a larger animal took its square
   (oasis.stet).
 - A fish in deep water stays there, and any other moves to a square beside it that's nearest to deep
-  water (fish.stet).
+  water, with ties settled as above (fish.stet).
 - Two squares are in one pool just when water joins them through shared edges, and an oasis is at
   peace just when no two rivals drink from one pool (distances.stet, pools.stet).
 - Recording a result keeps the better of it and the old one, and leaves other levels' alone

@@ -1,5 +1,5 @@
 // The breadth-first search that walks, swims and pools all rest on.
-import ./grid { Direction, Square, next_to, shares_edge, square_count }
+import ./grid { Direction, Square, bearing, next_to, shares_edge, square_count }
 import ./reach { Journey }
 
 // The fewest steps to each square, or none for a square that can't be reached.
@@ -122,6 +122,7 @@ proof fn nothing_further(journey: Journey, distances: Distances, steps: Int, lim
 }
 
 // The square beside this one that's nearest to a start, unless none is nearer than this one is.
+// A tie goes to the first of north, east, south and west.
 pub fn step_back(distances: Distances, square: Square) -> Square? {
   claim if result is some(back) {
     shares_edge(square, back) and is_nearer(distances[back], distances[square])
@@ -130,6 +131,14 @@ pub fn step_back(distances: Distances, square: Square) -> Square? {
   claim every next: Square {
     if shares_edge(square, next) {
       not is_nearer(distances[next], distances[result else square])
+    }
+  }
+
+  claim every next: Square {
+    if result is some(back)
+      and shares_edge(square, next)
+      and bearing(square, next) < bearing(square, back) {
+      is_nearer(distances[back], distances[next])
     }
   }
 

@@ -1,6 +1,6 @@
 // How fish get away from the shrinking shore. Any number of them can share a square.
 import ./distances { Distances, is_measured, is_within, measure, step_back }
-import ./grid { Square, shares_edge }
+import ./grid { Square, bearing, shares_edge }
 import ./reach { Journey }
 import ./terrain { Terrain, squares_where }
 
@@ -43,11 +43,15 @@ fn swim(terrain: Terrain, distances: Distances, fish: Square) -> Square? {
 }
 
 // A fish stays in deep water. From anywhere else, it takes one step on a shortest way there.
+// Of ways that are equally short, it takes the first of north, east, south and west.
 pub spec fn has_retreated(terrain: Terrain, start: Square, end: Square) -> Bool {
   if terrain[start] == :deep { return end == start }
   swim = swim_of(terrain)
   shares_edge(start, end) and swim.ever_reaches(end) and every other: Square, steps: Int {
-    if shares_edge(start, other) and swim.reaches(other, steps) { swim.reaches(end, steps) }
+    if shares_edge(start, other) and swim.reaches(other, steps) {
+      swim.reaches(end, steps)
+        and (if bearing(start, other) < bearing(start, end) { swim.reaches(end, steps - 1) })
+    }
   }
 }
 

@@ -24,3 +24,14 @@ test "a fish is stranded if it's cut off from deep water, or has no water at all
 }
 
 test "a fish can't slip through a corner" { expect swum("B2", "C3", "B2") == ["stranded"] }
+
+test "of ways that are equally short, a fish takes the first of north, east, south and west" {
+  expect swum("C3", "C2 D3 C4 B3", "C3") == ["C2"]
+  expect swum("C3", "D3 C4 B3", "C3") == ["D3"]
+  expect swum("C3", "C4 B3", "C3") == ["C4"]
+  expect swum("C3 C2 D3 C4", "C1 E3 C5 B3", "C3") == ["B3"]
+}
+
+test "a fish on the square that has dried breaks a tie in the same way" {
+  expect swum("D3 C4 B3", "E3 C5 A3", "C3") == ["D3"]
+}

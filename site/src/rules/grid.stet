@@ -23,6 +23,13 @@ pub spec fn shares_edge(a: Square, b: Square) -> Bool {
   (column_of(a) - column_of(b)).abs() + (row_of(a) - row_of(b)).abs() == 1
 }
 
+// Which way a square beside this one lies, in quarter turns clockwise from north.
+pub spec fn bearing(from: Square, to: Square) -> Int {
+  if row_of(to) < row_of(from) { return 0 }
+  if column_of(to) > column_of(from) { return 1 }
+  if row_of(to) > row_of(from) { 2 } else { 3 }
+}
+
 // The next square in a direction, or none at the rim of the board.
 pub fn next_to(square: Square, direction: Direction) -> Square? {
   match direction {

@@ -42,6 +42,13 @@ test "a neck can't dry until the fish has swum into it" {
   expect after(hourglass(), "B4 D4 E3").fish.map(name_of) == ["D3"]
 }
 
+test "the way that a fish takes on a tie decides which square can dry next" {
+  // Drying D1 leaves the fish two equal ways, and it takes the east one.
+  oasis = after(oasis_of("= ~ ~ f ~ ~ ="), "D1")
+  expect oasis.dry(at("F1")) == :refused(:strands_fish(at("E1")))
+  expect oasis.dry(at("B1")) is :dried(_)
+}
+
 test "the last deep water can't dry while there's a fish" {
   expect oasis_of("~ F ~").dry(at("B1")) == :refused(:strands_fish(at("B1")))
   expect after(oasis_of("~ F ="), "B1").fish.map(name_of) == ["C1"]
