@@ -37,7 +37,8 @@ keeps your best results, but not a game that's half played.
 - A place is *free* unless a larger animal has chosen it, or one of the same size has it. So a large
   animal may push a small one even when an empty place is just as near.
 - Between places that are equally near, an animal goes furthest to its own left, and then furthest
-  ahead. That sends a line of pushed animals clockwise round a pool.
+  ahead. That sends a line of pushed animals clockwise round a pool. There it faces the way that it
+  did if it can, and otherwise turns left, or else right, or else about.
 - Between ways to deep water that are equally short, a fish takes the first of north, east, south
   and west. North is the top of the board.
 - A fish is *stranded* if no water would lead from it to deep water, even if it's still in a puddle.
@@ -58,8 +59,8 @@ that return.
 - In every week, each animal has a square of its own and faces water, and each fish is in water
   that's joined to deep water (oasis.stet).
 - The animals choose from the largest down, and none passes over a free place that's a shorter walk
-  away (shore.stet). None moves unless its own water dried or a larger animal took its square
-  (oasis.stet).
+  away, or that's as near and wins the tie (shore.stet). None moves unless its own water dried or a
+  larger animal took its square (oasis.stet).
 - A fish in deep water stays there, and any other moves to a square beside it that's nearest to deep
   water, with ties settled as above (fish.stet).
 - Two squares are in one pool just when water joins them through shared edges, and an oasis is at
@@ -69,7 +70,7 @@ that return.
 
 ## What's only tested
 
-- Which of two equally near places an animal takes, which species are rivals, and the stars.
+- Which species are rivals, and the stars.
 - That each par is the fewest weeks possible. A test plays each level's solution, and searches every
   shorter game with a solver that's itself only tested. The hints use that solver.
 - Everything on the page: the picture, the sentences, forecasts, undo, hints, touch, keys and saving.

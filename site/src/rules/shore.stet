@@ -120,7 +120,8 @@ fn progress(from: Square, to: Square, direction: Direction) -> Int {
     + (row_of(to) - row_of(from)) * direction.down
 }
 
-// `moved` is a free place that the animal can walk to, and no other takes fewer steps.
+// `moved` is a free place that the animal can walk to, and no other takes fewer steps. Any that
+// would win a tie with it takes more.
 pub spec fn is_nearest(terrain: Terrain, animal: Animal, moved: Animal, taken: [Square]) -> Bool {
   walk = walk_of(terrain, animal)
   moved.species == animal.species
@@ -130,8 +131,34 @@ pub spec fn is_nearest(terrain: Terrain, animal: Animal, moved: Animal, taken: [
     and every other: Animal, steps: Int {
       if is_free(terrain, other, taken) and walk.reaches(other.square, steps) {
         walk.reaches(moved.square, steps)
+          and (if wins_tie(animal, other, moved) { walk.reaches(moved.square, steps - 1) })
       }
     }
+}
+
+// This is the rule that `preference` has to follow, so it's spelled out without the code's helpers.
+spec fn wins_tie(animal: Animal, place: Animal, other: Animal) -> Bool {
+  east = column_of(place.square) - column_of(other.square)
+  south = row_of(place.square) - row_of(other.square)
+  (further_left, further_ahead) = match animal.facing {
+    :north => (-east, -south)
+    :east => (-south, east)
+    :south => (east, south)
+    :west => (south, -east)
+  }
+
+  if further_left != 0 { return further_left > 0 }
+  if further_ahead != 0 { return further_ahead > 0 }
+  turn_rank(animal.facing, place.facing) < turn_rank(animal.facing, other.facing)
+}
+
+// No turn comes first, and then one to the left, one to the right, and an about-turn.
+spec fn turn_rank(from: Direction, to: Direction) -> Int {
+  match (from, to) {
+    (:north, :west) | (:west, :south) | (:south, :east) | (:east, :north) => 1
+    (:north, :east) | (:east, :south) | (:south, :west) | (:west, :north) => 2
+    else => if from == to { 0 } else { 3 }
+  }
 }
 
 pub spec fn has_nowhere(terrain: Terrain, animal: Animal, taken: [Square]) -> Bool {

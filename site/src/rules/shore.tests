@@ -23,6 +23,15 @@ test "of the places that are equally near, an animal takes the one on its left" 
   expect settled(notched(), ["zebra C2 south"]) == ["zebra D2 south"]
 }
 
+test "a tie goes to the animal's own left, whichever way it faces" {
+  corners = flooded("B2 D2 B4 D4")
+  for (facing, place) in [
+    ("north", "B3 north"), ("east", "C2 east"), ("south", "D3 south"), ("west", "C4 west"),
+  ] {
+    expect settled(corners, ["zebra C3 {facing}"]) == ["zebra {place}"]
+  }
+}
+
 test "larger animals push smaller ones along the bank" {
   after = settled(notched(), ["elephant C2 south", "zebra D2 south", "gazelle E2 south"])
   expect after == ["elephant D2 south", "zebra E2 south", "gazelle F2 south"]
