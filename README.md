@@ -36,6 +36,7 @@ keeps your best results, but not a game that's half played.
 
 - A place is *free* unless a larger animal has chosen it, or one of the same size has it. So a large
   animal may push a small one even when an empty place is just as near.
+- Animals of one size choose in the order that they stood in at the start, by rows from the top left.
 - Between places that are equally near, an animal goes furthest to its own left, and then furthest
   ahead. That sends a line of pushed animals clockwise round a pool. There it faces the way that it
   did if it can, and otherwise turns left, or else right, or else about.
@@ -65,12 +66,14 @@ that return.
   water, with ties settled as above (fish.stet).
 - Two squares are in one pool just when water joins them through shared edges, and an oasis is at
   peace just when no two rivals drink from one pool (distances.stet, pools.stet).
-- Recording a result keeps the better of it and the old one, and leaves other levels' alone
-  (scores.stet).
+- An oasis starts with just the ground, animals and fish that it's given, and is refused only if
+  someone has no place of their own or a fish is stranded (oasis.stet).
+- The rivals are just those listed above (animals.stet), and the stars go as above (scores.stet).
+- Recording a result keeps the better of it and the old one. No other level gains, loses or changes
+  a result (scores.stet).
 
 ## What's only tested
 
-- Which species are rivals, and the stars.
 - That each par is the fewest weeks possible. A test plays each level's solution, and searches every
   shorter game with a solver that's itself only tested. The hints use that solver.
 - Everything on the page: the picture, the sentences, forecasts, undo, hints, touch, keys and saving.

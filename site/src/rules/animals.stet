@@ -23,7 +23,15 @@ pub const feuds: List<(Species, Species)> = [
   (:hyena, :gazelle),
 ]
 
-pub fn are_rivals(a: Species, b: Species) -> Bool { feuds.has((a, b)) or feuds.has((b, a)) }
+pub fn are_rivals(a: Species, b: Species) -> Bool {
+  claim result
+    == (a != b
+      and ((a is :elephant | :rhino and b is :elephant | :rhino)
+        or (a is :zebra | :lion and b is :zebra | :lion)
+        or (a is :lion | :hyena | :gazelle and b is :lion | :hyena | :gazelle)))
+
+  feuds.has((a, b)) or feuds.has((b, a))
+}
 
 // An animal stands on one square, and drinks from the square that it faces.
 pub data Animal { species: Species, square: Square, facing: Direction }

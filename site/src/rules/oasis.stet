@@ -24,8 +24,18 @@ pub type Oasis {
     }
   }
 
-// Returns none unless everyone starts with a place of their own.
+// Returns none unless everyone starts with a place of their own. Animals of one size keep their
+// order.
 pub fn Oasis.of(terrain: Terrain, animals: [Animal], fish: [Square]) -> Oasis? {
+  claim (result is not none) == is_fit_to_start(terrain, animals, fish)
+  claim if result is some(oasis) {
+    oasis.terrain == terrain and oasis.fish == fish and is_permutation(oasis.animals, animals)
+  }
+
+  claim if result is some(oasis) {
+    keeps_ties(oasis.animals, animals, (a, b) => a.size() > b.size())
+  }
+
   by_size = animals.sorted_by(animal => -animal.size())
   if not by_size.all(animal => animal.can_drink(terrain)) { return none }
   for index, animal in by_size {
@@ -37,7 +47,18 @@ pub fn Oasis.of(terrain: Terrain, animals: [Animal], fish: [Square]) -> Oasis? {
   Oasis { terrain, animals: by_size, fish: fish.list() }
 }
 
+spec fn is_fit_to_start(terrain: Terrain, animals: [Animal], fish: [Square]) -> Bool {
+  (every animal in animals { animal.can_drink(terrain) })
+    and (every later in 0..animals.size {
+      every earlier in 0..later { animals[earlier].square != animals[later].square }
+    })
+    and every square in fish { swim_of(terrain).ever_reaches(square) }
+}
+
 pub fn Oasis.animal_at(self, square: Square) -> Animal? {
+  claim every animal in @animals { (animal.square == square) == (result == some(animal)) }
+  claim if result is some(animal) { @animals.has(animal) }
+
   @animals.first_where(animal => animal.square == square)
 }
 

@@ -71,3 +71,13 @@ test "two animals can't start on one square" {
   terrain = oasis_of("~ . ~").terrain
   expect Oasis.of(terrain, ["zebra B1 west", "lion B1 east"].map(animal), []) is none
 }
+
+test "an oasis keeps what it's given, and animals of one size keep their order" {
+  terrain = oasis_of("~ . ~ = . . ~ #").terrain
+  animals = ["zebra E1 west", "lion F1 east", "zebra B1 west", "rhino C2 north"].map(animal)
+  fish = ["D1", "C1", "C1"].map(at)
+  oasis = Oasis.of(terrain, animals, fish) else panic("it was refused")
+  expect oasis.terrain == terrain and oasis.fish == fish
+  expect oasis.animals.map(spelled)
+    == ["rhino C2 north", "zebra E1 west", "zebra B1 west", "lion F1 east"]
+}

@@ -7,11 +7,15 @@ pub type Weeks = Int where it >= 1
 pub type Scores { pub readonly best: Map<Text, Weeks> = Map() }
 pub Scores is Json
 
-pub fn Scores.new() -> Scores { Scores {} }
+pub fn Scores.new() -> Scores {
+  claim result.best.is_empty()
+
+  Scores {}
+}
 
 pub fn Scores.record(edit self, level: Str, weeks: Weeks) {
   claim @best.get(level) == some(min(weeks, (old @best).get(level) else weeks))
-  claim every other, kept in old @best { other == level or @best.get(other) == some(kept) }
+  claim every other: Text { other == level or @best.get(other) == (old @best).get(other) }
 
   if @best.get(level) is some(best) and best <= weeks { return }
   @best[level] = weeks
@@ -23,5 +27,9 @@ pub const most_stars = 3
 pub const leeway = 2
 
 pub fn stars_for(weeks: Int, par: Int) -> Int {
+  claim (result == 3) == (weeks <= par)
+  claim (result == 2) == (par < weeks <= par + 2)
+  claim (result == 1) == (weeks > par + 2)
+
   if weeks <= par { most_stars } else if weeks <= par + leeway { 2 } else { 1 }
 }
