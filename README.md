@@ -66,6 +66,9 @@ that return.
   water, with ties settled as above (fish.stet).
 - Two squares are in one pool just when water joins them through shared edges, and an oasis is at
   peace just when no two rivals drink from one pool (distances.stet, pools.stet).
+- Each square of water is in exactly one pool. A pool has split just when two squares that were in
+  one are in two, and is gone just when none of its water is left. Water is calm, which brings
+  lilies, just when someone drinks from its pool and no two rivals do (pools.stet).
 - An oasis starts with just the ground, animals and fish that it's given, and is refused only if
   someone has no place of their own or a fish is stranded (oasis.stet).
 - The rivals are just those listed above (animals.stet), and the stars go as above (scores.stet).

@@ -5,7 +5,7 @@ import ./progress
 import ./rules/grid { Square }
 import ./rules/levels { levels }
 import ./rules/play { Play }
-import ./rules/pools { all_pools, is_peaceful }
+import ./rules/pools { has_split, is_peaceful }
 import ./sound
 
 pub var level_index = progress.next_unwon(0) else 0
@@ -61,8 +61,8 @@ pub fn dry(square: Square) {
   @history.record(before)
   if @is_won { progress.record(@level, @play.weeks()) }
   tell(notices.about_move(before.oasis, square, @play))
-  has_split = all_pools(@play.oasis.terrain).size > all_pools(before.oasis.terrain).size
-  sound.play(if @is_won { :won } else if has_split { :split } else { :dried })
+  is_split = has_split(before.oasis.terrain, @play.oasis.terrain)
+  sound.play(if @is_won { :won } else if is_split { :split } else { :dried })
 }
 
 pub fn go_back() {

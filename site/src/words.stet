@@ -2,7 +2,7 @@
 import ./rules/animals { Animal }
 import ./rules/grid { Square, name_of }
 import ./rules/oasis { Oasis, Refusal }
-import ./rules/pools { all_pools, rivals_near }
+import ./rules/pools { has_lost_pool, has_split, rivals_near }
 
 // What a screen reader says for a square.
 pub fn square_label(oasis: Oasis, square: Square) -> Text {
@@ -37,9 +37,8 @@ pub fn changes(before: Oasis, after: Oasis) -> List<Text> {
     clauses.push("{article} {animal.species.name} {motion(after, animal, moved)}")
   }
 
-  growth = all_pools(after.terrain).size - all_pools(before.terrain).size
-  if growth > 0 { clauses.push("the pool splits") }
-  if growth < 0 { clauses.push("a pool is gone") }
+  if has_split(before.terrain, after.terrain) { clauses.push("the pool splits") }
+  if has_lost_pool(before.terrain, after.terrain) { clauses.push("a pool is gone") }
   if after.fish != before.fish { clauses.push("fish swim toward the deep") }
   if clauses.is_empty() { clauses.push("nobody moves") }
   clauses

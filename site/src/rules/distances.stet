@@ -136,8 +136,8 @@ pub fn step_back(distances: Distances, square: Square) -> Square? {
 
   claim every next: Square {
     if result is some(back)
-      and shares_edge(square, next)
-      and bearing(square, next) < bearing(square, back) {
+        and shares_edge(square, next)
+        and bearing(square, next) < bearing(square, back) {
       is_nearer(distances[back], distances[next])
     }
   }

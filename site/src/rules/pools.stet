@@ -1,13 +1,20 @@
 // Which squares make up a pool, and who quarrels over one.
 import ./animals { Animal, Species, are_rivals }
 import ./distances { measure }
-import ./grid { Square, square_count }
+import ./grid { Square, shares_edge, square_count }
 import ./oasis { Oasis }
 import ./reach { Journey }
 import ./terrain { Terrain, squares_where }
 
+part proofs/pools
+
 pub fn swim_from(terrain: Terrain, water: Square) -> Journey {
   Journey { terrain, travel: :swim, starts: [water] }
+}
+
+// Both squares are water, and water leads from one to the other through shared edges.
+pub spec fn are_joined(terrain: Terrain, a: Square, b: Square) -> Bool {
+  terrain[a].is_water and swim_from(terrain, a).ever_reaches(b)
 }
 
 // The water that's joined to this square through shared edges, in reading order.
@@ -16,19 +23,77 @@ pub fn pool_at(terrain: Terrain, water: Square) -> List<Square> {
     result.has(square) == swim_from(terrain, water).ever_reaches(square)
   }
 
+  claim if terrain[water].is_water { result.has(water) and is_pool(terrain, result) }
+
   distances = measure(swim_from(terrain, water))
+  prove swim_from(terrain, water).reaches(water, 0)
+  prove every a: Square, b: Square {
+    if are_joined(terrain, water, a) {
+      terrain[a].is_water and are_joined(terrain, water, b) == are_joined(terrain, a, b)
+    }
+  } by {
+    joined_alike(terrain, water, a, b)
+  }
+
   squares_where(square => distances[square] is not none)
 }
 
+// A pool is the same from whichever of its squares it's measured.
+spec fn is_pool(terrain: Terrain, pool: [Square]) -> Bool {
+  not pool.is_empty() and every a: Square, b: Square {
+    if pool.has(a) {
+      terrain[a].is_water and pool.has(b) == are_joined(terrain, a, b)
+    }
+  }
+}
+
 pub fn all_pools(terrain: Terrain) -> List<List<Square>> {
+  claim every pool in result { is_pool(terrain, pool) }
+  claim every square: Square {
+    result.count(pool => pool.has(square)) == if terrain[square].is_water { 1 } else { 0 }
+  }
+
   var pools = List<List<Square>>()
   for square in 0..square_count {
+    invariant every pool in pools { is_pool(terrain, pool) }
+    invariant every other: Square {
+      pools.count(pool => pool.has(other)) <= 1
+        and if other < square and terrain[other].is_water { pools.any(pool => pool.has(other)) }
+    }
+
     if terrain[square].is_water and not pools.any(pool => pool.has(square)) {
       pools.push(pool_at(terrain, square))
     }
   }
 
   pools
+}
+
+// Whether two squares that were in one pool are now in two.
+pub fn has_split(before: Terrain, after: Terrain) -> Bool {
+  claim result == any a: Square, b: Square {
+    are_joined(before, a, b)
+      and after[a].is_water
+      and after[b].is_water
+      and not are_joined(after, a, b)
+  }
+
+  for pool in all_pools(before) {
+    left = pool.filter(square => after[square].is_water)
+    part = pool_at(after, left.first() else continue)
+    if not left.all(square => part.has(square)) { return true }
+  }
+
+  false
+}
+
+// Whether there was a pool of which no water is left.
+pub fn has_lost_pool(before: Terrain, after: Terrain) -> Bool {
+  claim result == any a: Square {
+    before[a].is_water and every b: Square { not (are_joined(before, a, b) and after[b].is_water) }
+  }
+
+  all_pools(before).any(pool => not pool.any(square => after[square].is_water))
 }
 
 spec fn is_quarrel(terrain: Terrain, animal: Animal, other: Animal) -> Bool {
@@ -75,13 +140,65 @@ pub fn are_quarreling(oasis: Oasis, a: Species, b: Species) -> Bool {
 
 // The squares of the pools where somebody drinks, and nobody quarrels.
 pub fn calm_water(oasis: Oasis) -> List<Square> {
+  claim every square: Square { result.has(square) == is_calm(oasis, square) }
+
   var calm = List<Square>()
-  for pool in all_pools(oasis.terrain) {
-    drinkers = oasis.animals.filter(animal => animal.drinks_at() is some(water) and pool.has(water))
-    if not drinkers.is_empty() and drinkers.all(animal => rivals_near(oasis, animal).is_empty()) {
-      calm.extend(pool)
+  pools = all_pools(oasis.terrain)
+  prove every square: Square {
+    if is_calm(oasis, square) { pools.any(pool => pool.has(square)) }
+  }
+
+  for index, pool in pools {
+    invariant every square: Square {
+      calm.has(square) == (is_calm(oasis, square) and pools[..index].any(it => it.has(square)))
     }
+
+    if is_calm_pool(oasis, pool) { calm.extend(pool) }
   }
 
   calm
+}
+
+fn is_calm_pool(oasis: Oasis, pool: [Square]) -> Bool {
+  proved require is_pool(oasis.terrain, pool)
+  claim every square in pool { result == is_calm(oasis, square) }
+
+  drinkers = oasis.animals.filter(animal => animal.drinks_at() is some(water) and pool.has(water))
+  prove every square in pool {
+    every animal in oasis.animals {
+      drinkers.has(animal) == drinks_from(oasis.terrain, animal, square)
+    }
+  }
+
+  prove every animal in drinkers {
+    every other in oasis.animals {
+      is_quarrel(oasis.terrain, animal, other)
+        == (are_rivals(animal.species, other.species) and drinkers.has(other))
+    }
+  }
+
+  for animal in drinkers {
+    if rivals_near(oasis, animal).first() is some(rival) {
+      prove drinkers.has(rival) and are_rivals(animal.species, rival.species)
+      return false
+    }
+  }
+
+  not drinkers.is_empty()
+}
+
+spec fn is_calm(oasis: Oasis, square: Square) -> Bool {
+  (any animal in oasis.animals { drinks_from(oasis.terrain, animal, square) })
+    and every animal in oasis.animals {
+      every other in oasis.animals {
+        not (are_rivals(animal.species, other.species)
+          and drinks_from(oasis.terrain, animal, square)
+          and drinks_from(oasis.terrain, other, square))
+      }
+    }
+}
+
+// The animal drinks from the pool that this square is in.
+spec fn drinks_from(terrain: Terrain, animal: Animal, square: Square) -> Bool {
+  animal.drinks_at() is some(water) and are_joined(terrain, square, water)
 }

@@ -56,3 +56,19 @@ test "water is calm if it has drinkers and no quarrel" {
     """)
   expect calm_water(oasis).map(name_of) == ["D2", "E2"]
 }
+
+test "a pool splits only when the square was its last link, and is lost only with its last square" {
+  ring = oasis_of("""
+    ~ ~ ~ . ~
+    ~ . ~
+    ~ ~ ~
+    """)
+  for (earlier, name, is_split, is_lost) in [
+    ("", "B1", false, false), ("B1", "B3", true, false), ("B1", "A1", false, false),
+    ("", "E1", false, true),
+  ] {
+    before = after(ring, earlier)
+    expect has_split(before.terrain, after(before, name).terrain) == is_split
+    expect has_lost_pool(before.terrain, after(before, name).terrain) == is_lost
+  }
+}
