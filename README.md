@@ -69,6 +69,8 @@ that return.
 - Each square of water is in exactly one pool. A pool has split just when two squares that were in
   one are in two, and is gone just when none of its water is left. Water is calm, which brings
   lilies, just when someone drinks from its pool and no two rivals do (pools.stet).
+- A way that the solver finds can be played, brings peace and is a shortest one. When it finds none
+  within so many weeks, there is none (solver.stet).
 - An oasis starts with just the ground, animals and fish that it's given, and is refused only if
   someone has no place of their own or a fish is stranded (oasis.stet).
 - The rivals are just those listed above (animals.stet), and the stars go as above (scores.stet).
@@ -78,7 +80,7 @@ that return.
 ## What's only tested
 
 - That each par is the fewest weeks possible. A test plays each level's solution, and searches every
-  shorter game with a solver that's itself only tested. The hints use that solver.
+  shorter game with the proved solver.
 - Everything on the page: the picture, the sentences, forecasts, undo, hints, touch, keys and saving.
   The tests read back the words and sample the canvas's pixels.
 

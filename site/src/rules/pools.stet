@@ -117,10 +117,16 @@ pub fn rivals_near(oasis: Oasis, animal: Animal) -> List<Animal> {
 }
 
 // The game is won when no two rivals drink from the same pool.
-pub fn is_peaceful(oasis: Oasis) -> Bool {
-  claim result == every animal in oasis.animals {
+pub spec fn is_at_peace(oasis: Oasis) -> Bool {
+  opaque
+
+  every animal in oasis.animals {
     every other in oasis.animals { not is_quarrel(oasis.terrain, animal, other) }
   }
+}
+
+pub fn is_peaceful(oasis: Oasis) -> Bool {
+  claim result == is_at_peace(oasis)
 
   oasis.animals.all(animal => rivals_near(oasis, animal).is_empty())
 }

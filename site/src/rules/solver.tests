@@ -2,7 +2,7 @@ import ./grid { name_of }
 import ./maps { oasis_of }
 
 // The shortest way that takes at most this many weeks, as the names of its squares.
-pub fn shortest_way(oasis: Oasis, max_weeks: Int) -> Text? {
+pub fn shortest_way(oasis: Oasis, max_weeks: Size) -> Text? {
   var search = Search(oasis, max_weeks)
   :way(moves) = search.run(Int.max_value()) else return none
   moves.map(name_of).join(" ")
@@ -29,4 +29,10 @@ test "a search goes on from where it stopped" {
   var search = Search(double_neck(), 5)
   expect search.run(1) == :unfinished
   expect search.run(9) is :way([_, _])
+}
+
+test "a search that has ended gives the same answer again" {
+  var search = Search(double_neck(), each(1, 2))
+  finding = search.run(99)
+  expect finding != :unfinished and search.run(99) == finding
 }
