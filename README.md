@@ -80,7 +80,8 @@ that return.
 ## What's only tested
 
 - That each par is the fewest weeks possible. A test plays each level's solution, and searches every
-  shorter game with the proved solver.
+  shorter game with the proved solver. Another finds the same pars with a plain model of the rules,
+  which shares no code with the game and is compared with it on random oases (model.tests).
 - Everything on the page: the picture, the sentences, forecasts, undo, hints, touch, keys and saving.
   The tests read back the words and sample the canvas's pixels.
 
