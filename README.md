@@ -74,8 +74,8 @@ that return.
 - An oasis starts with just the ground, animals and fish that it's given, and is refused only if
   someone has no place of their own or a fish is stranded (oasis.stet).
 - The rivals are just those listed above (animals.stet), and the stars go as above (scores.stet).
-- Recording a result keeps the better of it and the old one. No other level gains, loses or changes
-  a result (scores.stet).
+- A result is recorded only for a game that has won that level, and is that game's weeks. The better
+  of it and the old one is kept. No other level gains, loses or changes a result (scores.stet).
 
 ## What's only tested
 

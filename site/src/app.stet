@@ -7,8 +7,13 @@ import ./game
 import ./help { Help }
 import ./herd { Herd }
 import ./hint
+import ./progress
 import ./scoreboard { LevelList, Tally, Victory }
 import ./sound
+
+// Nothing is saved but a result, which `Scores.record` takes only from a win, and the sound
+// setting.
+claim never uses Storage.set except [progress.record, sound.toggle]
 
 view Page() {
   <div class="page dark" on.keydown={commands.press(event)}>

@@ -59,7 +59,7 @@ pub fn dry(square: Square) {
   }
 
   @history.record(before)
-  if @is_won { progress.record(@level, @play.weeks()) }
+  if @is_won { progress.record(@level, @play) }
   tell(notices.about_move(before.oasis, square, @play))
   is_split = has_split(before.oasis.terrain, @play.oasis.terrain)
   sound.play(if @is_won { :won } else if is_split { :split } else { :dried })

@@ -1,7 +1,8 @@
 // What the browser remembers from one visit to the next.
 import storage
 import ./rules/levels { Level, levels }
-import ./rules/scores { Scores, Weeks, stars_for }
+import ./rules/play { Play }
+import ./rules/scores { Scores, stars_for }
 
 live saved = storage.slot("scores", Scores())
 
@@ -22,4 +23,4 @@ pub fn next_unwon(start: Int) -> Int? {
   none
 }
 
-pub fn record(level: Level, weeks: Weeks) { @saved.change(it => it.record(level.name, weeks)) }
+pub fn record(level: Level, play: Play) { @saved.change(it => it.record(level, play)) }

@@ -7,3 +7,10 @@ test "a week passes for each square that dries, and none for a refusal" {
   expect play.dry(at("C1")) == some(:not_water)
   expect play.weeks() == 1 and play.dried == [at("C1")]
 }
+
+// The game after the named squares have dried in turn.
+pub fn played(start: Oasis, names: Str) -> Play {
+  var play = Play(start)
+  for name in names.words() { expect play.dry(at(name)) is none }
+  play
+}

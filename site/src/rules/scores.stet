@@ -1,5 +1,9 @@
 // The player's best result at each level, and the stars that it earns.
 import json { Json }
+import ./levels { Level }
+import ./play { Play }
+import ./pools { is_at_peace, is_peaceful }
+import ./ways { is_way }
 
 pub type Weeks = Int where it >= 1
 
@@ -13,12 +17,27 @@ pub fn Scores.new() -> Scores {
   Scores {}
 }
 
-pub fn Scores.record(edit self, level: Str, weeks: Weeks) {
-  claim @best.get(level) == some(min(weeks, (old @best).get(level) else weeks))
-  claim every other: Text { other == level or @best.get(other) == (old @best).get(other) }
+// Keeps the weeks of a game that has won this level, unless there's a better result already.
+pub fn Scores.record(edit self, level: Level, play: Play) {
+  spec is_win = play.start == level.start and not play.dried.is_empty() and is_at_peace(play.oasis)
+  spec weeks = play.dried.size
+  claim if is_win {
+    @best.get(level.name) == some(min(weeks, (old @best).get(level.name) else weeks))
+  } else {
+    identical(self, old self)
+  }
 
-  if @best.get(level) is some(best) and best <= weeks { return }
-  @best[level] = weeks
+  claim every other: Text {
+    other == level.name or @best.get(other) == (old @best).get(other)
+  }
+
+  // Nobody is given a result that they haven't played for.
+  claim identical(self, old self)
+    or (is_way(level.start, play.dried) and @best.get(level.name) == some(weeks))
+
+  if play.start != level.start or play.weeks() == 0 or not is_peaceful(play.oasis) { return }
+  if @best.get(level.name) is some(best) and best <= play.weeks() { return }
+  @best[level.name] = play.weeks()
 }
 
 pub const most_stars = 3

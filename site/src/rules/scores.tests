@@ -1,9 +1,22 @@
+import ./levels { levels }
+import ./play { played }
+
 expect [3, 4, 5, 6, 40].map(weeks => stars_for(weeks, 3)) == [3, 2, 2, 1, 1]
 
 test "only a better result replaces the best" {
   var scores = Scores()
-  for weeks in [5, 3, 4] { scores.record("The Gorge", weeks) }
-  scores.record("The Island", 9)
-  expect scores.best.get("The Gorge") == some(3) and scores.best.get("The Island") == some(9)
-  expect scores.best.size == 2
+  for names in ["H2 I2 J3 J4 F4", "H2 I2 F4", "H2 I2 J3 F4"] {
+    scores.record(levels[0], played(levels[0].start, names))
+  }
+
+  scores.record(levels[1], played(levels[1].start, "D5 D4"))
+  expect scores.best.map((name, weeks) => "{name}: {weeks}")
+    == ["The Narrow Neck: 3", "A Turn of the Head: 2"]
+}
+
+test "there's no result for a game that isn't won, or for a win of another level" {
+  var scores = Scores()
+  scores.record(levels[0], played(levels[0].start, each("", "H2")))
+  scores.record(levels[1], played(levels[0].start, "F4"))
+  expect scores.best.is_empty()
 }
