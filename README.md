@@ -71,6 +71,9 @@ that return.
   lilies, just when someone drinks from its pool and no two rivals do (pools.stet).
 - A way that the solver finds can be played, brings peace and is a shortest one. When it finds none
   within so many weeks, there is none (solver.stet).
+- A hint's square can dry, and peace can then come in the weeks that it names. It can't come sooner,
+  unless the level's par is wrong. "No way within 4 weeks" is true, and the week to go back to is the
+  last that was on the level's own way (advice.stet).
 - An oasis starts with just the ground, animals and fish that it's given, and is refused only if
   someone has no place of their own or a fish is stranded (oasis.stet).
 - The rivals are just those listed above (animals.stet), and the stars go as above (scores.stet).

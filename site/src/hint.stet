@@ -1,9 +1,8 @@
 // Works out a hint, a little in each frame, and keeps it until the oasis changes.
 import ./game
 import ./notices { Notice }
-import ./rules/advice { Advice, foresight, last_week_on_the_way, on_the_way }
+import ./rules/advice { Advice, Inquiry, foresight, on_the_way }
 import ./rules/grid { Square, name_of }
-import ./rules/solver { Search }
 
 const positions_a_frame = 40
 
@@ -27,14 +26,10 @@ pub action ask() {
 
 fn search() -> Advice {
   game.tell(Notice { text: "Looking for a way…", tone: :hint })
-  var ahead = Search(game.play.oasis, foresight)
+  var inquiry = Inquiry(game.level, game.play)
   loop {
     _ = await Window.next_frame()
-    match ahead.run(positions_a_frame) {
-      :way(moves) => return :dry(moves[0], moves.size)
-      :no_way => return :go_back(last_week_on_the_way(game.level, game.play))
-      :unfinished => continue
-    }
+    if inquiry.run(positions_a_frame) is some(advice) { return advice }
   }
 }
 

@@ -50,3 +50,14 @@ test "a search is dropped if the player moves on" {
   wait(1m)
   expect notice(tab) == "Choose a square at the water's edge to dry."
 }
+
+test "a player who left the level's way at once is told to start over, and that helps" {
+  set_time_limit(2m)
+  tab = open_game()
+  go_to_level(tab, 12)
+  dry_in_turn(tab, "C2")
+  expect hint_from(tab)
+    == "There's no way to peace within 4 weeks from here. Start over, and ask again."
+  tab.click("Start over")
+  expect hint_from(tab) == "Dry G3. Peace is 6 weeks away."
+}

@@ -1,5 +1,7 @@
 import ./grid { at }
 import ./levels { levels }
+import ./model { Week }
+import ./terrain { is_edge, squares_where }
 
 // The way of Heavyweights is I7 G3 G4 H6.
 fn heavyweights() -> Level { levels[5] }
@@ -19,4 +21,52 @@ test "on the level's own way, the advice is its next move" {
 test "the week to go back to is the last that was on the way" {
   expect last_week_on_the_way(heavyweights(), played("D2 I7")) == 0
   expect last_week_on_the_way(heavyweights(), played("G3 I7 D2 E2")) == 2
+}
+
+fn advice_for(level: Level, play: Play) -> Advice {
+  if on_the_way(level, play) is some(advice) { return advice }
+  var inquiry = Inquiry(level, play)
+  loop {
+    if inquiry.run(7) is some(advice) { return advice }
+  }
+}
+
+// Follows the hints to the end, and has the model judge each one.
+fn expect_true_hints(level: Level, take start: Play) {
+  var play = start
+  if advice_for(level, play) is :go_back(week) {
+    expect Week.of(play.oasis).fewest_weeks(4) is none and week < play.weeks()
+    play = Play.after(level.start, play.dried[..week]) else panic("these weeks have been played")
+  }
+
+  :dry(_, weeks) = advice_for(level, play) else panic("going back didn't help")
+  expect Week.of(play.oasis).fewest_weeks(weeks) == some(weeks)
+  for left in reverse 1..=weeks {
+    :dry(square, promised) = advice_for(level, play) else panic("the hints gave out")
+    expect promised == left and play.dry(square) is none
+  }
+
+  expect Week.of(play.oasis).is_won()
+}
+
+test "wherever the player has strayed, the hints bring peace in just the weeks that they name" {
+  set_time_limit(2m)
+  level = levels[each(0..5)]
+  stride = each(3, 7, 11)
+  var play = Play(level.start)
+  for week in 0..each(0, 1, 4, 12) {
+    edges = squares_where(square => is_edge(play.oasis.terrain, square))
+    _ = play.dry(edges[(week + 1) * stride % edges.size])
+    if Week.of(play.oasis).is_won() { return }
+  }
+
+  expect_true_hints(level, play)
+}
+
+test "a hint sees a peace that's four weeks away, and not one that's five" {
+  expect advice_for(heavyweights(), played("D2")) is :dry(_, 4)
+
+  horseshoe = levels[8]
+  var inquiry = Inquiry(horseshoe, Play(horseshoe.start))
+  expect horseshoe.par() == 5 and inquiry.run(Int.max_value()) == some(:go_back(0))
 }

@@ -2,19 +2,27 @@
 import ./grid { Square, square_named }
 import ./maps { read_map }
 import ./oasis { Oasis }
+import ./play { Play }
+import ./pools { is_peaceful }
+import ./ways { is_way }
 
 // `way` is a shortest solution, so its length is the level's par.
-pub data Level { name: Text, advice: Text, start: Oasis, way: List<Square> }
+pub type Level {
+  pub readonly name: Text,
+  pub readonly advice: Text,
+  pub readonly start: Oasis,
+  pub readonly way: List<Square>,
+}
+  claim is_way(@start, @way)
 
 pub fn Level.par(self) -> Int { @way.size }
 
 fn level(name: Str, advice: Str, way: Str, map: Str) -> Level {
-  Level {
-    name,
-    advice,
-    start: read_map(map) else panic("the map of {name} is wrong"),
-    way: way.words().list().map(word => square_named(word) else panic("{word} isn't a square")),
-  }
+  start = read_map(map) else panic("the map of {name} is wrong")
+  moves = way.words().list().map(word => square_named(word) else panic("{word} isn't a square"))
+  end = Play.after(start, moves) else panic("the way of {name} is refused")
+  if moves.is_empty() or not is_peaceful(end.oasis) { panic("the way of {name} doesn't win") }
+  Level { name, advice, start, way: moves }
 }
 
 pub const levels: List<Level> = [

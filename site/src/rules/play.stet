@@ -1,7 +1,7 @@
 // One attempt at a level.
 import ./grid { Square }
 import ./oasis { Oasis, Refusal }
-import ./ways { leads_to }
+import ./ways { leads_through, leads_to }
 
 // `dried` has the square that was chosen in each week so far.
 pub type Play {
@@ -17,6 +17,31 @@ pub fn Play.new(oasis: Oasis) -> Play {
   claim result.start == oasis and result.oasis == oasis and result.dried.is_empty()
 
   Play { start: oasis, oasis, dried: [] }
+}
+
+// The game after these moves, or none if one of them is refused.
+pub fn Play.after(start: Oasis, moves: [Square]) -> Play? {
+  claim every end: Oasis {
+    leads_to(start, moves, end) == (result is some(play) and play.oasis == end)
+  }
+
+  claim if result is some(play) { play.start == start and play.dried == moves }
+
+  var play = Play(start)
+  for week, square in moves {
+    invariant play.start == start and play.dried == moves[..week]
+    invariant every end: Oasis { leads_to(start, moves[..week], end) == (play.oasis == end) }
+
+    prove every end: Oasis {
+      if leads_to(start, moves, end) { play.oasis.dry(square) is :dried(_) }
+    } by {
+      leads_through(start, moves, end, week + 1)
+    }
+
+    if play.dry(square) is not none { return none }
+  }
+
+  play
 }
 
 pub fn Play.weeks(self) -> Int { @dried.size }

@@ -29,3 +29,60 @@ pub spec fn can_win_within(oasis: Oasis, weeks: Int) -> Bool {
     dries_to(oasis, square, next) and (is_at_peace(next) or can_win_within(next, weeks - 1))
   }
 }
+
+// A run of moves can be cut in two at any week.
+pub proof fn leads_through(start: Oasis, moves: [Square], end: Oasis, week: Int) {
+  require leads_to(start, moves, end) and 0 <= week <= moves.size
+  claim any then: Oasis {
+    leads_to(start, moves[..week], then) and leads_to(then, moves[week..], end)
+  }
+
+  if week < moves.size {
+    spec earlier = moves[..moves.size - 1]
+    prove earlier[..week] == moves[..week]
+      and earlier[week..] == moves[week..][..moves.size - week - 1]
+    prove every before: Oasis {
+      if leads_to(start, earlier, before) {
+        any then: Oasis {
+          leads_to(start, moves[..week], then) and leads_to(then, earlier[week..], before)
+        }
+      }
+    } by {
+      leads_through(start, earlier, before, week)
+    }
+  } else {
+    prove leads_to(end, moves[week..], end)
+  }
+}
+
+// What can be won from a later week can be won from the start, by playing up to that week first.
+pub proof fn wins_by_way_of(start: Oasis, moves: [Square], end: Oasis, weeks: Int) {
+  require leads_to(start, moves, end)
+  claim if can_win_within(end, weeks)
+      or (weeks >= 0 and not moves.is_empty() and is_at_peace(end)) {
+    can_win_within(start, moves.size + weeks)
+  }
+
+  if moves.last() is some(last) {
+    spec earlier = moves[..moves.size - 1]
+    prove every before: Oasis {
+      if leads_to(start, earlier, before) and can_win_within(before, weeks + 1) {
+        can_win_within(start, moves.size + weeks)
+      }
+    } by {
+      wins_by_way_of(start, earlier, before, weeks + 1)
+    }
+  }
+}
+
+// So "can't be won within this many weeks" rules out every way that's that short.
+pub proof fn ways_can_win(start: Oasis, moves: [Square], weeks: Int) {
+  require is_way(start, moves) and moves.size <= weeks
+  claim can_win_within(start, weeks)
+
+  prove every end: Oasis {
+    if leads_to(start, moves, end) and is_at_peace(end) { can_win_within(start, weeks) }
+  } by {
+    wins_by_way_of(start, moves, end, weeks - moves.size)
+  }
+}
