@@ -55,8 +55,8 @@ that return.
 - A move that's played dries the chosen edge square and no other, and counts as one week. One that's
   refused changes nothing (oasis.stet, play.stet).
 - A move is refused only for a reason that's true: the square isn't water at an edge, that fish
-  would be stranded, or that animal would have no free place to walk to when its turn came
-  (oasis.stet).
+  would be stranded, or that animal would have no free place to walk to when its turn came. If
+  several are true, it's the first of those (oasis.stet).
 - In every week, each animal has a square of its own and faces water, and each fish is in water
   that's joined to deep water (oasis.stet).
 - The animals choose from the largest down, and none passes over a free place that's a shorter walk
@@ -74,6 +74,8 @@ that return.
 - A hint's square can dry, and peace can then come in the weeks that it names. It can't come sooner,
   unless the level's par is wrong. "No way within 4 weeks" is true, and the week to go back to is the
   last that was on the level's own way (advice.stet).
+- A square has a forecast just when it can dry (notices.stet). The picture plans its forecast from
+  what that move would do, and keeps no forecast or calm water from another week (scene.stet).
 - An oasis starts with just the ground, animals and fish that it's given, and is refused only if
   someone has no place of their own or a fish is stranded (oasis.stet).
 - The rivals are just those listed above (animals.stet), and the stars go as above (scores.stet).

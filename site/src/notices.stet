@@ -11,6 +11,12 @@ pub const invitation = Notice { text: "Choose a square at the water's edge to dr
 
 // There's nothing to say about bare land.
 pub fn about_square(oasis: Oasis, square: Square) -> Notice? {
+  claim if oasis.dry(square) returns outcome {
+    (result?.tone == some(:forecast)) == (outcome is :dried(_))
+      and (result?.tone == some(:refusal))
+        == (outcome is :refused(:strands_fish(_) | :leaves_thirsty(_)))
+  }
+
   if oasis.animal_at(square) is some(animal) { return Notice { text: about_animal(oasis, animal) } }
   match oasis.dry(square) {
     :dried(next) => Notice {

@@ -3,6 +3,7 @@ import browser
 import ../rules/animals { Animal }
 import ../rules/grid { Square }
 import ../rules/oasis { Oasis, Refusal }
+import ../rules/ways { dries_to }
 import ./brush { Pen, dot, fill, line, oval, placed, stroke }
 import ./figures { paint_face }
 import ./geometry { Point, center_of, heading_along, muzzle_of }
@@ -12,7 +13,17 @@ type Prospect = moves(Motion) | refused(Refusal)
 
 pub type Forecast { pub readonly square: Square, prospect: Prospect }
 
+// What's drawn is just what drying the square would do to this oasis.
+pub spec fn Forecast.is_true_of(self, oasis: Oasis) -> Bool {
+  match @prospect {
+    :moves(motion) => motion.before == oasis and dries_to(oasis, @square, motion.after)
+    :refused(refusal) => oasis.dry(@square) returns _ and oasis.dry(@square) == :refused(refusal)
+  }
+}
+
 pub fn Forecast.of(oasis: Oasis, square: Square) -> Forecast {
+  claim result.square == square and result.is_true_of(oasis)
+
   prospect: Prospect = match oasis.dry(square) {
     :dried(next) => :moves(Motion.between(oasis, next))
     :refused(refusal) => :refused(refusal)

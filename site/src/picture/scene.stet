@@ -3,6 +3,7 @@ import browser
 import vectors { vec2 }
 import ../rules/grid { Square }
 import ../rules/oasis { Oasis }
+import ../rules/pools { is_calm }
 import ./brush { Pen }
 import ./easel { Easel }
 import ./figures { paint_animal, paint_fish, paint_ripples }
@@ -25,13 +26,20 @@ pub type Scene {
   time: F64 = 0.0,
   began: F64 = -long_ago,
 }
+  // Nothing that's drawn is left over from another week.
+  claim if @forecast is some(forecast) { forecast.is_true_of(@motion.after) }
+  claim every square: Square { @mood.calm.has(square) == is_calm(@motion.after, square) }
 
 pub fn Scene.new(oasis: Oasis) -> Scene {
+  claim result.motion.after == oasis
+
   Scene { motion: Motion.between(oasis, oasis), last_mood: Mood.of(oasis), mood: Mood.of(oasis) }
 }
 
 // A still scene stops its clock, and shows each change as if it were over.
 pub fn Scene.follow(edit self, oasis: Oasis, now: F64, is_still: Bool = false) {
+  claim @motion.after == oasis
+
   if oasis != @motion.after {
     @motion = Motion.between(@motion.after, oasis)
     @last_mood = replace(edit @mood, Mood.of(oasis))
@@ -44,6 +52,8 @@ pub fn Scene.follow(edit self, oasis: Oasis, now: F64, is_still: Bool = false) {
 }
 
 pub fn Scene.aim_at(edit self, square: Square?) {
+  claim @forecast?.square == square and @motion.after == old @motion.after
+
   if square != @forecast?.square { @forecast = square.map(it => Forecast.of(@motion.after, it)) }
 }
 

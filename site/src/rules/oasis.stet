@@ -106,14 +106,18 @@ pub spec fn is_next_week(oasis: Oasis, square: Square, next: Oasis) -> Bool {
     and chose_in_turn(next.terrain, oasis.animals, next.animals)
 }
 
+// Where several reasons are true, it's the first of these.
 spec fn is_true_reason(oasis: Oasis, square: Square, refusal: Refusal) -> Bool {
   terrain = without_water_at(oasis.terrain, square)
   settled = settle(terrain, oasis.animals)
   match refusal {
     :not_water => not oasis.terrain[square].is_water
     :not_at_edge => oasis.terrain[square].is_water and not is_edge(oasis.terrain, square)
-    :strands_fish(start) => oasis.fish.has(start) and is_stranded(terrain, start)
-    :leaves_thirsty(animal) => oasis.animals.get(settled.size) == some(animal)
+    :strands_fish(start) =>
+      is_edge(oasis.terrain, square) and oasis.fish.has(start) and is_stranded(terrain, start)
+    :leaves_thirsty(animal) => is_edge(oasis.terrain, square)
+      and (every start in oasis.fish { not is_stranded(terrain, start) })
+      and oasis.animals.get(settled.size) == some(animal)
       and has_nowhere(terrain, animal, taken_squares(oasis.animals, settled))
   }
 }

@@ -193,7 +193,7 @@ fn is_calm_pool(oasis: Oasis, pool: [Square]) -> Bool {
   not drinkers.is_empty()
 }
 
-spec fn is_calm(oasis: Oasis, square: Square) -> Bool {
+pub spec fn is_calm(oasis: Oasis, square: Square) -> Bool {
   (any animal in oasis.animals { drinks_from(oasis.terrain, animal, square) })
     and every animal in oasis.animals {
       every other in oasis.animals {
