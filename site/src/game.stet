@@ -37,6 +37,9 @@ pub live notice = if @aim is some(square)
   @last_notice
 }
 
+// Undo never brings back a game of another level.
+tested claim @play.start == @level.start
+
 pub fn aim_at(square: Square?) {
   @aim = if @is_won { none } else { square }
 }
