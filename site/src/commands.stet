@@ -23,7 +23,8 @@ pub var is_help_open = false
 var listener = shortcuts.Listener()
 
 pub fn press(event: KeyEvent) {
-  // A held Enter would press each button that the focus moves to, and rush past a win.
+  // A held Enter mustn't press each button that the focus moves to, and rush past a win. Stet's
+  // pages drop those presses too, so this is a second guard.
   if event.repeat and event.key == "Enter" { event.prevent_default() }
   if @listener.press(event, all + customary) is some(command) { run(command) }
 }

@@ -1,4 +1,4 @@
-import test_tabs { css, role }
+import test_tabs { BrowserTab, css, role, wait }
 import ./helpers { dry_in_turn, notice, open_game, square }
 
 with test_tabs
@@ -36,4 +36,29 @@ test "the keyboard goes from a win straight to the next oasis's squares" {
   tab.press_in(square("F4"), "enter")
   tab.press("enter")
   expect tab.is_visible("A Turn of the Head") and tab.is_focused(square("F4"))
+}
+
+fn hold(tab: BrowserTab, key: Str, repeats: Int) {
+  tab.key_down(key)
+  for _ in 0..repeats {
+    wait(300ms)
+    tab.key_repeat(key)
+  }
+
+  tab.key_up(key)
+}
+
+test "a held arrow goes on moving, but a held Enter presses only once" {
+  tab = open_game()
+  tab.focus(square("C4"))
+  hold(tab, "right", 2)
+  hold(tab, "enter", 4)
+  expect tab.is_visible("The Narrow Neck") and notice(tab) == "Peace in 1 week"
+
+  // A new press moves on, and holding it doesn't dry the square that the focus lands on.
+  hold(tab, "enter", 4)
+  expect tab.is_visible("A Turn of the Head") and tab.is_focused(square("F4"))
+  expect tab.texts(css(".tally dd"))[0] == "0"
+  tab.press("enter")
+  expect tab.texts(css(".tally dd"))[0] == "1"
 }
