@@ -54,6 +54,7 @@ that return.
 
 - A move that's played dries the chosen edge square and no other, and counts as one week. One that's
   refused changes nothing (oasis.stet, play.stet).
+- Every move is either played or refused. None can panic or run forever (oasis.stet).
 - A move is refused only for a reason that's true: the square isn't water at an edge, that fish
   would be stranded, or that animal would have no free place to walk to when its turn came. If
   several are true, it's the first of those (oasis.stet).

@@ -11,11 +11,9 @@ pub const invitation = Notice { text: "Choose a square at the water's edge to dr
 
 // There's nothing to say about bare land.
 pub fn about_square(oasis: Oasis, square: Square) -> Notice? {
-  claim if oasis.dry(square) returns outcome {
-    (result?.tone == some(:forecast)) == (outcome is :dried(_))
-      and (result?.tone == some(:refusal))
-        == (outcome is :refused(:strands_fish(_) | :leaves_thirsty(_)))
-  }
+  claim (result?.tone == some(:forecast)) == (oasis.dry(square) is :dried(_))
+  claim (result?.tone == some(:refusal))
+    == (oasis.dry(square) is :refused(:strands_fish(_) | :leaves_thirsty(_)))
 
   if oasis.animal_at(square) is some(animal) { return Notice { text: about_animal(oasis, animal) } }
   match oasis.dry(square) {

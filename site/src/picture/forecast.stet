@@ -17,7 +17,7 @@ pub type Forecast { pub readonly square: Square, prospect: Prospect }
 pub spec fn Forecast.is_true_of(self, oasis: Oasis) -> Bool {
   match @prospect {
     :moves(motion) => motion.before == oasis and dries_to(oasis, @square, motion.after)
-    :refused(refusal) => oasis.dry(@square) returns _ and oasis.dry(@square) == :refused(refusal)
+    :refused(refusal) => oasis.dry(@square) == :refused(refusal)
   }
 }
 

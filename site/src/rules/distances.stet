@@ -20,6 +20,7 @@ pub spec fn is_measured(journey: Journey, distances: Distances) -> Bool {
 
 pub fn measure(journey: Journey) -> Distances {
   claim is_measured(journey, result)
+  claim terminates
 
   var distances: Distances = [none; square_count]
   for index, start in journey.starts {
@@ -35,6 +36,9 @@ pub fn measure(journey: Journey) -> Distances {
   while not front.is_empty() {
     invariant steps >= 0 and is_right_as_far_as(journey, distances, steps)
     invariant every square: Square { front.has(square) == (distances[square] == some(steps)) }
+    invariant steps + distances.count(it => it is none)
+      <= square_count + if front.is_empty() { 1 } else { 0 }
+    decreases square_count - steps
 
     steps += 1
     front = spread(journey, front, steps, edit distances)
@@ -68,8 +72,12 @@ fn spread(
     distances[square] == if result.has(square) { some(steps) } else { (old distances)[square] }
   }
 
+  claim result.size + distances.count(it => it is none) == (old distances).count(it => it is none)
+
   var reached = List<Square>()
   for index, from in front {
+    invariant reached.size + distances.count(it => it is none)
+      == (old distances).count(it => it is none)
     invariant every square: Square {
       reached.has(square) == is_new(journey, front[..index], old distances, square)
         and distances[square]

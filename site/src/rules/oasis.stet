@@ -67,6 +67,8 @@ pub type Outcome = dried(Oasis) | refused(Refusal)
 
 // What would come of drying a square. The animals and the fish keep their order in their lists.
 pub fn Oasis.dry(self, square: Square) -> Outcome {
+  claim never panics
+  claim terminates
   claim match result {
     :dried(next) => is_next_week(self, square, next)
     :refused(refusal) => is_true_reason(self, square, refusal)

@@ -6,7 +6,7 @@ import ./pools { is_at_peace }
 
 // The move isn't refused, and this is what comes of it.
 pub spec fn dries_to(oasis: Oasis, square: Square, next: Oasis) -> Bool {
-  oasis.dry(square) returns _ and oasis.dry(square) == :dried(next)
+  oasis.dry(square) == :dried(next)
 }
 
 // The moves can be played in turn from `start`, and `end` is what comes of them.
