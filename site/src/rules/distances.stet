@@ -36,12 +36,13 @@ pub fn measure(journey: Journey) -> Distances {
   while not front.is_empty() {
     invariant steps >= 0 and is_right_as_far_as(journey, distances, steps)
     invariant every square: Square { front.has(square) == (distances[square] == some(steps)) }
-    invariant steps + distances.count(it => it is none)
-      <= square_count + if front.is_empty() { 1 } else { 0 }
+    invariant steps + unreached(distances) <= square_count + if front.is_empty() { 1 } else { 0 }
     decreases square_count - steps
 
+    spec (last_front, before) = (front, distances)
     steps += 1
     front = spread(journey, front, steps, edit distances)
+    proof one_step_further(journey, last_front, before, distances, steps)
   }
 
   prove every square: Square, limit: Int {
@@ -72,29 +73,54 @@ fn spread(
     distances[square] == if result.has(square) { some(steps) } else { (old distances)[square] }
   }
 
-  claim result.size + distances.count(it => it is none) == (old distances).count(it => it is none)
+  claim result.size + unreached(distances) == unreached(old distances)
 
   var reached = List<Square>()
   for index, from in front {
-    invariant reached.size + distances.count(it => it is none)
-      == (old distances).count(it => it is none)
+    invariant reached.size + unreached(distances) == unreached(old distances)
     invariant every square: Square {
       reached.has(square) == is_new(journey, front[..index], old distances, square)
         and distances[square]
           == if reached.has(square) { some(steps) } else { (old distances)[square] }
     }
 
-    for direction in Direction.all {
-      next = next_to(from, direction) else continue
-      if distances[next] is none and journey.travel.can_enter(journey.terrain[next]) {
-        distances[next] = steps
-        reached.push(next)
-      }
-    }
+    spread_from(journey, from, steps, edit distances, edit reached)
   }
 
   reached
 }
+
+fn spread_from(
+  journey: Journey,
+  from: Square,
+  steps: Int,
+  edit distances: Distances,
+  edit reached: List<Square>,
+) {
+  claim every square: Square {
+    if (old distances)[square] is none
+        and journey.travel.can_enter(journey.terrain[square])
+        and shares_edge(from, square) {
+      reached.has(square) and distances[square] == some(steps)
+    } else {
+      reached.has(square) == (old reached).has(square)
+        and distances[square] == (old distances)[square]
+    }
+  }
+
+  claim reached.size + unreached(distances) == old reached.size + unreached(old distances)
+
+  for direction in Direction.all {
+    next = next_to(from, direction) else continue
+    if distances[next] is none and journey.travel.can_enter(journey.terrain[next]) {
+      distances[next] = steps
+      reached.push(next)
+    }
+  }
+}
+
+// Each step lowers this, which is why the search ends.
+spec fn unreached(distances: Distances) -> Int { distances.count(distance => distance is none) }
 
 spec fn is_new(journey: Journey, front: [Square], distances: Distances, square: Square) -> Bool {
   distances[square] is none
@@ -108,6 +134,36 @@ spec fn is_right_as_far_as(journey: Journey, distances: Distances, steps: Int) -
       and (if limit <= steps {
         is_within(distances[square], limit) == journey.reaches(square, limit)
       })
+  }
+}
+
+proof fn one_step_further(
+  journey: Journey,
+  front: [Square],
+  before: Distances,
+  after: Distances,
+  steps: Int,
+) {
+  require steps > 0 and is_right_as_far_as(journey, before, steps - 1)
+  require every square: Square { front.has(square) == (before[square] == some(steps - 1)) }
+  require every square: Square {
+    after[square]
+      == if is_new(journey, front, before, square) { some(steps) } else { before[square] }
+  }
+
+  require steps <= Int.max_value()
+  claim is_right_as_far_as(journey, after, steps)
+
+  prove every square: Square {
+    journey.reaches(square, steps - 1) == (before[square] is not none)
+  }
+
+  prove every square: Square {
+    journey.reaches(square, steps - 2) == is_within(before[square], steps - 2)
+  }
+
+  prove every square: Square {
+    if before[square] is not none { journey.reaches(square, steps) }
   }
 }
 
