@@ -26,7 +26,6 @@ pub fn on_the_way(level: Level, play: Play) -> Advice? {
   square = try level.way.get(week)
   model = try Play.after(level.start, level.way[..week])
   if model.oasis != play.oasis { return none }
-  prove level.way[week..][0] == square
   prove every end: Oasis {
     if leads_to(level.start, level.way, end) { leads_to(play.oasis, level.way[week..], end) }
   } by {
@@ -70,8 +69,6 @@ fn last_week_on_the_way(level: Level, play: Play) -> Int {
   claim is_last_on_the_way(level, play, result)
 
   for week in reverse 1..play.weeks() + 1 {
-    invariant every later in week..=play.dried.size { not was_on_the_way(level, play, later) }
-
     then = Play.after(play.start, play.dried[..week]) else panic("these weeks have been played")
     if on_the_way(level, then) is not none { return week }
   }

@@ -23,18 +23,14 @@ pub fn measure(journey: Journey) -> Distances {
   claim terminates
 
   var distances: Distances = [none; square_count]
-  for index, start in journey.starts {
-    invariant every square: Square {
-      distances[square] == if journey.starts[..index].has(square) { some(0) } else { none }
-    }
+  for start in journey.starts { distances[start] = 0 }
 
-    distances[start] = 0
-  }
-
-  // The front holds the squares that are exactly `steps` away.
   var front = journey.starts, steps = 0
   while not front.is_empty() {
+    // Every distance up to `steps` is right.
     invariant steps >= 0 and is_right_as_far_as(journey, distances, steps)
+
+    // The front holds the squares that are exactly `steps` away.
     invariant every square: Square { front.has(square) == (distances[square] == some(steps)) }
     invariant steps + unreached(distances) <= square_count + if front.is_empty() { 1 } else { 0 }
     decreases square_count - steps
@@ -76,13 +72,8 @@ fn spread(
   claim result.size + unreached(distances) == unreached(old distances)
 
   var reached = List<Square>()
-  for index, from in front {
+  for from in front {
     invariant reached.size + unreached(distances) == unreached(old distances)
-    invariant every square: Square {
-      reached.has(square) == is_new(journey, front[..index], old distances, square)
-        and distances[square]
-          == if reached.has(square) { some(steps) } else { (old distances)[square] }
-    }
 
     spread_from(journey, from, steps, edit distances, edit reached)
   }
@@ -156,14 +147,6 @@ proof fn one_step_further(
 
   prove every square: Square {
     journey.reaches(square, steps - 1) == (before[square] is not none)
-  }
-
-  prove every square: Square {
-    journey.reaches(square, steps - 2) == is_within(before[square], steps - 2)
-  }
-
-  prove every square: Square {
-    if before[square] is not none { journey.reaches(square, steps) }
   }
 }
 

@@ -29,7 +29,6 @@ pub fn Play.after(start: Oasis, moves: [Square]) -> Play? {
 
   var play = Play(start)
   for week, square in moves {
-    invariant play.start == start and play.dried == moves[..week]
     invariant every end: Oasis { leads_to(start, moves[..week], end) == (play.oasis == end) }
 
     prove every end: Oasis {

@@ -26,7 +26,6 @@ pub fn pool_at(terrain: Terrain, water: Square) -> List<Square> {
   claim if terrain[water].is_water { result.has(water) and is_pool(terrain, result) }
 
   distances = measure(swim_from(terrain, water))
-  prove swim_from(terrain, water).reaches(water, 0)
   prove every a: Square, b: Square {
     if are_joined(terrain, water, a) {
       terrain[a].is_water and are_joined(terrain, water, b) == are_joined(terrain, a, b)
@@ -150,10 +149,6 @@ pub fn calm_water(oasis: Oasis) -> List<Square> {
 
   var calm = List<Square>()
   pools = all_pools(oasis.terrain)
-  prove every square: Square {
-    if is_calm(oasis, square) { pools.any(pool => pool.has(square)) }
-  }
-
   for index, pool in pools {
     invariant every square: Square {
       calm.has(square) == (is_calm(oasis, square) and pools[..index].any(it => it.has(square)))

@@ -48,8 +48,6 @@ pub fn Search.run(edit self, count: Int) -> Finding {
   claim is_true_of(@start, @max_weeks, result)
 
   for _ in 0..count {
-    invariant @start == old @start and @max_weeks == old @max_weeks
-
     finding = @advance()
     if finding != :unfinished { return finding }
   }
@@ -70,7 +68,6 @@ fn Search.advance(edit self) -> Finding {
     invariant @start == old @start and @max_weeks == old @max_weeks
     invariant @waiting.items().first() == some(line)
     invariant is_in_order(@start, @max_weeks, @waiting.items())
-    invariant every oasis, earlier in old @seen { @seen.get(oasis) == some(earlier) }
     invariant misses_nothing(@seen, @max_weeks, @waiting.items())
     invariant every tried in 0..square { is_tried(@seen, @max_weeks, line.oasis, week - 1, tried) }
 

@@ -39,8 +39,6 @@ pub proof fn leads_through(start: Oasis, moves: [Square], end: Oasis, week: Int)
 
   if week < moves.size {
     spec earlier = moves[..moves.size - 1]
-    prove earlier[..week] == moves[..week]
-      and earlier[week..] == moves[week..][..moves.size - week - 1]
     prove every before: Oasis {
       if leads_to(start, earlier, before) {
         any then: Oasis {
@@ -50,8 +48,6 @@ pub proof fn leads_through(start: Oasis, moves: [Square], end: Oasis, week: Int)
     } by {
       leads_through(start, earlier, before, week)
     }
-  } else {
-    prove leads_to(end, moves[week..], end)
   }
 }
 

@@ -64,10 +64,7 @@ proof fn spreads_or_stops(journey: Journey, steps: Int) {
   claim has_stopped(journey, steps) or count_reached(journey, steps, square_count) > steps
 
   count_grows(journey, steps, square_count)
-  if steps > 0 {
-    spreads_or_stops(journey, steps - 1)
-    if has_stopped(journey, steps - 1) { stays_stopped(journey, steps - 1, steps) }
-  }
+  if steps > 0 { spreads_or_stops(journey, steps - 1) }
 }
 
 proof fn stays_stopped(journey: Journey, steps: Int, more_steps: Int) {
@@ -107,7 +104,6 @@ proof fn swims_back(terrain: Terrain, a: Square, b: Square, steps: Int) {
     }
   } by {
     swims_back(terrain, a, before, steps - 1)
-    prove swim_from(terrain, b).reaches(b, 0)
     swims_on(terrain, b, before, a, 1, steps - 1)
   }
 }
@@ -119,8 +115,6 @@ proof fn joined_alike(terrain: Terrain, a: Square, b: Square, c: Square) {
 
   needs_few_steps(swim_from(terrain, a), b)
   swims_back(terrain, a, b, square_count)
-  needs_few_steps(swim_from(terrain, a), c)
-  needs_few_steps(swim_from(terrain, b), c)
   if are_joined(terrain, b, c) { swims_on(terrain, a, b, c, square_count, square_count) }
   if are_joined(terrain, a, c) { swims_on(terrain, b, a, c, square_count, square_count) }
 }
