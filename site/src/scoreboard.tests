@@ -34,6 +34,21 @@ test "a later visit keeps the stars, and opens the first oasis that's still to w
   expect tab.is_visible("Oasis 1, The Narrow Neck, 2 stars")
 }
 
+// Results are saved under the levels' names, so renaming a level would lose its players' stars.
+test "the results that players have saved already still count, for every level" {
+  tab = open_game()
+  tab.store(
+    :local,
+    "scores",
+    `{"best":{"The Narrow Neck":1,"A Turn of the Head":3,"Make Way":5,`
+      + `"Slow Swimmers":3,"Split Rock":5,"Heavyweights":7,"The Island":4,"Three's a Crowd":6,`
+      + `"The Horseshoe":8,"The Loop":5,"The Gorge":8,"The Last Water Hole":9}}`,
+  )
+  tab.reload()
+  stars = List.filled_by(12, index => tab.count(css("nav button:nth-child({index + 1}) .earned")))
+  expect stars == [3, 2, 1, 3, 2, 1, 3, 2, 1, 3, 2, 1]
+}
+
 test "two tabs don't lose each other's results" {
   (first, second) = (open_game(), open_game())
   go_to_level(second, 2)
