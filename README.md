@@ -49,12 +49,16 @@ keeps your best results, but not a game that's half played.
 
 ## What's proved
 
-These hold for every oasis and every move. The claims are in site/src/rules, and are about calls
-that return.
+These hold for every oasis and every move. A move is proved never to panic or run forever. The other
+claims are about calls that return.
 
+**The rules**
+
+- An oasis starts with just the ground, animals and fish that it's given, and animals of one size
+  keep their order. It's refused only if an animal has no place of its own to drink, or a fish has no
+  way to deep water (oasis.stet).
 - A move that's played dries the chosen edge square and no other, and counts as one week. One that's
   refused changes nothing (oasis.stet, play.stet).
-- Every move is either played or refused. None can panic or run forever (oasis.stet).
 - A move is refused only for a reason that's true: the square isn't water at an edge, that fish
   would be stranded, or that animal would have no free place to walk to when its turn came. If
   several are true, it's the first of those (oasis.stet).
@@ -65,31 +69,53 @@ that return.
   larger animal took its square (oasis.stet).
 - A fish in deep water stays there, and any other moves to a square beside it that's nearest to deep
   water, with ties settled as above (fish.stet).
-- Two squares are in one pool just when water joins them through shared edges, and an oasis is at
-  peace just when no two rivals drink from one pool (distances.stet, pools.stet).
-- Each square of water is in exactly one pool. A pool has split just when two squares that were in
-  one are in two, and is gone just when none of its water is left. Water is calm, which brings
-  lilies, just when someone drinks from its pool and no two rivals do (pools.stet).
-- A way that the solver finds can be played, brings peace and is a shortest one. When it finds none
-  within so many weeks, there is none (solver.stet).
+- Two squares are in one pool just when water joins them through shared edges, and each square of
+  water is in exactly one pool. A pool has split just when two squares that were in one are in two,
+  and is gone just when none of its water is left (distances.stet, pools.stet).
+- The rivals are just those listed above (animals.stet). An oasis is at peace just when no two rivals
+  drink from one pool. Water is calm just when someone drinks from its pool, and no two rivals do
+  (pools.stet).
+
+The claims take from the code which ground is land or water, and what each species weighs. The model
+below checks the ground and the order of the weights.
+
+**Hints, forecasts and results**
+
+- A way that the solver finds can be played, brings peace and is a shortest one. When it says that
+  there's none within so many weeks, there is none (solver.stet). That it gets to an answer is only
+  tested.
 - A hint's square can dry, and peace can then come in the weeks that it names. It can't come sooner,
   unless the level's par is wrong. "No way within 4 weeks" is true, and the week to go back to is the
   last that was on the level's own way (advice.stet).
 - A square has a forecast just when it can dry (notices.stet). The picture plans its forecast from
-  what that move would do, and keeps no forecast or calm water from another week (scene.stet).
-- An oasis starts with just the ground, animals and fish that it's given, and is refused only if
-  someone has no place of their own or a fish is stranded (oasis.stet).
-- The rivals are just those listed above (animals.stet), and the stars go as above (scores.stet).
+  what that move would do, and keeps no forecast or calm water from another week (scene.stet). The
+  words, and the arrows and lilies that are drawn, are only tested.
+- A game's oasis is always just what its moves lead to, so Undo and Redo can't bring back part of a
+  week (play.stet). That they bring back the right week is only tested.
 - A result is recorded only for a game that has won that level, and is that game's weeks. The better
-  of it and the old one is kept. No other level gains, loses or changes a result (scores.stet).
+  of it and the old one is kept. No other level gains, loses or changes a result, and a result earns
+  its stars as above (scores.stet). The page saves only in `progress.record` and the sound button
+  (app.stet). That it records each win and stores the answer is only tested.
+
+## What's checked as it runs
+
+- When the page is built, each level's map has to be a fit oasis, and its way has to win.
+- Saved results are ignored unless they can be read and each is at least one week. One that was
+  written by hand is otherwise believed.
 
 ## What's only tested
 
-- That each par is the fewest weeks possible. A test plays each level's solution, and searches every
-  shorter game with the proved solver. Another finds the same pars with a plain model of the rules,
-  which shares no code with the game and is compared with it on random oases (model.tests).
-- Everything on the page: the picture, the sentences, forecasts, undo, hints, touch, keys and saving.
-  The tests read back the words and sample the canvas's pixels.
+- That each par is the fewest weeks possible. One test searches every shorter game with the proved
+  solver, and another with the model.
+- That the claims mean what the rules above say. rules/model.tests has the rules over again, with
+  none of the game's logic. The game, the solver and the sentences are compared with it on random
+  oases, and it judges hints that are followed to the end.
+- Reading a map, and the names of squares.
+- The rest of the page: the picture, the sentences, touch, keys, and that the right game is passed to
+  the proved code. The tests read back the words and sample the canvas's pixels. session.tests plays
+  at random, with Undo, Redo and reloads, and checks every square and what's saved after each step.
+- That a held Enter presses only once. Both the page and Stet guard against that, so the test passes
+  without the page's own guard.
 
 Nothing checks how the sounds sound.
 
@@ -98,6 +124,7 @@ Nothing checks how the sounds sound.
 | In site/src | |
 |-|-|
 | rules/ | The game, with no vars or views. Start at oasis.stet. The maps are in levels.stet. |
+| rules/proofs/ | The lemmas about pools and the solver. |
 | picture/ | The canvas. Start at scene.stet. There are no image files. |
 | game.stet, hint.stet, progress.stet | The state, and what's saved. |
 | words.stet, notices.stet | The sentences under the board. |
