@@ -18,14 +18,24 @@ async function letPaint() {
   for (let frame = 0; frame < 3; frame++) await new Promise(requestAnimationFrame);
 }
 
+function describe({ canvas }) {
+  return `${canvas.isConnected ? "canvas" : "layer"} of ${canvas.width} by ${canvas.height}`;
+}
+
 async function check() {
   while (!document.querySelector(".board canvas")) await letPaint();
   await letPaint();
-  const board = document.querySelector(".board canvas");
-  const before = board.toDataURL();
-  pens.forEach(wipe);
-  await letPaint();
-  return board.toDataURL() === before ? "passed" : "The board wasn't painted again.";
+  const before = new Map([...pens].map(pen => [pen, pen.canvas.toDataURL()]));
+
+  // Each canvas that the page has made is wiped alone, whether or not it shows, and then all are.
+  for (const wiped of [...[...pens].map(pen => [pen]), [...pens]]) {
+    wiped.forEach(wipe);
+    await letPaint();
+    const wrong = [...pens].filter(pen => pen.canvas.toDataURL() !== before.get(pen));
+    if (wrong.length > 0) return `These weren't painted again: ${wrong.map(describe).join(", ")}`;
+  }
+
+  return "passed";
 }
 
 check().catch(String).then(report => (location.href = `/report?${encodeURIComponent(report)}`));
