@@ -2,7 +2,7 @@
 import browser
 import icons { Icon }
 import ./game
-import ./picture/figures { paint_portrait }
+import ./picture/figures { show_portrait }
 import ./rules/animals { Species, feuds }
 import ./rules/pools { are_quarreling }
 
@@ -53,6 +53,6 @@ view Portrait(species: Species) {
     width="120"
     height="120"
     aria-hidden="true"
-    on.mount={paint_portrait(element, species)}
+    on.mount={show_portrait(element, species)}
   ></canvas>
 }

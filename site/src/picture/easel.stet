@@ -10,11 +10,17 @@ import ./land { paint_land }
 pub type Easel { screen: Pen, land: Pen, backdrop: Pen, painted: Backdrop? = none }
 
 pub fn Easel.on(canvas: HTMLCanvasElement) -> Easel? {
-  Easel { screen: try canvas.get_context("2d"), land: try new_layer(), backdrop: try new_layer() }
+  Easel { screen: try pen_for(canvas), land: try new_layer(), backdrop: try new_layer() }
 }
 
 fn new_layer() -> Pen? {
-  canvas = try document.create_element("canvas").as<HTMLCanvasElement>()
+  pen_for(try document.create_element("canvas").as<HTMLCanvasElement>())
+}
+
+fn pen_for(canvas: HTMLCanvasElement) -> Pen? {
+  // A browser that has lost its GPU wipes the canvas and resets its pen. Then it has to be fitted
+  // and painted afresh, which `fit_screen` does for a canvas of the wrong size.
+  canvas.on_contextrestored(_ => canvas.width = 0)
   canvas.get_context("2d")
 }
 
@@ -35,9 +41,10 @@ pub fn Easel.begin_frame(edit self, backdrop: Backdrop) -> Pen {
 fn Easel.fit_screen(edit self) {
   wanted = F64(@screen.canvas.client_width) * min(window.device_pixel_ratio, 3.0)
   across = wanted.round().to_int_clamped(100, 2400)
-  if across == @screen.canvas.width and @painted is not none { return }
+  pens = [@screen, @land, @backdrop]
+  if pens.all(pen => pen.canvas.width == across) and @painted is not none { return }
   down = (F64(across) * height / width).round().to_int_clamped()
-  for pen in [@screen, @land, @backdrop] {
+  for pen in pens {
     pen.canvas.width = across
     pen.canvas.height = down
     pen.scale(F64(across) / width, F64(down) / height)

@@ -80,7 +80,13 @@ pub fn paint_face(pen: Pen, species: Species, size: F64) {
   paint_head(pen, species)
 }
 
-pub fn paint_portrait(canvas: HTMLCanvasElement, species: Species) {
+// A browser that has lost its GPU wipes the canvas, and then it's painted again.
+pub fn show_portrait(canvas: HTMLCanvasElement, species: Species) {
+  paint_portrait(canvas, species)
+  canvas.on_contextrestored(_ => paint_portrait(canvas, species))
+}
+
+fn paint_portrait(canvas: HTMLCanvasElement, species: Species) {
   pen = canvas.get_context("2d") else return
   size = F64(canvas.width)
   placed(pen, vec2(size, size) / 2.0, 0.0, () => paint_face(pen, species, size))
