@@ -1,3 +1,4 @@
+import json
 import test_tabs { BrowserTab, css, role }
 import ./helpers { color_in, dry_in_turn, go_to_level, let_settle, notice, open_game, square }
 import ./rules/grid { name_of }
@@ -81,6 +82,32 @@ test "the last oasis leads back to one that was skipped" {
   dry_in_turn(tab, "G3 E5 H4 F4 F6 I4")
   tab.click("Next oasis")
   expect title(tab) == ["The Narrow Neck"]
+}
+
+// Opens the game for a player who has matched the par of every level but these.
+fn open_having_skipped(numbers: [Int]) -> BrowserTab {
+  var best = Map<Text, Int>()
+  for index, level in levels {
+    if not numbers.has(index + 1) { best[level.name] = level.par() }
+  }
+
+  tab = open_game()
+  tab.store(:local, "scores", "\{\"best\":{json.encode(best)}}")
+  tab
+}
+
+fn win(tab: BrowserTab, number: Int) {
+  go_to_level(tab, number)
+  dry_in_turn(tab, levels[number - 1].way.map(name_of).join(" "))
+}
+
+test "a player who goes back to an oasis that was skipped still sees the rains" {
+  tab = open_having_skipped([3, 12])
+  win(tab, 12)
+  tab.click("Next oasis")
+  dry_in_turn(tab, "C2 E4")
+  expect tab.texts(css(".verdict p"))
+    == ["It can't be done in fewer. The rains have come, and you have 36 of 36 stars."]
 }
 
 test "the whole summer can be played to the end" {
