@@ -110,6 +110,17 @@ test "a player who goes back to an oasis that was skipped still sees the rains" 
     == ["It can't be done in fewer. The rains have come, and you have 36 of 36 stars."]
 }
 
+test "the rains come with the win that leaves no oasis to win, whichever that is" {
+  set_time_limit(2m)
+  last = each(1..=12)
+  last_but_one = last % 12 + 1
+  tab = open_having_skipped([last, last_but_one])
+  for number in [last_but_one, last] {
+    win(tab, number)
+    expect tab.has_text(css(".verdict p"), "The rains have come") == (number == last)
+  }
+}
+
 test "the whole summer can be played to the end" {
   set_time_limit(2m)
   tab = open_game()
