@@ -28,7 +28,8 @@ pub live next_level = if @level_index + 1 < levels.size {
   progress.next_unwon(0)
 }
 
-pub live is_summer_over = @is_won and @next_level is none
+// The oases can be won in any order.
+pub live is_summer_over = @is_won and progress.next_unwon(0) is none
 
 pub live notice = if @aim is some(square)
     and notices.about_square(@play.oasis, square) is some(about) {
