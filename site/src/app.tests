@@ -55,6 +55,13 @@ test "a double click plays one week" {
   expect notice(tab) == "Week 1: C3 dries and fish swim toward the deep."
 }
 
+test "a double click still reports its week when an animal steps onto that square" {
+  tab = open_game()
+  go_to_level(tab, 12)
+  tab.double_click(square("J4"))
+  expect notice(tab) == "Week 1: J4 dries, the lion steps to J4 and fish swim toward the deep."
+}
+
 test "Undo and Redo go through the weeks, and Undo takes back starting over" {
   tab = open_game()
   dry_in_turn(tab, "C3 D6")
