@@ -2,6 +2,12 @@ import test_tabs { BrowserTab, TestColor, css, wait }
 import ./helpers {
   color_in, dry_in_turn, go_to_level, is_watery, let_settle, notice, open_game, square,
 }
+import ./notices { about_move }
+import ./rules/grid { name_of }
+import ./rules/levels { levels }
+import ./rules/play { Play }
+import ./rules/pools { is_peaceful }
+import ./rules/terrain { squares_where }
 
 with test_tabs
 
@@ -60,6 +66,22 @@ test "a double click still reports its week when an animal steps onto that squar
   go_to_level(tab, 12)
   tab.double_click(square("J4"))
   expect notice(tab) == "Week 1: J4 dries, the lion steps to J4 and fish swim toward the deep."
+}
+
+test "all through a long game, a double click plays one week and leaves its report showing" {
+  set_time_limit(3m)
+  tab = open_game()
+  var play = Play(levels[0].start)
+  loop {
+    before = play.oasis
+    choices = squares_where(it => before.dry(it) is :dried(next) and not is_peaceful(next))
+    choice = choices.first() else break
+    expect play.dry(choice) is none
+    tab.double_click(square(name_of(choice)))
+    expect notice(tab) == about_move(before, choice, play).text
+  }
+
+  expect play.weeks() > 20
 }
 
 test "Undo and Redo go through the weeks, and Undo takes back starting over" {
