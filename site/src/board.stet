@@ -22,9 +22,15 @@ fn press(square: Square, event: PointerEvent) {
 }
 
 fn choose(square: Square) {
-  is_only_looking = @is_first_tap or game.play.oasis.animal_at(square) is not none
-  @is_first_tap = false
-  if is_only_looking { game.aim_at(square) } else { game.dry(square) }
+  if @is_first_tap {
+    @is_first_tap = false
+    game.aim_at(square)
+    return
+  }
+
+  // The second half of a double click shouldn't talk over the first.
+  if game.play.dried.last() == some(square) { return }
+  if game.play.oasis.animal_at(square) is none { game.dry(square) } else { game.aim_at(square) }
 }
 
 fn hover(square: Square?, event: PointerEvent) {

@@ -1,5 +1,7 @@
 import test_tabs { BrowserTab, css, open_blank_tab }
-import ./helpers { color_in, dry_in_turn, is_watery, let_settle, notice, open_game, square }
+import ./helpers {
+  color_in, dry_in_turn, go_to_level, is_watery, let_settle, notice, open_game, square,
+}
 
 with test_tabs
 
@@ -69,6 +71,13 @@ test "a finger has to tap the same square twice running" {
   tab.tap(square("D6"))
   expect notice(tab).starts_with("Week 1: D6 dries")
   expect not tab.overflows_horizontally(css("html"))
+}
+
+test "a finger can look at an animal that has stepped onto the square that it dried" {
+  tab = open_on_phone()
+  go_to_level(tab, 12)
+  for _ in 0..3 { tab.tap(square("J4")) }
+  expect notice(tab).starts_with("The lion at J4 quarrels with")
 }
 
 test "a touch that's interrupted dries nothing, and leaves the keyboard working" {

@@ -52,8 +52,7 @@ pub fn tell(take news: Notice) {
 }
 
 pub fn dry(square: Square) {
-  // The second half of a double click shouldn't talk over the first.
-  if @is_won or @play.dried.last() == some(square) { return }
+  if @is_won { return }
   before = @play
   if @play.dry(square) is some(refusal) {
     tell(notices.about_refusal(before.oasis, square, refusal))
