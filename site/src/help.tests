@@ -38,6 +38,14 @@ test "the keyboard goes from a win straight to the next oasis's squares" {
   expect tab.is_visible("A Turn of the Head") and tab.is_focused(square("F4"))
 }
 
+test "after starting over from a win, the arrow keys still work" {
+  tab = open_game()
+  tab.press_in(square("F4"), "enter")
+  tab.press("r")
+  tab.press("left")
+  expect tab.is_focused(square("E4"))
+}
+
 fn hold(tab: BrowserTab, key: Str, repeats: Int) {
   tab.key_down(key)
   for _ in 0..repeats {
