@@ -1,3 +1,4 @@
+import random
 import test_tabs { BrowserTab, css, role, wait }
 import ./helpers { dry_in_turn, notice, open_game, square }
 
@@ -44,6 +45,22 @@ test "after starting over from a win, the arrow keys still work" {
   tab.press("r")
   tab.press("left")
   expect tab.is_focused(square("E4"))
+}
+
+test "whatever keys are pressed, the focus is on the player's square, or else on the way onward" {
+  set_time_limit(2m)
+  tab = open_game()
+  tab.focus(square("F4"))
+  var rng = random.new(1)
+  keys = ["enter", "z", "y", "r", "h", "ctrl+z", "ctrl+shift+z"]
+  for _ in 0..80 {
+    key = keys[rng.below(keys.size)]
+
+    // Enter would leave a won oasis for the next.
+    if key == "enter" and tab.is_visible("Next oasis") { continue }
+    tab.press(key)
+    expect tab.is_focused(if tab.is_visible("Next oasis") { "Next oasis" } else { square("F4") })
+  }
 }
 
 fn hold(tab: BrowserTab, key: Str, repeats: Int) {
