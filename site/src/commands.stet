@@ -1,5 +1,6 @@
 // The keyboard's shortcuts, and what they do.
 import widgets/shortcuts
+import ./board
 import ./game
 import ./hint
 
@@ -30,6 +31,7 @@ pub fn press(event: KeyEvent) {
 }
 
 pub fn run(command: Command) {
+  was_won = game.is_won
   match command {
     :undo => game.go_back()
     :redo => game.go_forward()
@@ -37,6 +39,9 @@ pub fn run(command: Command) {
     :hint => hint.ask()
     :help => @is_help_open = true
   }
+
+  // A win gives the focus to its button, which goes when the win is taken back.
+  if was_won and not game.is_won { board.take_focus() }
 }
 
 pub fn close_help() { @is_help_open = false }
