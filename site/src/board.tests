@@ -88,3 +88,16 @@ test "a touch that's interrupted dries nothing, and leaves the keyboard working"
   tab.press_in(square("D6"), "enter")
   expect notice(tab).starts_with("Week 1: D6 dries")
 }
+
+// Whether the window, scrolled to the right place, shows all of the board and the line under it.
+fn fits_with_its_line(tab: BrowserTab, window_height: Int) -> Bool {
+  (board, line) = (tab.bounding_box(css(".board")), tab.bounding_box(css(".report")))
+  line.y + line.height - board.y <= F64(window_height)
+}
+
+test "a phone on its side can show the board together with a refusal's reason" {
+  tab = open_on_phone()
+  tab.resize(844, 390)
+  for name in ["E5", "E5", "D5", "D5", "D4", "D4", "F4"] { tab.tap(square(name)) }
+  expect notice(tab).starts_with("F4 can't dry: the fish") and fits_with_its_line(tab, 390)
+}
