@@ -101,3 +101,18 @@ test "a phone on its side can show the board together with a refusal's reason" {
   for name in ["E5", "E5", "D5", "D5", "D4", "D4", "F4"] { tab.tap(square(name)) }
   expect notice(tab).starts_with("F4 can't dry: the fish") and fits_with_its_line(tab, 390)
 }
+
+test "in any window, the board fits with its line, and its squares are big enough to tap" {
+  set_time_limit(3m)
+  tab = open_on_phone()
+
+  // The first has the longest advice, and the second has the most rivals.
+  go_to_level(tab, each(3, 12))
+  for width in [320, 667, 844, 932, 1280] {
+    for height in [320, 430, 520, 580, 800] {
+      tab.resize(width, height)
+      expect fits_with_its_line(tab, height) and not tab.overflows_horizontally(css("html"))
+      expect tab.bounding_box(square("A1")).height >= 24.0
+    }
+  }
+}
