@@ -56,7 +56,13 @@ main {
   gap: 0.75rem 1.5rem;
 }
 
-.board { grid-area: board; align-self: start }
+/* A short window can show the board together with the line under it. */
+.board {
+  grid-area: board;
+  place-self: start center;
+  width: min(100%, max(18rem, (100svh - 6.5rem) * 11 / 8));
+}
+
 .intro { grid-area: intro }
 .report { grid-area: report }
 .controls { grid-area: controls }
@@ -166,6 +172,22 @@ dialog.help {
   color: var(--cream);
 }
 
+/* Here the rivals would make the side taller than the board, and push its line away from it. */
+@media (max-height: 35rem) {
+  main {
+    grid-template:
+      "board intro" auto
+      "board tally" 1fr
+      "report controls" auto
+      "feuds feuds" auto
+      / minmax(0, 1fr) var(--side-width);
+  }
+
+  .tally {
+    align-self: start;
+  }
+}
+
 @media (max-width: 56rem) {
   .page {
     max-width: 46rem;
@@ -191,11 +213,12 @@ dialog.help {
   }
 
   .controls {
-    grid-auto-flow: column;
-    grid-template-columns: none;
+    display: flex;
+    flex-wrap: wrap;
   }
 
   .controls button {
+    flex: 1;
     min-height: 2.75rem;
     padding-inline: 0.4rem;
   }
