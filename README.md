@@ -5,12 +5,26 @@ square dries each week. The animals shuffle round the shore, the fish retreat, a
 two rivals drink from the same pool. There are twelve oases, and each has a par to match.
 
     stet run --watch    # serves it at http://127.0.0.1:8080
-    stet test           # needs Chromium
+    stet test           # needs Chromium, and with --scripts, Python 3.10 or later
     stet prove
     stet release        # writes the site to site/dist
 
 It's written in Stet, whose pages are experimental, and it needs Node 22.15 or later to build. It has
 been tried only in Chromium.
+
+## Questions for the owner
+
+- **Should a hint look further than four weeks?** It knows one way through each oasis, and off that
+  way it searches four weeks ahead. So in the last four oases it can send back a player who's on
+  course for par. In The Gorge, after H4, it says to start over, though G6 H5 G3 B4 C4 makes par. The
+  search takes about two seconds now, and each week more would take several times as long.
+- **Should a half-played game be kept?** Choosing another oasis or reloading drops it without asking,
+  and Undo doesn't bring it back. The page could keep the moves of each oasis.
+- **Should odd saved results be judged one by one?** One that can't be read hides all the others, and
+  the next win moves them to the key `scores.unread`. One below par is believed, and can never be
+  bettered. The page writes neither, so it takes an edit by hand, or a change to a level's map.
+- **Should Enter follow the pointer?** It dries the square that has the focus, even while the mouse
+  shows another square's forecast. It could dry that one, or only bring back its own forecast.
 
 ## How to play
 
@@ -19,7 +33,8 @@ screen, tap once to look and again to dry. The arrow keys and Enter work too, an
 to redo, R to start over, H for a hint and ? for the rules.
 
 Par earns three stars, up to two weeks more earns two, and any other win earns one. The browser
-keeps your best results, but not a game that's half played.
+keeps your best results, but not a game that's half played. The oases can be played in any order, and
+once all twelve are won, each win brings the rains.
 
 ## The rules
 
@@ -49,8 +64,8 @@ keeps your best results, but not a game that's half played.
 
 ## What's proved
 
-These hold for every oasis and every move. A move is proved never to panic or run forever. The other
-claims are about calls that return.
+These hold for every oasis and every move. Working out a move is proved never to panic or run forever,
+but drawing it and putting it into words aren't. The other claims are about calls that return.
 
 **The rules**
 
@@ -67,8 +82,8 @@ claims are about calls that return.
 - The animals choose from the largest down, and none passes over a free place that's a shorter walk
   away, or that's as near and wins the tie (shore.stet). None moves unless its own water dried or a
   larger animal took its square (oasis.stet).
-- A fish in deep water stays there, and any other moves to a square beside it that's nearest to deep
-  water, with ties settled as above (fish.stet).
+- A fish in deep water stays there unless its square dries. Any other moves to a square beside it
+  that's nearest to deep water, with ties settled as above (fish.stet).
 - Two squares are in one pool just when water joins them through shared edges, and each square of
   water is in exactly one pool. A pool has split just when two squares that were in one are in two,
   and is gone just when none of its water is left (distances.stet, pools.stet).
@@ -76,8 +91,8 @@ claims are about calls that return.
   drink from one pool. Water is calm just when someone drinks from its pool, and no two rivals do
   (pools.stet).
 
-The claims take from the code which ground is land or water, and what each species weighs. The model
-below checks the ground and the order of the weights.
+The claims take from the code which ground is land or water, which square an animal drinks from, and
+what each species weighs. The model below checks the first two, and the order of the weights.
 
 **Hints, forecasts and results**
 
@@ -86,10 +101,11 @@ below checks the ground and the order of the weights.
   tested.
 - A hint's square can dry, and peace can then come in the weeks that it names. It can't come sooner,
   unless the level's par is wrong. "No way within 4 weeks" is true, and the week to go back to is the
-  last that was on the level's own way (advice.stet).
+  last that was on the level's own way (advice.stet). Going back isn't always the best advice, as the
+  first question above says.
 - A square has a forecast just when it can dry (notices.stet). The picture plans its forecast from
   what that move would do, and keeps no forecast or calm water from another week (scene.stet). The
-  words, and the arrows and lilies that are drawn, are only tested.
+  words, and the arrows, lilies and red lines that are drawn, are only tested.
 - A game's oasis is always just what its moves lead to, so Undo and Redo can't bring back part of a
   week (play.stet). That they bring back the right week is only tested.
 - A result is recorded only for a game that has won that level, and is that game's weeks. The better
@@ -100,7 +116,7 @@ below checks the ground and the order of the weights.
 ## What's checked as it runs
 
 - When the page is built, each level's map has to be a fit oasis, and its way has to win.
-- Saved results are ignored unless they can be read and each is at least one week. One that was
+- Saved results are all ignored unless every one can be read and is at least one week. One that was
   written by hand is otherwise believed.
 
 ## What's only tested
@@ -114,6 +130,10 @@ below checks the ground and the order of the weights.
 - The rest of the page: the picture, the sentences, touch, keys, and that the right game is passed to
   the proved code. The tests read back the words and sample the canvas's pixels. session.tests plays
   at random, with Undo, Redo and reloads, and checks every square and what's saved after each step.
+- That the board and the line under it fit together in windows from 320 by 320 pixels up, though it
+  may take a scroll to get there, and a long sentence may run over.
+- That each canvas is painted again after the browser wipes it, as one does when it loses its GPU.
+  That's a script, in site/test.
 - That a held Enter presses only once. Both the page and Stet guard against that, so the test passes
   without the page's own guard.
 

@@ -13,7 +13,7 @@ type Prospect = moves(Motion) | refused(Refusal)
 
 pub type Forecast { pub readonly square: Square, prospect: Prospect }
 
-// What's drawn is just what drying the square would do to this oasis.
+// It's planned from just what drying the square would do to this oasis.
 pub spec fn Forecast.is_true_of(self, oasis: Oasis) -> Bool {
   match @prospect {
     :moves(motion) => motion.before == oasis and dries_to(oasis, @square, motion.after)

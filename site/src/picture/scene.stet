@@ -26,7 +26,7 @@ pub type Scene {
   time: F64 = 0.0,
   began: F64 = -long_ago,
 }
-  // Nothing that's drawn is left over from another week.
+  // Neither the forecast nor the calm water is left over from another week.
   claim if @forecast is some(forecast) { forecast.is_true_of(@motion.after) }
   claim every square: Square { @mood.calm.has(square) == is_calm(@motion.after, square) }
 
