@@ -15,7 +15,7 @@ been tried only in Chromium.
 ## Questions for the owner
 
 - **Should a hint look further than four weeks?** It knows one way through each oasis, and off that
-  way it searches four weeks ahead. So in the last four oases it can send back a player who's on
+  way it searches four weeks ahead. So where par is six, it can send back a player who's on
   course for par. In The Gorge, after H4, it says to start over, though G6 H5 G3 B4 C4 makes par. The
   search takes about two seconds now, and each week more would take several times as long.
 - **Should a half-played game be kept?** Choosing another oasis or reloading drops it without asking,
