@@ -12,20 +12,6 @@ two rivals drink from the same pool. There are twelve oases, and each has a par 
 It's written in Stet, whose pages are experimental, and it needs Node 22.15 or later to build. It has
 been tried only in Chromium.
 
-## Questions for the owner
-
-- **Should a hint look further than four weeks?** It knows one way through each oasis, and off that
-  way it searches four weeks ahead. So where par is six, it can send back a player who's on
-  course for par. In The Gorge, after H4, it says to start over, though G6 H5 G3 B4 C4 makes par. The
-  search takes about two seconds now, and each week more would take several times as long.
-- **Should a half-played game be kept?** Choosing another oasis or reloading drops it without asking,
-  and Undo doesn't bring it back. The page could keep the moves of each oasis.
-- **Should odd saved results be judged one by one?** One that can't be read hides all the others, and
-  the next win moves them to the key `scores.unread`. One below par is believed, and can never be
-  bettered. The page writes neither, so it takes an edit by hand, or a change to a level's map.
-- **Should Enter follow the pointer?** It dries the square that has the focus, even while the mouse
-  shows another square's forecast. It could dry that one, or only bring back its own forecast.
-
 ## How to play
 
 Point at a square on the water's edge to see what would happen, and click to dry it. On a touch
@@ -33,7 +19,7 @@ screen, tap once to look and again to dry. The arrow keys and Enter work too, an
 to redo, R to start over, H for a hint and ? for the rules.
 
 Par earns three stars, up to two weeks more earns two, and any other win earns one. The browser
-keeps your best results, but not a game that's half played. The oases can be played in any order, and
+keeps your best results, and each game that's half played. The oases can be played in any order, and
 once all twelve are won, each win brings the rains.
 
 ## The rules
@@ -61,6 +47,44 @@ once all twelve are won, each win brings the rains.
   Fish can share a square.
 - A move that would leave an animal nowhere to drink is refused too, and doesn't lose the game.
 - The rivals are elephant and rhino, zebra and lion, and any two of lion, hyena and gazelle.
+
+## What the page has to do
+
+**Hints.** A week is *on course* if par can still be made from it, by any moves.
+
+- On course, a hint names a square that keeps the player on course, and the weeks left.
+- Off course, it gives a shortest way within four weeks. If there's none, it sends the player back to
+  the latest week that was on course.
+- So it never sends back a player who can still make par, nor anyone past a week from which they
+  could.
+
+**Kept games**
+
+- Each oasis keeps its own game, at the week last shown, through a reload or a visit to another
+  oasis. Undo then steps back through its weeks to the start. Redo is lost, and so is a game that was
+  started over.
+- A game that's left at week 0, or left won, isn't kept.
+- A reload opens the oasis that was showing if it has a kept game, and otherwise the first that's
+  still to win.
+- A kept game comes back as exactly what its moves lead to, on its own oasis, and never changes a
+  best result by coming back. One that can't be read or played, or would already be won, is dropped
+  alone.
+- If saving fails, play goes on.
+
+**The line, the keys and the screen**
+
+- In a week where rivals still quarrel and no square can dry, the report ends with "No square can dry
+  now. Undo, or start over."
+- While the line speaks of another square that the mouse is on, Enter or Space only shows what it
+  would for the focused square. The next press dries it.
+- Unless the rules are open, an arrow key that's pressed off the board brings the focus to it, and
+  dries nothing.
+- At 360 by 640 and at 844 by 390, the advice, the whole board and a long forecast show together
+  without scrolling. The board's letters and numbers are easy to read, and never covered.
+
+**A limit.** Saved results aren't judged one by one. One that can't be read hides all the others, and
+the next win moves them to the key `scores.unread`. One below par is believed, and can never be
+bettered. The page writes neither, so it takes an edit by hand, or a change to a level's map.
 
 ## What's proved
 
@@ -101,8 +125,7 @@ what each species weighs. The model below checks the first two, and the order of
   tested.
 - A hint's square can dry, and peace can then come in the weeks that it names. It can't come sooner,
   unless the level's par is wrong. "No way within 4 weeks" is true, and the week to go back to is the
-  last that was on the level's own way (advice.stet). Going back isn't always the best advice, as the
-  first question above says.
+  last that was on the level's own way (advice.stet).
 - A square has a forecast just when it can dry (notices.stet). The picture plans its forecast from
   what that move would do, and keeps no forecast or calm water from another week (scene.stet). The
   words, and the arrows, lilies and red lines that are drawn, are only tested.
