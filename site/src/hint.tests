@@ -61,3 +61,49 @@ test "a player who left the level's way at once is told to start over, and that 
   tab.click("Start over")
   expect hint_from(tab) == "Dry G3. Peace is 6 weeks away."
 }
+
+test "a player who opens well, but not as the level's own way does, is led on to par" {
+  set_time_limit(3m)
+  (number, opening) = each((11, "H4"), (11, "B4"), (11, "H3"), (12, "E5"), (12, "H4"))
+  tab = open_game()
+  go_to_level(tab, number)
+  dry_in_turn(tab, opening)
+  for weeks in reverse 1..=5 {
+    hint = hint_from(tab)
+    expect hint.starts_with("Dry ")
+    name = hint[4..6]
+    promise = if weeks == 1 {
+      ", and there will be peace."
+    } else {
+      ". Peace is {weeks} weeks away."
+    }
+
+    expect hint == "Dry {name}{promise}"
+    if (number, opening, weeks) == (11, "H4", 5) { expect name is "B4" | "G6" | "H3" }
+    dry_in_turn(tab, name)
+  }
+
+  expect notice(tab) == "Peace in 6 weeks"
+}
+
+test "a player who made one mistake is sent back only to the week before it" {
+  set_time_limit(2m)
+  tab = open_game()
+  go_to_level(tab, 12)
+  dry_in_turn(tab, "H4 I4 G6")
+  expect hint_from(tab)
+    == "There's no way to peace within 4 weeks from here. Undo to week 2, and ask again."
+  tab.click("Undo")
+  dry_in_turn(tab, "C2")
+  hint = hint_from(tab)
+  expect hint.starts_with("Dry ") and hint.ends_with(". Peace is 4 weeks away.")
+}
+
+test "in The Gorge, an opening that can't make par is still sent back to the start" {
+  set_time_limit(2m)
+  tab = open_game()
+  go_to_level(tab, 11)
+  dry_in_turn(tab, "C2")
+  expect hint_from(tab)
+    == "There's no way to peace within 4 weeks from here. Start over, and ask again."
+}
