@@ -1,6 +1,8 @@
+import random
 import ./grid { at }
 import ./levels { levels }
-import ./model { Week }
+import ./model { Week, every_square }
+import ./pools { is_peaceful }
 import ./terrain { is_edge, squares_where }
 
 // The way of Heavyweights is I7 G3 G4 H6.
@@ -69,4 +71,57 @@ test "a hint sees a peace that's four weeks away, and not one that's five" {
   horseshoe = levels[8]
   var inquiry = Inquiry(horseshoe, Play(horseshoe.start))
   expect horseshoe.par() == 5 and inquiry.run(Int.max_value()) == some(:go_back(0))
+}
+
+// Every run of moves that first brings peace in just this many weeks, found by trying every square.
+// A position's mud tells its week, so one that led nowhere will lead nowhere again.
+fn every_way(oasis: Oasis, weeks: Int, edit dead_ends: Set<Oasis>) -> List<List<Square>> {
+  if weeks == 0 {
+    return if is_peaceful(oasis) { [[]] } else { [] }
+  }
+
+  if dead_ends.has(oasis) or is_peaceful(oasis) { return [] }
+  var ways = List<List<Square>>()
+  for square in every_square() {
+    :dried(next) = oasis.dry(square) else continue
+    for rest in every_way(next, weeks - 1, edit dead_ends) { ways.push([square] + rest) }
+  }
+
+  if ways.is_empty() { dead_ends.add(oasis) }
+  ways
+}
+
+// Judges a hint by `course`, which has the moves up to each week from which par can be made.
+fn expect_fair_hint(level: Level, play: Play, course: Set<List<Square>>) {
+  advice = advice_for(level, play)
+  if course.has(play.dried) {
+    expect advice is :dry(square, weeks)
+      and course.has(play.dried + [square])
+      and weeks == level.par() - play.weeks()
+  } else if advice is :go_back(week) {
+    expect course.has(play.dried[..week].list()) and not course.has(play.dried[..=week].list())
+  }
+}
+
+test "no hint costs a player a week from which par can be made" {
+  set_time_limit(20m)
+  level = levels[each(0..levels.size)]
+  var course = Set<List<Square>>(), dead_ends = Set<Oasis>(), rng = random.new(1)
+  for way in every_way(level.start, level.par(), edit dead_ends) {
+    for week in 0..=way.size { course.add(way[..week].list()) }
+  }
+
+  plays =
+    course.keys().filter(it => it.size < level.par()).filter_map(it => Play.after(level.start, it))
+  for play in plays { expect_fair_hint(level, play, course) }
+
+  // Off course a hint has to search, so only some games stray, by one move and then by more.
+  for _ in 0..8 {
+    var play = copy plays[rng.below(plays.size)]
+    for _ in 0..3 {
+      choices = squares_where(it => play.oasis.dry(it) is :dried(next) and not is_peaceful(next))
+      expect play.dry(choices[rng.below(choices.size)]) is none
+      expect_fair_hint(level, play, course)
+    }
+  }
 }
