@@ -124,8 +124,11 @@ what each species weighs. The model below checks the first two, and the order of
   there's none within so many weeks, there is none (solver.stet). That it gets to an answer is only
   tested.
 - A hint's square can dry, and peace can then come in the weeks that it names. It can't come sooner,
-  unless the level's par is wrong. "No way within 4 weeks" is true, and the week to go back to is the
-  last that was on the level's own way (advice.stet).
+  unless the level's par is wrong. "No way within 4 weeks" is true, and the week to go back to was on
+  course (advice.stet).
+- If a level's par is right and it has every way to par, then a player who's on course is kept on
+  course and told the weeks left, and nobody is sent past a week that was on course (advice.stet).
+  That it has them all is only tested.
 - A square has a forecast just when it can dry (notices.stet). The picture plans its forecast from
   what that move would do, and keeps no forecast or calm water from another week (scene.stet). The
   words, and the arrows, lilies and red lines that are drawn, are only tested.
@@ -138,7 +141,9 @@ what each species weighs. The model below checks the first two, and the order of
 
 ## What's checked as it runs
 
-- When the page is built, each level's map has to be a fit oasis, and its way has to win.
+- When the page is built, each level's map has to be a fit oasis, and its way has to win. Its other
+  ways to par are found then too, among the squares that the level lists.
+- A hint checks that its game began on its level.
 - Saved results are all ignored unless every one can be read and is at least one week. One that was
   written by hand is otherwise believed.
 
@@ -146,6 +151,8 @@ what each species weighs. The model below checks the first two, and the order of
 
 - That each par is the fewest weeks possible. One test searches every shorter game with the proved
   solver, and another with the model.
+- That each level has every way to par. A test tries every game of that length, and then judges the
+  hint in each week that's on course. After a change to a map, it names the squares to list.
 - That the claims mean what the rules above say. rules/model.tests has the rules over again, with
   none of the game's logic. The game, the solver and the sentences are compared with it on random
   oases, and it judges hints that are followed to the end.

@@ -1,7 +1,7 @@
 // Works out a hint, a little in each frame, and keeps it until the oasis changes.
 import ./game
 import ./notices { Notice }
-import ./rules/advice { Advice, Inquiry, foresight, on_the_way }
+import ./rules/advice { Advice, Inquiry, foresight }
 import ./rules/grid { Square, name_of }
 
 const positions_a_frame = 40
@@ -19,14 +19,14 @@ pub action ask() {
   skip if running
 
   if game.is_won { return }
-  advice = on_the_way(game.level, game.play) else await search()
+  var inquiry = Inquiry(game.level, game.play)
+  advice = inquiry.run(0) else await search(inquiry)
   if advice is :dry(next, _) { @square = next }
   game.tell(Notice { text: wording(advice), tone: :hint })
 }
 
-fn search() -> Advice {
+fn search(take inquiry: Inquiry) -> Advice {
   game.tell(Notice { text: "Looking for a way…", tone: :hint })
-  var inquiry = Inquiry(game.level, game.play)
   loop {
     _ = await Window.next_frame()
     if inquiry.run(positions_a_frame) is some(advice) { return advice }

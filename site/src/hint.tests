@@ -25,7 +25,7 @@ test "a hint names the next square and marks it, until the oasis changes" {
   expect tab.is_disabled("Hint")
 }
 
-test "off the level's own way, a hint searches from where the player is" {
+test "off course, a hint searches from where the player is" {
   tab = open_game()
   dry_in_turn(tab, "H2")
   expect hint_from(tab) == "Dry F4, and there will be peace."

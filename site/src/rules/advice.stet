@@ -4,73 +4,99 @@ import ./levels { Level }
 import ./oasis { Oasis }
 import ./play { Play }
 import ./solver { Search }
-import ./ways { can_win_within, is_way, leads_to, leads_through, wins_by_way_of }
+import ./ways { can_win_within, is_way, leads_to, leads_through, leads_to_one, wins_by_way_of }
 
 // `weeks` counts this one. `go_back` has the week to return to, which is 0 for the start.
 pub type Advice = dry(square: Square, weeks: Int) | go_back(week: Int)
 
-// Off the level's own way, a hint searches this many weeks ahead.
+// Off course, a hint searches this many weeks ahead.
 pub const foresight = 4
 
-// The next move of the level's own way, if the player has got to one of its weeks by any route.
-pub fn on_the_way(level: Level, play: Play) -> Advice? {
-  claim (result is not none) == is_on_the_way(level, play.oasis, play.dried.size)
-  claim if result is some(advice) {
-    advice is :dry(square, weeks)
-      and brings_peace(play.oasis, square, weeks)
-      and (can_win_within(level.start, level.way.size - 1)
-        or not can_win_within(play.oasis, weeks - 1))
+// Par can still be made after these moves.
+spec fn is_on_course(level: Level, moves: [Square]) -> Bool {
+  any way: List<Square> {
+    is_way(level.start, way) and moves.size < way.size <= level.par() and way.starts_with(moves)
   }
-
-  week = play.weeks()
-  square = try level.way.get(week)
-  model = try Play.after(level.start, level.way[..week])
-  if model.oasis != play.oasis { return none }
-  prove every end: Oasis {
-    if leads_to(level.start, level.way, end) { leads_to(play.oasis, level.way[week..], end) }
-  } by {
-    leads_through(level.start, level.way, end, week)
-  }
-
-  proof wins_by_way_of(level.start, level.way[..week], play.oasis, level.way.size - week - 1)
-  :dry(square, level.par() - week)
 }
 
-// The advice for a player who's off the level's own way, which is worked out a little at a time.
+// The next move of the first way to par that begins with these moves.
+fn next_toward_par(level: Level, moves: [Square]) -> Square? {
+  claim if level.has_every_par_way() and is_on_course(level, moves) { result is not none }
+  claim if result is some(square) {
+    any way in level.par_ways {
+      way.starts_with(moves) and way.get(moves.size) == some(square)
+    }
+  }
+
+  level.par_ways.first_where(way => way.starts_with(moves))?.get(moves.size)
+}
+
+// The advice for one week of a game, which is worked out a little at a time.
 pub type Inquiry { pub readonly level: Level, pub readonly play: Play, search: Search }
+  claim @play.start == @level.start
   claim @search.start == @play.oasis and @search.max_weeks == 4
 
 pub fn Inquiry.new(level: Level, play: Play) -> Inquiry {
+  require play.start == level.start
   claim result.level == level and result.play == play
 
   Inquiry { level, play, search: Search(play.oasis, foresight) }
 }
 
-// Looks at up to `count` more positions, and returns none if there are more to look at.
+// Looks at up to `count` more positions, and returns none if there are more to look at. On course,
+// there are none to look at.
 pub fn Inquiry.run(edit self, count: Int) -> Advice? {
   claim @level == old @level and @play == old @play
   claim match result {
-    some(:dry(square, weeks)) =>
-      brings_peace(@play.oasis, square, weeks) and not can_win_within(@play.oasis, weeks - 1)
-    some(:go_back(week)) =>
-      not can_win_within(@play.oasis, 4) and is_last_on_the_way(@level, @play, week)
+    some(:dry(square, weeks)) => brings_peace(@play.oasis, square, weeks)
+      and (not can_win_within(@play.oasis, weeks - 1)
+        or (is_on_course(@level, @play.dried) and can_win_within(@level.start, @level.par() - 1)))
+    some(:go_back(week)) => not can_win_within(@play.oasis, 4)
+      and 0 <= week <= @play.dried.size
+      and is_on_course(@level, @play.dried[..week])
     none => true
+  }
+
+  // A player who can still make par is kept on course, and nobody is sent past a week that was.
+  claim if @level.has_every_par_way() and is_on_course(@level, @play.dried) {
+    result is some(:dry(square, weeks))
+      and weeks == @level.par() - @play.dried.size
+      and (weeks == 1 or is_on_course(@level, @play.dried + [square]))
+  }
+
+  claim if @level.has_every_par_way() and result is some(:go_back(week)) {
+    every later in week + 1..=@play.dried.size { not is_on_course(@level, @play.dried[..later]) }
+  }
+
+  if next_toward_par(@level, @play.dried) is some(square) {
+    weeks = @level.par() - @play.weeks()
+    prove every way in @level.par_ways {
+      if way.starts_with(@play.dried) and way.get(@play.dried.size) == some(square) {
+        brings_peace(@play.oasis, square, weeks)
+      }
+    } by {
+      goes_on_to_peace(@play, way)
+    }
+
+    proof wins_by_way_of(@level.start, @play.dried, @play.oasis, weeks - 1)
+    return :dry(square, weeks)
   }
 
   match @search.run(count) {
     :way(moves) => :dry(moves[0], moves.size)
-    :no_way => :go_back(last_week_on_the_way(@level, @play))
+    :no_way => :go_back(last_week_on_course(@level, @play.dried))
     :unfinished => none
   }
 }
 
-// The latest week in which the player was still on the level's own way.
-fn last_week_on_the_way(level: Level, play: Play) -> Int {
-  claim is_last_on_the_way(level, play, result)
+fn last_week_on_course(level: Level, moves: [Square]) -> Int {
+  claim 0 <= result <= moves.size and is_on_course(level, moves[..result])
+  claim if level.has_every_par_way() {
+    every later in result + 1..=moves.size { not is_on_course(level, moves[..later]) }
+  }
 
-  for week in reverse 1..play.weeks() + 1 {
-    then = Play.after(play.start, play.dried[..week]) else panic("these weeks have been played")
-    if on_the_way(level, then) is not none { return week }
+  for week in reverse 1..moves.size + 1 {
+    if next_toward_par(level, moves[..week]) is not none { return week }
   }
 
   0
@@ -83,17 +109,18 @@ spec fn brings_peace(oasis: Oasis, square: Square, weeks: Int) -> Bool {
   }
 }
 
-spec fn is_on_the_way(level: Level, oasis: Oasis, week: Int) -> Bool {
-  0 <= week < level.way.size and leads_to(level.start, level.way[..week], oasis)
-}
+// The rest of a way that begins with a game's moves is a way on from that game.
+proof fn goes_on_to_peace(play: Play, way: [Square]) {
+  require is_way(play.start, way) and way.starts_with(play.dried) and play.dried.size < way.size
+  claim brings_peace(play.oasis, way[play.dried.size], way.size - play.dried.size)
 
-spec fn was_on_the_way(level: Level, play: Play, week: Int) -> Bool {
-  0 <= week <= play.dried.size and any then: Oasis {
-    leads_to(play.start, play.dried[..week], then) and is_on_the_way(level, then, week)
+  spec week = play.dried.size
+  prove every end: Oasis {
+    if leads_to(play.start, way, end) { leads_to(play.oasis, way[week..], end) }
+  } by {
+    leads_through(play.start, way, end, week)
+    leads_to_one(play.start, play.dried, play.oasis)
   }
-}
 
-spec fn is_last_on_the_way(level: Level, play: Play, week: Int) -> Bool {
-  (week == 0 or was_on_the_way(level, play, week))
-    and every later in week + 1..=play.dried.size { not was_on_the_way(level, play, later) }
+  prove is_way(play.oasis, way[week..])
 }

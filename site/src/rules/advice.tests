@@ -1,5 +1,5 @@
 import random
-import ./grid { at }
+import ./grid { at, name_of }
 import ./levels { levels }
 import ./model { Week, every_square }
 import ./pools { is_peaceful }
@@ -14,19 +14,26 @@ fn played(names: Str) -> Play {
   play
 }
 
-test "on the level's own way, the advice is its next move" {
-  expect on_the_way(heavyweights(), played("")) == some(:dry(at("I7"), 4))
-  expect on_the_way(heavyweights(), played(each("I7 G3", "G3 I7"))) == some(:dry(at("G4"), 2))
-  expect on_the_way(heavyweights(), played(each("D2", "I7 D2", "D2 E2 F2 C3 C4"))) is none
+// The advice that takes no search.
+fn at_once(names: Str) -> Advice? {
+  var inquiry = Inquiry(heavyweights(), played(names))
+  inquiry.run(0)
 }
 
-test "the week to go back to is the last that was on the way" {
-  expect last_week_on_the_way(heavyweights(), played("D2 I7")) == 0
-  expect last_week_on_the_way(heavyweights(), played("G3 I7 D2 E2")) == 2
+test "on course, the advice comes at once, and keeps to the level's own way where it can" {
+  expect at_once("") == some(:dry(at("I7"), 4))
+  expect at_once(each("I7 G3", "G3 I7")) == some(:dry(at("G4"), 2))
+  expect at_once("H6 G3") == some(:dry(at("I7"), 2))
+  expect at_once(each("D2", "I7 D2", "D2 E2 F2 C3 C4")) is none
+}
+
+test "the week to go back to is the last that was on course" {
+  expect last_week_on_course(heavyweights(), played("D2 I7").dried) == 0
+  expect last_week_on_course(heavyweights(), played("G3 I7 D2 E2").dried) == 2
+  expect last_week_on_course(heavyweights(), played("H6 D2 E2").dried) == 1
 }
 
 fn advice_for(level: Level, play: Play) -> Advice {
-  if on_the_way(level, play) is some(advice) { return advice }
   var inquiry = Inquiry(level, play)
   loop {
     if inquiry.run(7) is some(advice) { return advice }
@@ -65,12 +72,13 @@ test "wherever the player has strayed, the hints bring peace in just the weeks t
   expect_true_hints(level, play)
 }
 
-test "a hint sees a peace that's four weeks away, and not one that's five" {
+test "off course, a hint sees a peace that's four weeks away, and not one that's five" {
   expect advice_for(heavyweights(), played("D2")) is :dry(_, 4)
 
   horseshoe = levels[8]
-  var inquiry = Inquiry(horseshoe, Play(horseshoe.start))
-  expect horseshoe.par() == 5 and inquiry.run(Int.max_value()) == some(:go_back(0))
+  play = Play.after(horseshoe.start, [at("J6")]) else panic("J6 can dry")
+  expect Week.of(play.oasis).fewest_weeks(5) == some(5)
+  expect advice_for(horseshoe, play) == :go_back(0)
 }
 
 // Every run of moves that first brings peace in just this many weeks, found by trying every square.
@@ -91,6 +99,10 @@ fn every_way(oasis: Oasis, weeks: Int, edit dead_ends: Set<Oasis>) -> List<List<
   ways
 }
 
+fn names_in(ways: [List<Square>]) -> List<Text> {
+  squares_where(square => ways.any(way => way.has(square))).map(name_of)
+}
+
 // Judges a hint by `course`, which has the moves up to each week from which par can be made.
 fn expect_fair_hint(level: Level, play: Play, course: Set<List<Square>>) {
   advice = advice_for(level, play)
@@ -107,7 +119,12 @@ test "no hint costs a player a week from which par can be made" {
   set_time_limit(20m)
   level = levels[each(0..levels.size)]
   var course = Set<List<Square>>(), dead_ends = Set<Oasis>(), rng = random.new(1)
-  for way in every_way(level.start, level.par(), edit dead_ends) {
+  ways = every_way(level.start, level.par(), edit dead_ends)
+
+  // If a map has changed, this gives its level's `other_squares`.
+  expect names_in(ways) == names_in(level.par_ways)
+  expect ways.sorted() == level.par_ways.sorted()
+  for way in ways {
     for week in 0..=way.size { course.add(way[..week].list()) }
   }
 

@@ -66,3 +66,10 @@ pub fn square_named(name: Str) -> Square? {
 
   none
 }
+
+// Reads a run of names such as "I5 F4", unless one of them isn't a square's.
+pub fn squares_named(names: Str) -> List<Square>? {
+  var squares = List<Square>()
+  for name in names.words() { squares.push(try square_named(name)) }
+  squares
+}

@@ -4,6 +4,7 @@ pub fn at(name: Str) -> Square { square_named(name) else panic("no square is nam
 expect name_of(0) == "A1" and name_of(12) == "B2" and name_of(87) == "K8"
 expect square_named("C4") == some(35)
 expect square_named("L1") is none and square_named("") is none
+expect squares_named("C4 A1") == some([35, 0]) and squares_named("C4 L1") is none
 
 test "each direction leads to the next square" {
   around = Direction.all.filter_map(direction => next_to(at("C4"), direction))

@@ -1,28 +1,60 @@
 // The oases to play, from the gentlest to the hardest. maps.stet explains how they're drawn.
-import ./grid { Square, square_named }
+import ./grid { Square, squares_named }
 import ./maps { read_map }
 import ./oasis { Oasis }
 import ./play { Play }
 import ./pools { is_peaceful }
 import ./ways { is_way }
 
-// `way` is a shortest solution, so its length is the level's par.
+// `way` is a shortest solution, so its length is the level's par. `par_ways` has it and the others
+// that are as short.
 pub type Level {
   pub readonly name: Text,
   pub readonly advice: Text,
   pub readonly start: Oasis,
   pub readonly way: List<Square>,
+  pub readonly par_ways: List<List<Square>>,
 }
   claim is_way(@start, @way)
+  claim every other in @par_ways { is_way(@start, other) and other.size == @way.size }
 
 pub fn Level.par(self) -> Int { @way.size }
 
-fn level(name: Str, advice: Str, way: Str, map: Str) -> Level {
+// No way is shorter than par, and none that makes par is missing. Only a search of every game shows
+// that, which is too slow for the page or its build, so a test does it.
+pub spec fn Level.has_every_par_way(self) -> Bool {
+  every moves: List<Square> {
+    if is_way(@start, moves) and moves.size <= @way.size { @par_ways.has(moves) }
+  }
+}
+
+// `other_squares` are those that `way` doesn't dry, and some other way to par does.
+fn level(name: Str, advice: Str, way: Str, map: Str, other_squares: Str = "") -> Level {
   start = read_map(map) else panic("the map of {name} is wrong")
-  moves = way.words().list().map(word => square_named(word) else panic("{word} isn't a square"))
+  moves = squares_named(way) else panic("the way of {name} is misspelled")
+  others = squares_named(other_squares) else panic("the other squares of {name} are misspelled")
   end = Play.after(start, moves) else panic("the way of {name} is refused")
   if moves.is_empty() or not is_peaceful(end.oasis) { panic("the way of {name} doesn't win") }
-  Level { name, advice, start, way: moves }
+  par_ways = ways_among(moves + others, Play(start), moves.size)
+  Level { name, advice, start, way: moves, par_ways }
+}
+
+// The ways of `weeks` moves that go on from this game by only these squares, in the squares' order.
+fn ways_among(squares: [Square], play: Play, weeks: Int) -> List<List<Square>> {
+  require weeks > 0
+  claim every way in result { is_way(play.start, way) and way.size == weeks }
+
+  if play.weeks() == weeks {
+    return if is_peaceful(play.oasis) { [play.dried] } else { [] }
+  }
+
+  var ways = List<List<Square>>()
+  for square in squares {
+    var next = play
+    if next.dry(square) is none { ways.append(ways_among(squares, next, weeks)) }
+  }
+
+  ways
 }
 
 pub const levels: List<Level> = [
@@ -85,6 +117,7 @@ pub const levels: List<Level> = [
       .  .  .  .  .  T  .  .  .  .  .
       #  .  .  .  .  .  .  .  .  .  .
       """,
+    other_squares: "H2 I2 C3 D3 G3 H3 I3 J3 C4 D4 I4 J4 B5 C5 D5 E5 I5 D6 I6",
   ),
   level(
     "Split Rock",
@@ -130,6 +163,7 @@ pub const levels: List<Level> = [
       #  .  .  .  ~  ~  ~  ~  ~  .  .
       .  .  .  .  .  .  .  .  .  .  .
       """,
+    other_squares: "D2 C3 D3",
   ),
   level(
     "Three's a Crowd",
@@ -160,6 +194,7 @@ pub const levels: List<Level> = [
       .  .  .  ~  ~  ~  ~  ~  =  ~  E<
       T  .  .  .  .  .  .  .  .  .  .
       """,
+    other_squares: "D6",
   ),
   level(
     "The Loop",
@@ -175,6 +210,7 @@ pub const levels: List<Level> = [
       .  .  .  .  ~  =  ~  .  E^ .  .
       #  .  .  .  .  .  .  .  .  .  T
       """,
+    other_squares: "F5",
   ),
   level(
     "The Gorge",
@@ -190,6 +226,7 @@ pub const levels: List<Level> = [
       T  .  .  ~  ~  .  #  Z^ .  .  .
       .  .  .  .  .  .  #  .  .  .  .
       """,
+    other_squares: "H3",
   ),
   level(
     "The Last Water Hole",

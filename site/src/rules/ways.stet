@@ -30,6 +30,23 @@ pub spec fn can_win_within(oasis: Oasis, weeks: Int) -> Bool {
   }
 }
 
+// The same moves always lead to the same oasis.
+pub proof fn leads_to_one(start: Oasis, moves: [Square], end: Oasis) {
+  require leads_to(start, moves, end)
+  claim every other: Oasis {
+    if leads_to(start, moves, other) { other == end }
+  }
+
+  if not moves.is_empty() {
+    spec earlier = moves[..moves.size - 1]
+    prove every before: Oasis, other: Oasis {
+      if leads_to(start, earlier, before) and leads_to(start, earlier, other) { other == before }
+    } by {
+      leads_to_one(start, earlier, before)
+    }
+  }
+}
+
 // A run of moves can be cut in two at any week.
 pub proof fn leads_through(start: Oasis, moves: [Square], end: Oasis, week: Int) {
   require leads_to(start, moves, end) and 0 <= week <= moves.size
