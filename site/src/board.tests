@@ -47,6 +47,17 @@ test "the keyboard's square has a forecast too" {
   expect notice(tab) == invitation
 }
 
+test "Enter doesn't dry the focused square while the mouse shows another's forecast" {
+  tab = open_game()
+  tab.focus(square("C3"))
+  tab.hover(square("F4"))
+  expect notice(tab).starts_with("If F4 dries")
+  tab.press("enter")
+  expect notice(tab) == "If C3 dries, fish swim toward the deep." and tab.is_disabled("Undo")
+  tab.press("enter")
+  expect notice(tab) == "Week 1: C3 dries and fish swim toward the deep."
+}
+
 test "an animal tells of its rivals, and clicking it is no mistake" {
   tab = open_game()
   tab.click(square("K4"))
