@@ -58,6 +58,48 @@ test "Enter doesn't dry the focused square while the mouse shows another's forec
   expect notice(tab) == "Week 1: C3 dries and fish swim toward the deep."
 }
 
+fn weeks_played(tab: BrowserTab) -> Text { tab.texts(css(".tally dd"))[0] }
+
+test "wherever the mouse is, a key dries nothing while the line speaks of another square" {
+  set_time_limit(3m)
+  tab = open_game()
+  dry_in_turn(tab, "E5 D5 D4")
+  key = each("enter", "space")
+
+  // Two that can dry, then a fish's way out, open water, an animal, sand and the square just dried.
+  names = ["J3", "H2", "F4", "H4", "K4", "B8", "D4"]
+  for focused in names {
+    for pointed in names {
+      tab.hover(css("h1"))
+      tab.focus("Hint")
+      tab.focus(square(focused))
+      own_line = notice(tab)
+      tab.hover(square(pointed))
+      if pointed != focused and notice(tab).contains(pointed) {
+        tab.press(key)
+        expect notice(tab) == own_line and weeks_played(tab) == "3"
+      }
+
+      tab.press(key)
+      can_dry = focused is "J3" | "H2"
+      expect tab.name_of(square(focused)).contains("dried mud") == (can_dry or focused == "D4")
+      expect weeks_played(tab) == if can_dry { "4" } else { "3" }
+      if can_dry { tab.press("z") }
+    }
+  }
+}
+
+test "nor does Enter dry the focused square while a hint names the one that the mouse is on" {
+  tab = open_game()
+  pointed = each("F4", "H2")
+  tab.focus(square("C3"))
+  tab.hover(square(pointed))
+  tab.press("h")
+  expect notice(tab) == "Dry F4, and there will be peace."
+  tab.press("enter")
+  expect notice(tab).starts_with(if pointed == "F4" { "If C3 dries" } else { "Week 1: C3 dries" })
+}
+
 test "an animal tells of its rivals, and clicking it is no mistake" {
   tab = open_game()
   tab.click(square("K4"))
