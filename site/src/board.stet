@@ -16,13 +16,24 @@ var cursor: Square = rows / 2 * columns + columns / 2
 pub var is_by_touch = false
 var is_first_tap = false
 
+// The square that the mouse is on, which needn't be the one that has the focus.
+var under_mouse: Square? = none
+
 fn press(square: Square, event: PointerEvent) {
   @is_by_touch = event.touch
   @is_first_tap = event.touch and game.aim != some(square)
 }
 
+// Enter or Space would dry the focused square, while the player reads about the mouse's.
+fn is_reading_elsewhere(square: Square) -> Bool {
+  game.aim != some(square)
+    and @under_mouse is some(other)
+    and other != square
+    and game.notice.subject == some(other)
+}
+
 fn choose(square: Square) {
-  if @is_first_tap {
+  if @is_first_tap or is_reading_elsewhere(square) {
     @is_first_tap = false
     game.aim_at(square)
     return
@@ -36,6 +47,7 @@ fn choose(square: Square) {
 fn hover(square: Square?, event: PointerEvent) {
   if event.touch { return }
   @is_by_touch = false
+  @under_mouse = square
   game.aim_at(square)
 }
 

@@ -22,7 +22,7 @@ pub action ask() {
   var inquiry = Inquiry(game.level, game.play)
   advice = inquiry.run(0) else await search(inquiry)
   if advice is :dry(next, _) { @square = next }
-  game.tell(Notice { text: wording(advice), tone: :hint })
+  game.tell(Notice { text: wording(advice), tone: :hint, subject: @square })
 }
 
 fn search(take inquiry: Inquiry) -> Advice {

@@ -5,7 +5,9 @@ import ./rules/play { Play }
 import ./words { about_animal, changes, listed, reason_for }
 
 pub type Tone = plain | forecast | refusal | hint
-pub data Notice { text: Text, tone: Tone = :plain }
+
+// `subject` is the square that the text is about, though it may name others too.
+pub data Notice { text: Text, tone: Tone = :plain, subject: Square? = none }
 
 pub const invitation = Notice { text: "Choose a square at the water's edge to dry." }
 
@@ -14,30 +16,38 @@ pub fn about_square(oasis: Oasis, square: Square) -> Notice? {
   claim (result?.tone == some(:forecast)) == (oasis.dry(square) is :dried(_))
   claim (result?.tone == some(:refusal))
     == (oasis.dry(square) is :refused(:strands_fish(_) | :leaves_thirsty(_)))
+  claim if result is some(notice) { notice.subject == some(square) }
 
-  if oasis.animal_at(square) is some(animal) { return Notice { text: about_animal(oasis, animal) } }
+  if oasis.animal_at(square) is some(animal) {
+    return Notice { text: about_animal(oasis, animal), subject: square }
+  }
+
   match oasis.dry(square) {
     :dried(next) => Notice {
       text: "If {name_of(square)} dries, {listed(changes(oasis, next))}.",
       tone: :forecast,
+      subject: square,
     }
     :refused(:not_water) => none
-    :refused(:not_at_edge) => Notice { text: reason_for(oasis, square, :not_at_edge) }
+    :refused(:not_at_edge) => Notice {
+      text: reason_for(oasis, square, :not_at_edge),
+      subject: square,
+    }
     :refused(refusal) => about_refusal(oasis, square, refusal)
   }
 }
 
 pub fn about_refusal(oasis: Oasis, square: Square, refusal: Refusal) -> Notice {
-  Notice { text: reason_for(oasis, square, refusal), tone: :refusal }
+  Notice { text: reason_for(oasis, square, refusal), tone: :refusal, subject: square }
 }
 
 pub fn about_move(before: Oasis, square: Square, play: Play) -> Notice {
   events = listed(["{name_of(square)} dries"] + changes(before, play.oasis))
-  Notice { text: "Week {play.weeks()}: {events}." }
+  Notice { text: "Week {play.weeks()}: {events}.", subject: square }
 }
 
 // For a week that the player has come back to.
 pub fn about_week(play: Play) -> Notice {
   square = play.dried.last() else return invitation
-  Notice { text: "This is week {play.weeks()}, when {name_of(square)} dried." }
+  Notice { text: "This is week {play.weeks()}, when {name_of(square)} dried.", subject: square }
 }
