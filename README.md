@@ -114,6 +114,8 @@ but drawing it and putting it into words aren't. The other claims are about call
 - The rivals are just those listed above (animals.stet). An oasis is at peace just when no two rivals
   drink from one pool. Water is calm just when someone drinks from its pool, and no two rivals do
   (pools.stet).
+- Play is stuck just when rivals still quarrel and every square is refused (pools.stet). That the
+  report then says so is only tested.
 
 The claims take from the code which ground is land or water, which square an animal drinks from, and
 what each species weighs. The model below checks the first two, and the order of the weights.

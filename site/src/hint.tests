@@ -1,5 +1,5 @@
 import test_tabs { BrowserTab, TestColor, becomes_true, wait }
-import ./helpers { color_in, dry_in_turn, go_to_level, let_settle, notice, open_game }
+import ./helpers { color_in, dry_in_turn, go_to_level, let_settle, notice, open_game, square }
 
 with test_tabs
 
@@ -104,6 +104,26 @@ test "in The Gorge, an opening that can't make par is still sent back to the sta
   tab = open_game()
   go_to_level(tab, 11)
   dry_in_turn(tab, "C2")
+  expect hint_from(tab)
+    == "There's no way to peace within 4 weeks from here. Start over, and ask again."
+}
+
+test "a week in which nothing can dry says so, and still has its reasons and its hint" {
+  set_time_limit(2m)
+  stuck = "No square can dry now. Undo, or start over."
+  tab = open_game()
+  go_to_level(tab, 2)
+  dry_in_turn(tab, "J5 I3 I4 C3 G4 D6 E4 B4 I6 H6 J4 C4 H3 F4 C6 H5 D4 H4 D3 B5 C5 D5 G5")
+  expect notice(tab).starts_with("Week 23: G5 dries") and notice(tab).ends_with(". {stuck}")
+  tab.hover(square("I5"))
+  expect notice(tab) == "I5 can't dry: the fish at I5 would be stranded, with no way to deep water."
+  tab.click("Undo")
+  expect notice(tab) == "This is week 22, when D5 dried."
+  tab.click("Redo")
+  expect notice(tab) == "This is week 23, when G5 dried. {stuck}"
+  tab.click("Start over")
+  tab.click("Undo")
+  expect notice(tab) == "This is week 23, when G5 dried. {stuck}"
   expect hint_from(tab)
     == "There's no way to peace within 4 weeks from here. Start over, and ask again."
 }

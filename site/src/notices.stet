@@ -2,6 +2,7 @@
 import ./rules/grid { Square, name_of }
 import ./rules/oasis { Oasis, Refusal }
 import ./rules/play { Play }
+import ./rules/pools { is_stuck }
 import ./words { about_animal, changes, listed, reason_for }
 
 pub type Tone = plain | forecast | refusal | hint
@@ -43,11 +44,16 @@ pub fn about_refusal(oasis: Oasis, square: Square, refusal: Refusal) -> Notice {
 
 pub fn about_move(before: Oasis, square: Square, play: Play) -> Notice {
   events = listed(["{name_of(square)} dries"] + changes(before, play.oasis))
-  Notice { text: "Week {play.weeks()}: {events}.", subject: square }
+  report(play.oasis, square, "Week {play.weeks()}: {events}.")
 }
 
 // For a week that the player has come back to.
 pub fn about_week(play: Play) -> Notice {
   square = play.dried.last() else return invitation
-  Notice { text: "This is week {play.weeks()}, when {name_of(square)} dried.", subject: square }
+  report(play.oasis, square, "This is week {play.weeks()}, when {name_of(square)} dried.")
+}
+
+fn report(oasis: Oasis, dried: Square, news: Str) -> Notice {
+  ending = if is_stuck(oasis) { " No square can dry now. Undo, or start over." } else { "" }
+  Notice { text: "{news}{ending}", subject: dried }
 }

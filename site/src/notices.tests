@@ -22,6 +22,11 @@ fn seen_changes(before: Week, after: Week) -> List<Text> {
   if seen.is_empty() { ["nobody moves"] } else { seen }
 }
 
+fn ending_for(week: Week) -> Text {
+  can_go_on = week.is_won() or every_square().any(it => week.dry(it) is :next(_))
+  if can_go_on { "" } else { " No square can dry now. Undo, or start over." }
+}
+
 test "the forecast and the report both tell what the move does, and so does a refusal" (seed: u32) {
   oasis = random_oasis(seed)
   before = Week.of(oasis)
@@ -36,6 +41,21 @@ test "the forecast and the report both tell what the move does, and so does a re
 
     seen = seen_changes(before, Week.of(play.oasis))
     expect forecast == "If {name} dries, {listed(seen)}."
-    expect about_move(oasis, square, play).text == "Week 1: {listed(["{name} dries"] + seen)}."
+    expect about_move(oasis, square, play).text
+      == "Week 1: {listed(["{name} dries"] + seen)}.{ending_for(Week.of(play.oasis))}"
+  }
+}
+
+test "a game's last week says that play is stuck, unless it's won, and no earlier week does" (
+  seed: u32,
+) {
+  var play = Play(random_oasis(seed))
+  while every_square().first_where(it => play.oasis.dry(it) is :dried(_)) is some(square) {
+    before = play.oasis
+    expect play.dry(square) is none
+    ending = ending_for(Week.of(play.oasis))
+    expect about_week(play).text
+      == "This is week {play.weeks()}, when {name_of(square)} dried.{ending}"
+    expect about_move(before, square, play).text.ends_with("start over.") == (ending != "")
   }
 }

@@ -130,6 +130,18 @@ pub fn is_peaceful(oasis: Oasis) -> Bool {
   oasis.animals.all(animal => rivals_near(oasis, animal).is_empty())
 }
 
+// Rivals still quarrel, and no square can dry.
+pub fn is_stuck(oasis: Oasis) -> Bool {
+  claim result
+    == (not is_at_peace(oasis) and every square: Square { oasis.dry(square) is :refused(_) })
+
+  for square in 0..square_count {
+    if oasis.dry(square) is :dried(_) { return false }
+  }
+
+  not is_peaceful(oasis)
+}
+
 // Whether these two species share a pool anywhere, and mind.
 pub fn are_quarreling(oasis: Oasis, a: Species, b: Species) -> Bool {
   claim result == any animal in oasis.animals {
