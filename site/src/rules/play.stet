@@ -45,6 +45,22 @@ pub fn Play.after(start: Oasis, moves: [Square]) -> Play? {
 
 pub fn Play.weeks(self) -> Int { @dried.size }
 
+// The game as it stood in each week before this one, from the start on.
+pub fn Play.earlier_weeks(self) -> List<Play> {
+  claim result.size == @dried.size
+  claim every week, then in result { then.start == @start and then.dried == @dried[..week] }
+
+  var weeks = List<Play>(), then = Play(@start)
+  for week, square in @dried {
+    invariant then.start == @start and then.dried == @dried[..week]
+
+    weeks.push(then)
+    if then.dry(square) is not none { panic("these weeks have been played") }
+  }
+
+  weeks
+}
+
 // Plays a week, unless the move is refused. A refusal changes nothing, and costs no time.
 pub fn Play.dry(edit self, square: Square) -> Refusal? {
   claim match (old @oasis).dry(square) {

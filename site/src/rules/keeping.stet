@@ -1,0 +1,53 @@
+// Which games are kept for later, and how one comes back. Only its moves are kept, as in "I5 F4".
+import ./grid { Square, name_of, squares_named }
+import ./oasis { Oasis }
+import ./play { Play }
+import ./pools { is_at_peace, is_peaceful }
+import ./ways { leads_to, leads_to_one }
+
+// A game at its start isn't kept, and nor is one that's won.
+pub fn text_to_keep(play: Play) -> Text? {
+  claim (result is none) == (play.dried.is_empty() or is_at_peace(play.oasis))
+
+  if play.weeks() == 0 or is_peaceful(play.oasis) { return none }
+  play.dried.map(name_of).join(" ")
+}
+
+// The game that a kept text stands for, or none if it has to be dropped.
+pub fn bring_back(start: Oasis, text: Str) -> Play? {
+  claim (result is not none)
+    == (squares_named(text) is some(moves) and is_half_played(start, moves))
+  claim if result is some(play) {
+    play.start == start
+      and squares_named(text) == some(play.dried)
+      and leads_to(start, play.dried, play.oasis)
+      and not is_at_peace(play.oasis)
+  }
+
+  play = try Play.after(start, try squares_named(text))
+  if play.weeks() == 0 or is_peaceful(play.oasis) { return none }
+
+  // Peace ends a game, even if more moves would bring a quarrel back.
+  earlier = play.earlier_weeks()
+  if earlier.any(then => is_peaceful(then.oasis)) { return none }
+  prove every week in 0..earlier.size {
+    every then: Oasis {
+      if leads_to(start, play.dried[..week], then) { then == earlier[week].oasis }
+    }
+  } by {
+    leads_to_one(start, earlier[week].dried, earlier[week].oasis)
+  }
+
+  play
+}
+
+// There's at least one move, they can all be played, and no week on the way is at peace.
+spec fn is_half_played(start: Oasis, moves: [Square]) -> Bool {
+  not moves.is_empty()
+    and (any end: Oasis { leads_to(start, moves, end) })
+    and every week in 0..=moves.size {
+      every then: Oasis {
+        if leads_to(start, moves[..week], then) { not is_at_peace(then) }
+      }
+    }
+}
