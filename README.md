@@ -69,7 +69,9 @@ once all twelve are won, each win brings the rains.
 - A kept game comes back as exactly what its moves lead to, on its own oasis, and never changes a
   best result by coming back. One that can't be read or played, or would already be won, is dropped
   alone.
-- If saving fails, play goes on.
+- If saving fails, play goes on, and the games last until the page is closed or reloaded.
+- Tabs share their games, and the last save of each oasis wins. A new tab counts as a reload of the one
+  that last opened an oasis.
 
 **The line, the keys and the screen**
 
@@ -138,14 +140,21 @@ what each species weighs. The model below checks the first two, and the order of
   week (play.stet). That they bring back the right week is only tested.
 - A result is recorded only for a game that has won that level, and is that game's weeks. The better
   of it and the old one is kept. No other level gains, loses or changes a result, and a result earns
-  its stars as above (scores.stet). The page saves only in `progress.record` and the sound button
-  (app.stet). That it records each win and stores the answer is only tested.
+  its stars as above (scores.stet). That the page records each win and stores the answer is only
+  tested.
+- A game is worth keeping just when it's past week 0 and isn't won. A kept text comes back just when
+  it names moves that can all be played with no week at peace, and then as just what they lead to
+  (keeping.stet). That the names read back as the same squares, and that the page saves each week and
+  reopens the right oasis, are only tested.
+- Only a move can record a result, so a game that comes back never does. The page saves nothing else
+  but the games, the oasis that's showing and the sound setting (app.stet). A game is saved only under
+  its own oasis's key (kept.stet).
 
 ## What's checked as it runs
 
 - When the page is built, each level's map has to be a fit oasis, and its way has to win. Its other
   ways to par are found then too, among the squares that the level lists.
-- A hint checks that its game began on its level.
+- Asking for a hint and saving a game both check that the game began on its level.
 - Saved results are all ignored unless every one can be read and is at least one week. One that was
   written by hand is otherwise believed.
 
@@ -178,13 +187,13 @@ Nothing checks how the sounds sound.
 | rules/ | The game, with no vars or views. Start at oasis.stet. The maps are in levels.stet. |
 | rules/proofs/ | The lemmas about pools and the solver. |
 | picture/ | The canvas. Start at scene.stet. There are no image files. |
-| game.stet, hint.stet, progress.stet | The state, and what's saved. |
+| game.stet, hint.stet, progress.stet, kept.stet | The state, and what's saved. |
 | words.stet, notices.stet | The sentences under the board. |
 | app.stet, board.stet, scoreboard.stet, herd.stet, help.stet | The views. Each square is an invisible button over the canvas, for the keyboard and screen readers. |
 
 Of Stet's parts, it uses the look, icons, dialog, tooltips, shortcuts and extra/undo. It leaves:
 
 - toasts, since a forecast changes with each square and belongs in one fixed line under the board;
-- tabs, whose arrow keys select as they move, which would throw away the game being played;
+- tabs, which would take the arrow keys, where those have to bring the focus to the board;
 - list_keys, which moves along a list, where the board needs two directions;
 - extra/zoomable, since the whole board fits a phone, and a double tap has to dry a square.

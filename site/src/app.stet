@@ -7,13 +7,22 @@ import ./game
 import ./help { Help }
 import ./herd { Herd }
 import ./hint
+import ./kept
 import ./progress
 import ./scoreboard { LevelList, Tally, Victory }
 import ./sound
 
-// Nothing is saved but a result, which `Scores.record` takes only from a win, and the sound
-// setting.
-claim never uses Storage.set except [progress.record, sound.toggle]
+// Nothing is saved but a result, which `Scores.record` takes only from a win, the games that
+// are kept, the oasis that's showing and the sound setting.
+claim never uses Storage.set except [
+  progress.record,
+  kept.save_game,
+  kept.save_showing,
+  sound.toggle,
+]
+
+// A result comes only from a move, and never from a game that's brought back.
+claim never uses progress.record except [game.dry]
 
 view Page() {
   <div class="page dark" on.keydown={commands.press(event)}>

@@ -1,19 +1,20 @@
 // The state of the game that's being played.
 import extra/undo
-import ./notices { Notice, invitation }
+import ./kept
+import ./notices { Notice }
 import ./progress
 import ./rules/grid { Square }
-import ./rules/levels { levels }
+import ./rules/levels { Level, levels }
 import ./rules/play { Play }
 import ./rules/pools { has_split, is_peaceful }
 import ./sound
 
-pub var level_index = progress.next_unwon(0) else 0
-pub var play = Play(levels[@level_index].start)
-pub var history = undo.History<Play>.new()
+pub var level_index = kept.level_to_reopen() else progress.next_unwon(0) else 0
+pub var play = game_to_open(levels[@level_index])
+pub var history = history_of(@play)
 
 // What came of the last thing that the player did.
-var last_notice = invitation
+var last_notice = notices.about_week(@play)
 
 // The square that the player is considering.
 pub var aim: Square? = none
@@ -41,6 +42,20 @@ pub live notice = if @aim is some(square)
 // Undo never brings back a game of another level.
 tested claim @play.start == @level.start
 
+task remember_level {
+  restart on @level_index
+
+  kept.save_showing(@level)
+}
+
+fn game_to_open(level: Level) -> Play { kept.game_of(level) else Play(level.start) }
+
+fn history_of(game: Play) -> undo.History<Play> {
+  var steps = undo.History<Play>.new()
+  for then in take game.earlier_weeks() { steps.record(then) }
+  steps
+}
+
 pub fn aim_at(square: Square?) {
   @aim = if @is_won { none } else { square }
 }
@@ -63,17 +78,18 @@ pub fn dry(square: Square) {
 
   @history.record(before)
   if @is_won { progress.record(@level, @play) }
+  kept.save_game(@level, @play)
   tell(notices.about_move(before.oasis, square, @play))
   is_split = has_split(before.oasis.terrain, @play.oasis.terrain)
   sound.play(if @is_won { :won } else if is_split { :split } else { :dried })
 }
 
 pub fn go_back() {
-  if @history.undo(edit @play) { announce_week() }
+  if @history.undo(edit @play) { settle_on_week() }
 }
 
 pub fn go_forward() {
-  if @history.redo(edit @play) { announce_week() }
+  if @history.redo(edit @play) { settle_on_week() }
 }
 
 // Starting over is a step like any other, so Undo takes it back.
@@ -81,18 +97,19 @@ pub fn start_over() {
   start = Play(@level.start)
   if @play == start { return }
   @history.change(edit @play, it => it = start)
-  announce_week()
+  settle_on_week()
 }
 
 pub fn open_level(index: Int) {
   if index == @level_index { return }
   @level_index = index
-  @play = Play(levels[index].start)
-  @history.clear()
-  tell(invitation)
+  @play = game_to_open(levels[index])
+  @history = history_of(@play)
+  tell(notices.about_week(@play))
 }
 
-fn announce_week() {
+fn settle_on_week() {
+  kept.save_game(@level, @play)
   sound.play(:undone)
   tell(notices.about_week(@play))
 }

@@ -124,6 +124,8 @@ test "a week in which nothing can dry says so, and still has its reasons and its
   tab.click("Start over")
   tab.click("Undo")
   expect notice(tab) == "This is week 23, when G5 dried. {stuck}"
+  tab.reload()
+  expect notice(tab) == "This is week 23, when G5 dried. {stuck}"
   expect hint_from(tab)
     == "There's no way to peace within 4 weeks from here. Start over, and ask again."
 }

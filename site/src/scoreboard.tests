@@ -66,7 +66,7 @@ test "saved scores that make no sense are ignored" {
   expect title(tab) == ["The Narrow Neck"] and tally(tab) == ["0", "1", "–"]
 }
 
-test "another oasis starts afresh, but choosing the open one loses nothing" {
+test "an oasis with no kept game starts afresh, and choosing the open one loses nothing" {
   tab = open_game()
   dry_in_turn(tab, "H2")
   go_to_level(tab, 1)

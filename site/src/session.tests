@@ -12,12 +12,14 @@ with test_tabs
 
 type Step = dry_any | dry_toward_peace | undo | redo | start_over | next_level | reload
 
-// Each game is its moves, and `at` is the one that's showing.
+// Each game is its moves, and `at` is the one that's showing. `kept` has the moves that each level
+// was left at.
 data Session {
   level: Int = 0,
   games: List<List<Square>> = [[]],
   at: Int = 0,
   best: Map<Text, Int> = Map(),
+  kept: Map<Int, List<Square>> = Map(),
 }
 
 fn Session.moves(self) -> List<Square> { @games[@at] }
@@ -42,7 +44,14 @@ fn Session.go_on_to(edit self, take moves: List<Square>) {
   }
 }
 
-fn Session.open(edit self, level: Int) { self = Session { level, best: @best } }
+fn Session.is_half_played(self) -> Bool { not @moves().is_empty() and not @week().is_won() }
+
+fn Session.open(edit self, level: Int) {
+  @kept[@level] = if @is_half_played() { @moves() } else { [] }
+  moves = copy @kept.get(level) else []
+  games = List.filled_by(moves.size + 1, week => moves[..week].list())
+  self = Session { level, games, at: moves.size, best: @best, kept: @kept }
+}
 
 // Points at a square and then clicks it, and expects what's reported to be what was forecast.
 fn Session.choose(edit self, tab: BrowserTab, choice: Square) {
@@ -91,7 +100,8 @@ fn Session.take_step(edit self, tab: BrowserTab, step: Step, pick: Int) {
     }
     :reload => {
       tab.reload()
-      @open(levels.find_where(it => not @best.has(it.name)) else 0)
+      first_to_win = levels.find_where(it => not @best.has(it.name)) else 0
+      @open(if @is_half_played() { @level } else { first_to_win })
     }
   }
 }

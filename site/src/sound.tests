@@ -9,5 +9,5 @@ test "sound can be turned off, stays off, and the game plays either way" with te
   tab.reload()
   expect tab.attribute("Sound", "aria-pressed") == some("false")
   dry_in_turn(tab, "F4")
-  expect notice(tab) == "Peace in 1 week"
+  expect notice(tab) == "Peace in 2 weeks"
 }

@@ -1,4 +1,3 @@
-import ./grid { at }
 import ./levels { levels }
 import ./maps { oasis_of }
 import ./model { Week }
