@@ -78,9 +78,10 @@ once all twelve are won, each win brings the rains.
 - In a week where rivals still quarrel and no square can dry, the report ends with "No square can dry
   now. Undo, or start over."
 - While the line speaks of another square that the mouse is on, Enter or Space only shows what it
-  would for the focused square. The next press dries it.
+  would for the focused square. The next press dries it. That includes a hint or a report about the
+  mouse's square. With the mouse on bare land, the line says nothing new, so the first press dries.
 - Unless the rules are open, an arrow key that's pressed off the board brings the focus to it, and
-  dries nothing.
+  dries nothing. With Alt, Ctrl or Command, it's left to the browser.
 - At 360 by 640 and at 844 by 390, the advice, the whole board and a long forecast show together
   without scrolling. The board's letters and numbers are easy to read, and never covered.
 

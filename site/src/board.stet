@@ -100,7 +100,16 @@ fn focus_on(square: Square) { Window.focus("square-{name_of(square)}") }
 fn follow_arrow(square: Square, event: KeyEvent) {
   direction = direction_of(event.key) else return
   event.prevent_default()
+  event.stop_propagation()
   if next_to(square, direction) is some(next) { focus_on(next) }
+}
+
+// An arrow that's pressed off the board only brings the focus to it. The browser keeps its own
+// shortcuts, such as Alt and Left for going back.
+pub fn enter_by_arrow(event: KeyEvent) {
+  if direction_of(event.key) is none or event.alt or event.ctrl or event.meta { return }
+  event.prevent_default()
+  take_focus()
 }
 
 // The game changes at once, and the picture follows it over the next second or so.

@@ -27,6 +27,7 @@ pub fn press(event: KeyEvent) {
   // A held Enter mustn't press each button that the focus moves to, and rush past a win. Stet's
   // pages drop those presses too, so this is a second guard.
   if event.repeat and event.key == "Enter" { event.prevent_default() }
+  if not @is_help_open { board.enter_by_arrow(event) }
   if @listener.press(event, all + customary) is some(command) { run(command) }
 }
 

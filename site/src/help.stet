@@ -33,7 +33,7 @@ pub view Help(on.close) {
       "Par is the fewest weeks possible, and earns three stars. Up to {leeway} weeks more earns two."
     </p>
     <h3>"Keys"</h3>
-    <p>"On the oasis, the arrow keys choose a square and Enter dries it."</p>
+    <p>"The arrow keys choose a square and Enter dries it."</p>
     <shortcuts.Sheet commands={commands.all}/>
     <footer><button class="primary" on.click={on.close()}>"Back to the oasis"</button></footer>
   </dialog.Dialog>

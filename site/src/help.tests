@@ -18,6 +18,41 @@ test "the rules open by their button or their key, and keys do nothing behind th
   expect not tab.is_visible(role(:dialog))
 }
 
+test "an arrow key brings the focus to the board from anywhere, and dries nothing" {
+  set_time_limit(2m)
+  tab = open_game()
+  key = each("up", "right", "down", "left")
+  tab.press(key)
+  expect tab.is_focused(square("F5")) and tab.is_disabled("Undo")
+
+  // The focus goes back to the player's square. Undo and Redo are disabled by their clicks.
+  dry_in_turn(tab, "H2")
+  for control in ["Sound", "Hint", "Oasis 1, The Narrow Neck, 0 stars", "Undo", "Redo"] {
+    tab.click(control)
+    weeks = tab.texts(css(".tally dd"))[0]
+    tab.press(key)
+    expect tab.is_focused(square("H2")) and tab.texts(css(".tally dd"))[0] == weeks
+  }
+
+  dry_in_turn(tab, "F4")
+  expect tab.is_focused("Next oasis")
+  tab.press(key)
+  expect tab.is_focused(square("F4")) and notice(tab) == "Peace in 2 weeks"
+}
+
+test "an arrow key is left alone while the rules are open, or with Alt held" {
+  tab = open_game()
+  tab.focus("Sound")
+  tab.press("alt+up")
+  expect tab.is_focused("Sound")
+  tab.click("How to play")
+  tab.press("down")
+  expect tab.is_focused(css(".help h2"))
+  tab.press("escape")
+  tab.press("down")
+  expect tab.is_focused(square("F5"))
+}
+
 test "each key does what the rules say" {
   tab = open_game()
   dry_in_turn(tab, "H2 I2")
