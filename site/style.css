@@ -20,7 +20,8 @@ body {
 
 .page {
   /* The board is as wide as it can be while the whole page still fits the window's height. */
-  --board-width: max(34rem, (100dvh - 10.5rem) * 11 / 8);
+  --board-width: max(34rem, (100dvh - 10.5rem - var(--label-size)) * 11 / 8 + var(--label-size));
+  --label-size: 1.25rem;
   --side-width: 19rem;
   max-width: calc(var(--board-width) + var(--side-width) + 4rem);
   margin-inline: auto;
@@ -60,7 +61,7 @@ main {
 .board {
   grid-area: board;
   place-self: start center;
-  width: min(100%, max(18rem, (100svh - 6.5rem) * 11 / 8));
+  width: min(100%, max(17rem, (100svh - 6.5rem - var(--label-size)) * 11 / 8) + var(--label-size));
 }
 
 .intro { grid-area: intro }

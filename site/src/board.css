@@ -1,4 +1,33 @@
 .board {
+  display: grid;
+  grid-template:
+    ". letters" var(--label-size)
+    "numbers picture" auto
+    / var(--label-size) minmax(0, 1fr);
+}
+
+.letters,
+.numbers {
+  display: grid;
+  place-items: center;
+  color: var(--cream);
+  font-size: calc(var(--label-size) * 0.75);
+  font-weight: 700;
+  line-height: 1;
+}
+
+.letters {
+  grid-area: letters;
+  grid-template-columns: repeat(11, 1fr);
+}
+
+.numbers {
+  grid-area: numbers;
+  grid-template-rows: repeat(8, 1fr);
+}
+
+.picture {
+  grid-area: picture;
   position: relative;
   aspect-ratio: 11 / 8;
   overflow: hidden;

@@ -4,7 +4,9 @@ import ./game
 import ./hint
 import ./picture/easel { Easel }
 import ./picture/scene { Scene }
-import ./rules/grid { Direction, Square, columns, name_of, next_to, rows, square_count }
+import ./rules/grid {
+  Direction, Square, column_name, columns, name_of, next_to, rows, square_count,
+}
 import ./rules/terrain { is_edge }
 import ./words
 
@@ -53,15 +55,24 @@ fn hover(square: Square?, event: PointerEvent) {
 
 pub view Board() {
   <div class="board">
-    <canvas aria-hidden="true" on.mount={await animate(element)}></canvas>
-    <div
-      class="squares"
-      role="group"
-      aria-label="The oasis"
-      on.pointerleave={hover(none, event)}
-      on.focusout={game.aim_at(none)}
-    >
-      for square in 0..square_count { <SquareButton square={square}/> }
+    // These are outside the picture, so that nothing in it can cover them, or shrink them.
+    <div class="letters" aria-hidden="true">
+      for column in 0..columns { <span>{column_name(column)}</span> }
+    </div>
+    <div class="numbers" aria-hidden="true">
+      for row in 0..rows { <span>"{row + 1}"</span> }
+    </div>
+    <div class="picture">
+      <canvas aria-hidden="true" on.mount={await animate(element)}></canvas>
+      <div
+        class="squares"
+        role="group"
+        aria-label="The oasis"
+        on.pointerleave={hover(none, event)}
+        on.focusout={game.aim_at(none)}
+      >
+        for square in 0..square_count { <SquareButton square={square}/> }
+      </div>
     </div>
   </div>
 }

@@ -169,3 +169,25 @@ test "in any window, the board fits with its line, and its squares are big enoug
     }
   }
 }
+
+test "the letters and numbers are large, line up with their squares, and are clear of the picture" {
+  set_time_limit(2m)
+  tab = open_on_phone()
+  go_to_level(tab, 3)
+  expect tab.texts(css(".letters span")).join("") == "ABCDEFGHIJK"
+  expect tab.texts(css(".numbers span")).join("") == "12345678"
+  for (width, height) in [(320, 568), (360, 640), (844, 390), (1280, 800)] {
+    tab.resize(width, height)
+    picture = tab.bounding_box(css(".board canvas"))
+    side = picture.width / 11.0
+    for column, box in tab.bounding_boxes(css(".letters span")) {
+      expect box.height >= 14.0 and box.y + box.height <= picture.y
+      expect (box.x + box.width / 2.0 - picture.x - (F64(column) + 0.5) * side).abs() < 1.0
+    }
+
+    for row, box in tab.bounding_boxes(css(".numbers span")) {
+      expect box.height >= 14.0 and 0.0 <= box.x and box.x + box.width <= picture.x
+      expect (box.y + box.height / 2.0 - picture.y - (F64(row) + 0.5) * side).abs() < 1.0
+    }
+  }
+}

@@ -3,7 +3,7 @@ import browser
 import ../rules/grid { square_count }
 import ../rules/terrain { Ground, Terrain }
 import ./brush { Pen, smooth_path, stroke }
-import ./land { grid_lines, paint_labels }
+import ./land { grid_lines }
 import ./outline { Cover, outlines }
 import ./scenery { paint_palm, paint_rock }
 
@@ -49,8 +49,6 @@ pub fn Backdrop.paint(self, pen: Pen) {
     if ground == :rock { paint_rock(pen, square) }
     if ground == :palm { paint_palm(pen, square) }
   }
-
-  paint_labels(pen)
 }
 
 fn paint_water(pen: Pen, water: Path2D, deep: Path2D) {

@@ -1,7 +1,7 @@
 // Paints the sand, the grass round the oasis, and the cracked bed that the water leaves behind.
 import browser
 import vectors { vec2 }
-import ../rules/grid { column_name, columns, rows }
+import ../rules/grid { columns, rows }
 import ./brush { Pen, dot, line, placed, smooth_path, stroke }
 import ./geometry { Point, height, scatter, side, width }
 import ./outline { Cover, outlines }
@@ -94,23 +94,4 @@ pub fn grid_lines() -> Path2D {
   for column in 1..columns { path.add_path(Path2D("M{F64(column) * side} 0 V{height}")) }
   for row in 1..rows { path.add_path(Path2D("M0 {F64(row) * side} H{width}")) }
   path
-}
-
-// The letters and numbers that squares are named by.
-pub fn paint_labels(pen: Pen) {
-  pen.font = "600 17px system-ui, sans-serif"
-  pen.text_align = :center
-  pen.text_baseline = :middle
-  for column in 0..columns {
-    label(pen, column_name(column), (F64(column) + 0.5) * side, 15.0)
-  }
-
-  for row in 0..rows { label(pen, "{row + 1}", 13.0, (F64(row) + 0.5) * side) }
-}
-
-// The patch of sand keeps a label readable over a rock or a palm.
-fn label(pen: Pen, text: Str, x: F64, y: F64) {
-  dot(pen, x, y - 1.0, 11.0, "rgb(240 206 142 / 0.85)")
-  pen.fill_style = "#85562a"
-  pen.fill_text(text, x, y)
 }
