@@ -83,7 +83,8 @@ once all twelve are won, each win brings the rains.
 - Unless the rules are open, an arrow key that's pressed off the board brings the focus to it, and
   dries nothing. With Alt, Ctrl or Command, it's left to the browser.
 - At 360 by 640 and at 844 by 390, the advice, the whole board and a long forecast show together
-  without scrolling. The board's letters and numbers are easy to read, and never covered.
+  without scrolling. The board's letters and numbers are easy to read, and stand outside the
+  picture, so nothing in it covers them.
 
 **A limit.** Saved results aren't judged one by one. One that can't be read hides all the others, and
 the next win moves them to the key `scores.unread`. One below par is believed, and can never be
@@ -171,9 +172,11 @@ what each species weighs. The model below checks the first two, and the order of
 - Reading a map, and the names of squares.
 - The rest of the page: the picture, the sentences, touch, keys, and that the right game is passed to
   the proved code. The tests read back the words and sample the canvas's pixels. session.tests plays
-  at random, with Undo, Redo and reloads, and checks every square and what's saved after each step.
+  at random, with Undo, Redo, other oases and reloads, and checks every square and the saved results
+  after each step.
 - That the board and the line under it fit together in windows from 320 by 320 pixels up, though it
-  may take a scroll to get there, and a long sentence may run over.
+  may take a scroll to get there, and a long sentence may run over. At 360 by 640 and 844 by 390, that
+  each oasis's advice and board show at once with a forecast of four moves, in the tests' fonts.
 - That each canvas is painted again after the browser wipes it, as one does when it loses its GPU.
   That's a script, in site/test.
 - That a held Enter presses only once. Both the page and Stet guard against that, so the test passes

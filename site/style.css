@@ -173,22 +173,6 @@ dialog.help {
   color: var(--cream);
 }
 
-/* Here the rivals would make the side taller than the board, and push its line away from it. */
-@media (max-height: 35rem) {
-  main {
-    grid-template:
-      "board intro" auto
-      "board tally" 1fr
-      "report controls" auto
-      "feuds feuds" auto
-      / minmax(0, 1fr) var(--side-width);
-  }
-
-  .tally {
-    align-self: start;
-  }
-}
-
 @media (max-width: 56rem) {
   .page {
     max-width: 46rem;
@@ -197,7 +181,8 @@ dialog.help {
 
   .page > header {
     flex-wrap: wrap;
-    padding-block: 0.6rem;
+    row-gap: 0;
+    padding-bottom: 0.25rem;
   }
 
   .page > header nav {
@@ -211,8 +196,11 @@ dialog.help {
 
   main {
     grid-template: "intro" "board" "report" "controls" "tally" "feuds" / minmax(0, 1fr);
+    gap: 0.5rem;
   }
+}
 
+@media (max-width: 56rem), (max-height: 35rem) {
   .controls {
     display: flex;
     flex-wrap: wrap;
@@ -222,5 +210,68 @@ dialog.help {
     flex: 1;
     min-height: 2.75rem;
     padding-inline: 0.4rem;
+  }
+}
+
+/* On a phone, either way up, the advice, the board and a long forecast have to show together. */
+@media (max-width: 40rem), (max-height: 35rem) {
+  .intro h2 {
+    font-size: 1.25rem;
+  }
+
+  .intro p {
+    margin-top: 0;
+    font-size: 0.875rem;
+    line-height: 1.3;
+  }
+
+  /* There's room for four lines, so that the buttons stay put as a forecast comes and goes. */
+  .report {
+    min-height: 5.75rem;
+  }
+
+  .notice {
+    padding: 0.4rem 0.6rem;
+    font-size: 0.95rem;
+    line-height: 1.3;
+  }
+}
+
+/* In a low, wide window the board takes the height under the header, with the rest beside it. */
+@media (max-height: 35rem) and (min-width: 40rem) and (min-aspect-ratio: 3 / 2) {
+  .page {
+    --board-width: calc(var(--picture-height) * 11 / 8 + var(--label-size));
+    --picture-height: max(12rem, 100svh - 3.5rem - var(--label-size));
+    max-width: calc(var(--board-width) + 28rem);
+  }
+
+  .page > header {
+    flex-wrap: nowrap;
+    min-height: 3rem;
+    padding: 0;
+  }
+
+  .page > header nav {
+    flex-basis: auto;
+    order: 0;
+  }
+
+  main {
+    grid-template:
+      "board intro" auto
+      "board report" auto
+      "board controls" auto
+      "board tally" 1fr
+      "feuds feuds" auto
+      / minmax(0, var(--board-width)) minmax(var(--side-width), 1fr);
+    gap: 0.5rem 0.75rem;
+  }
+
+  .board {
+    width: 100%;
+  }
+
+  .tally {
+    align-self: start;
   }
 }

@@ -170,6 +170,33 @@ test "in any window, the board fits with its line, and its squares are big enoug
   }
 }
 
+test "on a small phone, either way up, the advice, the board and a long forecast all show at once" {
+  set_time_limit(3m)
+  (width, height) = each((360, 640), (844, 390))
+  tab = open_on_phone()
+  tab.resize(width, height)
+  tab.tap(css("nav button:nth-child(3)"))
+  tab.tap(square("C2"))
+  expect notice(tab)
+    == "If C2 dries, the elephant steps to D1, the zebra is pushed to E2, the lion is pushed to F3, "
+      + "the warthog is pushed to G3 and fish swim toward the deep. Tap again to dry it."
+  line = tab.bounding_box(css(".report"))
+  expect not tab.overflows_horizontally(css(".report"))
+
+  // Each oasis has to leave room for a line as tall as that one, with the page still at its top.
+  for number in [3, 1, 2, 4, 5, 6, 7, 8, 9, 10, 11, 12] {
+    if number != 3 { tab.tap(css("nav button:nth-child({number})")) }
+    intro = tab.bounding_box(css(".intro"))
+    (board, report) = (tab.bounding_box(css(".board")), tab.bounding_box(css(".report")))
+    expect tab.bounding_box(css(".page")).y == 0.0 and report.y + line.height <= F64(height)
+    for box in [intro, board, report] {
+      expect box.x >= 0.0 and box.x + box.width <= F64(width) and box.y + box.height <= F64(height)
+    }
+
+    expect not board.overlaps(intro) and not board.overlaps(report)
+  }
+}
+
 test "the letters and numbers are large, line up with their squares, and are clear of the picture" {
   set_time_limit(2m)
   tab = open_on_phone()

@@ -139,3 +139,10 @@ nav button[aria-current="true"] {
     flex: 1 0 100%;
   }
 }
+
+/* A phone on its side has the height for only one row of oases. */
+@media (max-height: 35rem) and (min-width: 40rem) and (min-aspect-ratio: 3 / 2) {
+  nav {
+    grid-template-columns: repeat(12, minmax(0, 2.75rem));
+  }
+}
