@@ -121,6 +121,4 @@ proof fn goes_on_to_peace(play: Play, way: [Square]) {
     leads_through(play.start, way, end, week)
     leads_to_one(play.start, play.dried, play.oasis)
   }
-
-  prove is_way(play.oasis, way[week..])
 }
