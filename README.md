@@ -148,14 +148,15 @@ what each species weighs. The model below checks the first two, and the order of
   it names moves that can all be played with no week at peace, and then as just what they lead to
   (keeping.stet). That the names read back as the same squares, and that the page saves each week and
   reopens the right oasis, are only tested.
-- Only a move can record a result, so a game that comes back never does. The page saves nothing else
-  but the games, the oasis that's showing and the sound setting (app.stet). A game is saved only under
-  its own oasis's key (kept.stet).
+- Only a move can record a result, and the page saves nothing else but the games, the oasis that's
+  showing and the sound setting (app.stet). Bringing a game back writes nothing (game.stet), and a
+  game is saved only under its own oasis's key (kept.stet).
 
 ## What's checked as it runs
 
 - When the page is built, each level's map has to be a fit oasis, and its way has to win. Its other
-  ways to par are found then too, among the squares that the level lists.
+  ways to par are found then too, among the squares that the level lists. That takes about two
+  seconds after a change to the rules, and stet then notes that `levels` is slow to work out.
 - Asking for a hint and saving a game both check that the game began on its level.
 - Saved results are all ignored unless every one can be read and is at least one week. One that was
   written by hand is otherwise believed.

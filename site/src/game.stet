@@ -48,7 +48,11 @@ task remember_level {
   kept.save_showing(@level)
 }
 
-fn game_to_open(level: Level) -> Play { kept.game_of(level) else Play(level.start) }
+fn game_to_open(level: Level) -> Play {
+  claim never uses Storage.set
+
+  kept.game_of(level) else Play(level.start)
+}
 
 fn history_of(game: Play) -> undo.History<Play> {
   var steps = undo.History<Play>.new()
@@ -101,6 +105,8 @@ pub fn start_over() {
 }
 
 pub fn open_level(index: Int) {
+  claim never uses Storage.set
+
   if index == @level_index { return }
   @level_index = index
   @play = game_to_open(levels[index])

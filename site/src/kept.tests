@@ -92,6 +92,7 @@ test "when saving fails, play goes on, and a game outlasts a visit to another oa
 }
 
 test "two tabs don't lose each other's games, and each reopens its own" {
+  set_time_limit(2m)
   (first, second) = (open_game(), open_game())
   play_on(first, 5, "I5")
   play_on(second, 9, "E4")
