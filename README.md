@@ -2,7 +2,8 @@
 
 A puzzle in a web page, drawn on a 2D canvas. Summer is shrinking an oasis, and you choose which
 square dries each week. The animals shuffle round the shore, the fish retreat, and you win when no
-two rivals drink from the same pool. There are twelve oases, and each has a par to match.
+two rivals drink from the same pool. There are twelve oases, and each has a par to match. You can
+make more, and share them by link.
 
     stet run --watch    # serves it at http://127.0.0.1:8080
     stet test           # needs Chromium, and with --scripts, Python 3.10 or later
@@ -20,7 +21,7 @@ to redo, R to start over, H for a hint and ? for the rules.
 
 Par earns three stars, up to two weeks more earns two, and any other win earns one. The browser
 keeps your best results, and each game that's half played. The oases can be played in any order, and
-once all twelve are won, each win brings the rains.
+once all twelve are won, each win of one of them brings the rains.
 
 ## The rules
 
@@ -37,6 +38,7 @@ once all twelve are won, each win brings the rains.
 
 - A place is *free* unless a larger animal has chosen it, or one of the same size has it. So a large
   animal may push a small one even when an empty place is just as near.
+- The rim of the board isn't a shore, so water there can dry only if it's beside something else.
 - Animals of one size choose in the order that they stood in at the start, by rows from the top left.
 - Between places that are equally near, an animal goes furthest to its own left, and then furthest
   ahead. That sends a line of pushed animals clockwise round a pool. There it faces the way that it
@@ -50,7 +52,7 @@ once all twelve are won, each win brings the rains.
 
 ## What the page has to do
 
-**Hints.** A week is *on course* if par can still be made from it, by any moves.
+**Hints on the twelve.** A week is *on course* if par can still be made from it, by any moves.
 
 - On course, a hint names a square that keeps the player on course, and the weeks left.
 - Off course, it gives a shortest way within four weeks. If there's none, it sends the player back to
@@ -89,6 +91,69 @@ once all twelve are won, each win brings the rains.
 **A limit.** Saved results aren't judged one by one. One that can't be read hides all the others, and
 the next win moves them to the key `scores.unread`. One below par is believed, and can never be
 bettered. The page writes neither, so it takes an edit by hand, or a change to a level's map.
+
+## Your own oases
+
+**Drawing**
+
+- "Make an oasis" opens the one draft, which outlasts a reload and is the same in every tab. It can be
+  cleared, or given any oasis's start. Neither changes its name.
+- The tools lay sand, rock, palm, shallow or deep water, add or remove fish and animals, and turn
+  animals. Every change to the board can be undone and redone, until a reload or another tab's change.
+- A square holds one fish, on water, or one animal, on sand, and loses it if the ground stops suiting
+  it. Twelve of each is the most. A new animal faces water if it can, and one that replaces another
+  faces as that did.
+- The name has 1 to 30 characters, counted as Unicode code points, without any spaces round it.
+- Mouse, finger and keyboard each do everything. At 360 by 640 and 844 by 390, the tools and the whole
+  board show together.
+
+**Trying**
+
+- "Try it" plays the draft by the usual rules. It's refused, with the reason, if an animal doesn't
+  face water, or else a fish can't reach deep water, or else no rivals share a pool, or else the name
+  is too short or too long. It names the first such square, by rows.
+- A try isn't kept, and never touches a kept game. Winning puts the oasis in My oases, with that game
+  as its result and its *known way*, whose length is par. If it's there already, that's one more win.
+
+**My oases**
+
+- It lists those made or received, newest first, with name, par and stars. Each can be played, shared,
+  or removed after a question, along with its result and game. Any tab that's playing it then goes to
+  the first of the twelve that's still to win.
+- Two are the same when ground, fish, animals and facings all are. The same oasis is listed once,
+  under its first name and in its first place. A copy of one of the twelve is separate from it.
+- A shorter win, or a link with a shorter way, replaces the known way, and stars follow the new par.
+- Results, kept games and reloads work as for the twelve. The rains and the star total count only the
+  twelve, and it never rains on one of your own.
+- A win at par says "No shorter way is known."
+- A saved oasis that's spoiled is dropped alone. If saving fails, the page says so, and playing and
+  sharing go on until it's closed or reloaded.
+
+**Links**
+
+- "Share" shows a link and copies it. After `#oasis=` it holds the name, the oasis and the known way,
+  which can't be made out at a glance, but aren't secret.
+- Opening it, even in a tab that's already playing, lists the oasis and shows it for play. It never
+  changes a result or a kept game. A later reload doesn't open it again.
+- A link is refused if it can't be read, breaks a rule above, or has a way that doesn't first bring
+  peace at its last move. The page then opens as usual, adds nothing, and says "That link doesn't hold
+  an oasis that can be won."
+
+**Hints**
+
+- While the moves begin the known way, a hint names its next square and the weeks left.
+- Otherwise it gives a shortest way within four weeks. The page keeps drawing, and a move stops the
+  search.
+- If there's none, it says so, and names the week in which the known way parts from the player's. A
+  try has no known way, even if its oasis is listed.
+- **A limit.** These hints never send a player back, since other ways to par aren't known. So one that
+  finds no way doesn't mean that par is lost, and one that follows the known way may miss a shorter.
+
+**What must always hold**
+
+- Every oasis in My oases can be won in its par, however it got there.
+- A link gives exactly the oasis that was shared.
+- No oasis gets another's result or kept game, whatever their names, and the twelve play as before.
 
 ## What's proved
 
