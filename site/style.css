@@ -64,6 +64,15 @@ main {
   width: min(100%, max(17rem, (100svh - 6.5rem - var(--label-size)) * 11 / 8) + var(--label-size));
 }
 
+main.maker {
+  grid-template:
+    "board name" auto
+    "board tools" 1fr
+    "board controls" auto
+    "report controls" auto
+    / minmax(0, 1fr) var(--side-width);
+}
+
 .intro { grid-area: intro }
 .report { grid-area: report }
 .controls { grid-area: controls }
@@ -133,6 +142,40 @@ h2 {
   background: rgb(255 220 170 / 0.2);
 }
 
+.maker .controls {
+  align-content: end;
+}
+
+.own {
+  display: grid;
+  grid-auto-flow: column;
+  flex: none;
+  gap: 0.25rem;
+}
+
+.own button {
+  width: 3.75rem;
+  height: 2.75rem;
+  padding-inline: 0.25rem;
+  border-radius: 10px;
+  background: rgb(255 220 170 / 0.1);
+  color: var(--cream);
+  font-size: 0.8rem;
+  font-weight: 600;
+  line-height: 1.15;
+  text-align: center;
+  white-space: normal;
+}
+
+.own button:hover {
+  background: rgb(255 220 170 / 0.2);
+}
+
+.own button[aria-current="true"] {
+  box-shadow: inset 0 0 0 2px var(--gold);
+  color: var(--gold);
+}
+
 .page > header > button svg {
   width: 1.35rem;
   height: 1.35rem;
@@ -146,21 +189,21 @@ h2 {
   color: var(--faded);
 }
 
-dialog.help {
+dialog.panel {
   width: min(40rem, 100vw - 1rem);
   max-width: none;
   background: #2e191e;
   color: var(--cream);
 }
 
-.help h2 {
+.panel h2 {
   margin-bottom: 1rem;
   color: var(--gold);
   font-size: 1.7rem;
   outline: none;
 }
 
-.help p,
+.panel p,
 .help li {
   color: var(--faded);
 }
@@ -186,7 +229,12 @@ dialog.help {
   }
 
   .page > header nav {
-    flex-basis: 100%;
+    flex: 1 1 calc(100% - 4.25rem);
+    order: 1;
+  }
+
+  .own {
+    grid-auto-flow: row;
     order: 1;
   }
 
@@ -197,6 +245,11 @@ dialog.help {
   main {
     grid-template: "intro" "board" "report" "controls" "tally" "feuds" / minmax(0, 1fr);
     gap: 0.5rem;
+  }
+
+  main.maker {
+    grid-template: "name" "tools" "board" "report" "controls" / minmax(0, 1fr);
+    gap: 0.3rem;
   }
 }
 
@@ -210,6 +263,10 @@ dialog.help {
     flex: 1;
     min-height: 2.75rem;
     padding-inline: 0.4rem;
+  }
+
+  .maker .controls :where(svg) {
+    display: none;
   }
 }
 
@@ -235,6 +292,14 @@ dialog.help {
     font-size: 0.95rem;
     line-height: 1.3;
   }
+
+  .maker .report {
+    min-height: 2.75rem;
+  }
+
+  .maker .notice {
+    padding-block: 0;
+  }
 }
 
 /* In a low, wide window the board takes the height under the header, with the rest beside it. */
@@ -252,7 +317,12 @@ dialog.help {
   }
 
   .page > header nav {
-    flex-basis: auto;
+    flex: 0 1 auto;
+    order: 0;
+  }
+
+  .own {
+    grid-auto-flow: column;
     order: 0;
   }
 
@@ -263,6 +333,16 @@ dialog.help {
       "board controls" auto
       "board tally" 1fr
       "feuds feuds" auto
+      / minmax(0, var(--board-width)) minmax(var(--side-width), 1fr);
+    gap: 0.5rem 0.75rem;
+  }
+
+  main.maker {
+    grid-template:
+      "board name" auto
+      "board tools" auto
+      "board report" 1fr
+      "board controls" auto
       / minmax(0, var(--board-width)) minmax(var(--side-width), 1fr);
     gap: 0.5rem 0.75rem;
   }

@@ -3,21 +3,25 @@ import icons { Icon }
 import widgets/tooltips
 import ./board { Board }
 import ./commands
+import ./draft
 import ./game
 import ./help { Help }
 import ./herd { Herd }
 import ./hint
 import ./kept
+import ./maker { Maker }
 import ./progress
 import ./scoreboard { LevelList, Tally, Victory }
 import ./sound
 
 // Nothing is saved but a result, which `Scores.record` takes only from a win, the games that
-// are kept, the oasis that's showing and the sound setting.
+// are kept, the oasis that's showing, the draft and the sound setting.
 claim never uses Storage.set except [
   progress.record,
   kept.save_game,
   kept.save_showing,
+  draft.rename,
+  draft.show,
   sound.toggle,
 ]
 
@@ -29,6 +33,15 @@ view Page() {
     <header>
       <h1>"The Last Water Hole"</h1>
       <LevelList/>
+      <div class="own">
+        <button
+          class="plain"
+          aria-current={if draft.is_open { "true" } else { "false" }}
+          on.click={draft.open()}
+        >
+          "Make an oasis"
+        </button>
+      </div>
       <button
         class="ghost icon"
         aria-label="Sound"
@@ -47,31 +60,35 @@ view Page() {
         <Icon name={icons.circle_question_mark}/>
       </button>
     </header>
-    <main>
-      <hgroup class="intro">
-        <h2>{game.level.name}</h2>
-        <p>{game.level.advice}</p>
-      </hgroup>
-      <Board/>
-      <div class="report">
-        if game.is_won {
-          <Victory/>
-        } else {
-          <p role="status" class="notice {game.notice.tone.name}-notice">
-            {game.notice.text}
-            if board.is_by_touch and game.notice.tone == :forecast {
-              <strong>" Tap again to dry it."</strong>
-            }
-          </p>
-        }
-      </div>
-      <Controls/>
-      <Tally/>
-      <Herd/>
-    </main>
+    if draft.is_open { <Maker/> } else { <Game/> }
     if commands.is_help_open { <Help on.close={commands.close_help()}/> }
     <tooltips.Tooltips/>
   </div>
+}
+
+view Game() {
+  <main>
+    <hgroup class="intro">
+      <h2>{game.level.name}</h2>
+      <p>{game.level.advice}</p>
+    </hgroup>
+    <Board/>
+    <div class="report">
+      if game.is_won {
+        <Victory/>
+      } else {
+        <p role="status" class="notice {game.notice.tone.name}-notice">
+          {game.notice.text}
+          if board.is_by_touch and game.notice.tone == :forecast {
+            <strong>" Tap again to dry it."</strong>
+          }
+        </p>
+      }
+    </div>
+    <Controls/>
+    <Tally/>
+    <Herd/>
+  </main>
 }
 
 view Controls() {

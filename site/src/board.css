@@ -59,8 +59,15 @@ canvas,
   -webkit-tap-highlight-color: transparent;
 }
 
-.squares button.edge {
+.squares button.edge,
+.drawn button {
   cursor: pointer;
+}
+
+@media (hover: hover) {
+  .drawn button:hover {
+    background: rgb(255 255 255 / 0.3);
+  }
 }
 
 .squares button:focus-visible {

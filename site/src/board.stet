@@ -1,9 +1,12 @@
 // The oasis: a canvas that shows it, under an invisible button for each square.
 import browser
+import ./draft
 import ./game
 import ./hint
+import ./picture/backdrop { Backdrop }
 import ./picture/easel { Easel }
 import ./picture/scene { Scene }
+import ./picture/sketch { paint_creatures }
 import ./rules/grid {
   Direction, Square, column_name, columns, name_of, next_to, rows, square_count,
 }
@@ -54,6 +57,48 @@ fn hover(square: Square?, event: PointerEvent) {
 }
 
 pub view Board() {
+  <Frame>
+    <canvas aria-hidden="true" on.mount={await animate(element)}></canvas>
+    <div
+      class="squares"
+      role="group"
+      aria-label="The oasis"
+      on.pointerleave={hover(none, event)}
+      on.focusout={game.aim_at(none)}
+    >
+      for square in 0..square_count {
+        <SquareButton
+          square={square}
+          class.edge={not game.is_won and is_edge(game.play.oasis.terrain, square)}
+          aria-label={words.square_label(game.play.oasis, square)}
+          on.focus={game.aim_at(square)}
+          on.pointerenter={hover(square, event)}
+          on.pointerdown={press(square, event)}
+          on.pointercancel={@is_first_tap = false}
+          on.click={choose(square)}
+        />
+      }
+    </div>
+  </Frame>
+}
+
+// There's nothing to forecast in a draft, so one tap is enough.
+pub view DraftBoard() {
+  <Frame>
+    <canvas aria-hidden="true" on.mount={await sketch(element)}></canvas>
+    <div class="squares drawn" role="group" aria-label="The draft">
+      for square in 0..square_count {
+        <SquareButton
+          square={square}
+          aria-label={words.tile_label(draft.plan, square)}
+          on.click={draft.use_tool_on(square)}
+        />
+      }
+    </div>
+  </Frame>
+}
+
+view Frame(children: view()) {
   <div class="board">
     // These are outside the picture, so that nothing in it can cover them, or shrink them.
     <div class="letters" aria-hidden="true">
@@ -62,37 +107,18 @@ pub view Board() {
     <div class="numbers" aria-hidden="true">
       for row in 0..rows { <span>"{row + 1}"</span> }
     </div>
-    <div class="picture">
-      <canvas aria-hidden="true" on.mount={await animate(element)}></canvas>
-      <div
-        class="squares"
-        role="group"
-        aria-label="The oasis"
-        on.pointerleave={hover(none, event)}
-        on.focusout={game.aim_at(none)}
-      >
-        for square in 0..square_count { <SquareButton square={square}/> }
-      </div>
-    </div>
+    <div class="picture">children()</div>
   </div>
 }
 
-view SquareButton(square: Square) {
+view SquareButton(square: Square, ...button) {
   <button
     id="square-{name_of(square)}"
     class="plain"
-    class.edge={not game.is_won and is_edge(game.play.oasis.terrain, square)}
-    aria-label={words.square_label(game.play.oasis, square)}
     tabindex={if square == @cursor { 0 } else { -1 }}
-    on.focus={
-      @cursor = square
-      game.aim_at(square)
-    }
-    on.pointerenter={hover(square, event)}
-    on.pointerdown={press(square, event)}
-    on.pointercancel={@is_first_tap = false}
+    on.focus={@cursor = square}
     on.keydown={follow_arrow(square, event)}
-    on.click={choose(square)}
+    ...
   ></button>
 }
 
@@ -116,9 +142,10 @@ fn follow_arrow(square: Square, event: KeyEvent) {
 }
 
 // An arrow that's pressed off the board only brings the focus to it. The browser keeps its own
-// shortcuts, such as Alt and Left for going back.
+// shortcuts, such as Alt and Left for going back, and a field keeps its arrows.
 pub fn enter_by_arrow(event: KeyEvent) {
   if direction_of(event.key) is none or event.alt or event.ctrl or event.meta { return }
+  if event.in_text_field { return }
   event.prevent_default()
   take_focus()
 }
@@ -141,5 +168,13 @@ fn animate(canvas: HTMLCanvasElement) {
     )
     scene.aim_at(game.aim)
     scene.paint(edit easel, hint.square, is_raining: game.is_summer_over)
+  }
+}
+
+fn sketch(canvas: HTMLCanvasElement) {
+  var easel = Easel.on(canvas) else return
+  loop {
+    _ = await Window.next_frame()
+    paint_creatures(easel.begin_frame(Backdrop.of(draft.plan.terrain())), draft.plan)
   }
 }

@@ -1,10 +1,13 @@
 // The keyboard's shortcuts, and what they do.
 import widgets/shortcuts
 import ./board
+import ./draft
 import ./game
 import ./hint
+import ./rules/tools { Tool }
+import ./words
 
-pub type Command = undo | redo | start_over | hint | help
+pub type Command = undo | redo | start_over | hint | help | pick(Tool)
 
 pub const all: List<shortcuts.Command<Command>> = [
   shortcuts.Command { id: :undo, label: "Undo", keys: "z" },
@@ -20,6 +23,25 @@ const customary: List<shortcuts.Command<Command>> = [
   shortcuts.Command { id: :redo, label: "Redo", keys: "mod+shift+z" },
 ]
 
+// The maker's tools, in the order that they're shown.
+pub const tool_keys: List<(Tool, shortcuts.Keys)> = [
+  (:sand, "s"), (:rock, "o"), (:palm, "p"), (:shallow, "w"),
+  (:deep, "d"), (:fish, "f"), (:turn, "t"), (:remove, "x"),
+  (:animal(:elephant), "1"), (:animal(:rhino), "2"), (:animal(:giraffe), "3"),
+  (:animal(:zebra), "4"), (:animal(:lion), "5"), (:animal(:warthog), "6"),
+  (:animal(:hyena), "7"), (:animal(:gazelle), "8"),
+]
+
+const for_drawing = all.filter(command => command.id is :undo | :redo | :help)
+  + tool_keys.map(((tool, keys)) => shortcuts.Command {
+    id: Command.pick(tool),
+    label: words.tool_label(tool),
+    keys,
+  })
+
+// The game's keys do nothing while the draft covers it.
+pub live current = if draft.is_open { for_drawing } else { all }
+
 pub var is_help_open = false
 var listener = shortcuts.Listener()
 
@@ -28,17 +50,18 @@ pub fn press(event: KeyEvent) {
   // pages drop those presses too, so this is a second guard.
   if event.repeat and event.key == "Enter" { event.prevent_default() }
   if not @is_help_open { board.enter_by_arrow(event) }
-  if @listener.press(event, all + customary) is some(command) { run(command) }
+  if @listener.press(event, @current + customary) is some(command) { run(command) }
 }
 
 pub fn run(command: Command) {
   was_won = game.is_won
   match command {
-    :undo => game.go_back()
-    :redo => game.go_forward()
+    :undo => if draft.is_open { draft.go_back() } else { game.go_back() }
+    :redo => if draft.is_open { draft.go_forward() } else { game.go_forward() }
     :start_over => game.start_over()
     :hint => hint.ask()
     :help => @is_help_open = true
+    :pick(tool) => draft.pick(tool)
   }
 
   // A win gives the focus to its button, which goes when the win is taken back.

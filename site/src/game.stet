@@ -1,5 +1,6 @@
 // The state of the game that's being played.
 import extra/undo
+import ./draft
 import ./kept
 import ./notices { Notice }
 import ./progress
@@ -70,6 +71,10 @@ pub fn tell(take news: Notice) {
   @aim = none
 }
 
+pub fn forget_hint() {
+  if @last_notice.tone == :hint { tell(notices.about_week(@play)) }
+}
+
 pub fn dry(square: Square) {
   if @is_won { return }
   before = @play
@@ -107,6 +112,7 @@ pub fn start_over() {
 pub fn open_level(index: Int) {
   claim never uses Storage.set
 
+  draft.close()
   if index == @level_index { return }
   @level_index = index
   @play = game_to_open(levels[index])

@@ -2,10 +2,11 @@
 import widgets/dialog
 import widgets/shortcuts
 import ./commands
+import ./draft
 import ./rules/scores { leeway }
 
 pub view Help(on.close) {
-  <dialog.Dialog class="help" aria-label="How to play" on.close={on.close()}>
+  <dialog.Dialog class="panel help" aria-label="How to play" on.close={on.close()}>
     <h2 tabindex="-1" autofocus>"How to play"</h2>
     <p>
       "Summer is shrinking the oasis, and you choose where. Part every pair of rivals, in as few weeks as you can."
@@ -33,8 +34,11 @@ pub view Help(on.close) {
       "Par is the fewest weeks possible, and earns three stars. Up to {leeway} weeks more earns two."
     </p>
     <h3>"Keys"</h3>
-    <p>"The arrow keys choose a square and Enter dries it."</p>
-    <shortcuts.Sheet commands={commands.all}/>
+    <p>
+      "The arrow keys choose a square and Enter "
+      if draft.is_open { "uses the tool on it." } else { "dries it." }
+    </p>
+    <shortcuts.Sheet commands={commands.current}/>
     <footer><button class="primary" on.click={on.close()}>"Back to the oasis"</button></footer>
   </dialog.Dialog>
 }

@@ -38,3 +38,40 @@ pub fn is_watery(color: TestColor) -> Bool { color.b > color.r + 40 }
 
 // Waits for the picture to catch up with the game.
 pub fn let_settle() { wait(3s) }
+
+pub fn draw(tab: BrowserTab, tool: Str, names: Str) {
+  tab.click(tool)
+  for name in names.words() { tab.click(square(name)) }
+}
+
+// The tools and the squares that draw the ticket's Twin Pools.
+pub const twin_pools_strokes: List<(Text, Text)> = [
+  ("Deep water", "C4 G5"),
+  ("Shallow water", "D4 E4 F4 G4 C5 D5 E5 F5"),
+  ("Fish", "D5"),
+  ("Zebra", "B4"),
+  ("Lion", "H5"),
+]
+
+pub fn draw_twin_pools(tab: BrowserTab) {
+  tab.click("Make an oasis")
+  tab.type("Name", "Twin Pools")
+  for (tool, names) in twin_pools_strokes { draw(tab, tool, names) }
+}
+
+// What a screen reader says for each square that isn't bare sand.
+pub fn features(tab: BrowserTab) -> List<Text> {
+  featured = ".squares button:not([aria-label$=', sand'])"
+  List.filled_by(
+    tab.count(css(featured)),
+    index => tab.name_of(
+      css(".squares button:nth-child({index + 1} of :not([aria-label$=', sand']))")
+    ),
+  )
+}
+
+pub const twin_pools_features: List<Text> = [
+  "B4, sand, zebra facing east", "C4, deep water", "D4, shallow water", "E4, shallow water",
+  "F4, shallow water", "G4, shallow water", "C5, shallow water", "D5, shallow water, 1 fish",
+  "E5, shallow water", "F5, shallow water", "G5, deep water", "H5, sand, lion facing west",
+]

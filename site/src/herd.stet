@@ -48,7 +48,7 @@ view Feud(a: Species, b: Species) {
   </li>
 }
 
-view Portrait(species: Species) {
+pub view Portrait(species: Species) {
   <canvas
     width="120"
     height="120"

@@ -1,4 +1,5 @@
 // Works out a hint, a little in each frame, and keeps it until the oasis changes.
+import ./draft
 import ./game
 import ./notices { Notice }
 import ./rules/advice { Advice, Inquiry, foresight }
@@ -9,10 +10,11 @@ const positions_a_frame = 40
 pub var square: Square? = none
 
 task forget {
-  restart on game.play
+  restart on game.play, draft.is_open
 
   ask.stop()
   @square = none
+  game.forget_hint()
 }
 
 pub action ask() {

@@ -3,7 +3,8 @@ import ./rules/grid { Square, name_of }
 import ./rules/oasis { Oasis, Refusal }
 import ./rules/play { Play }
 import ./rules/pools { is_stuck }
-import ./words { about_animal, changes, listed, reason_for }
+import ./rules/tools { Tool }
+import ./words { about_animal, changes, listed, reason_for, tool_label }
 
 pub type Tone = plain | forecast | refusal | hint
 
@@ -56,4 +57,16 @@ pub fn about_week(play: Play) -> Notice {
 fn report(oasis: Oasis, dried: Square, news: Str) -> Notice {
   ending = if is_stuck(oasis) { " No square can dry now. Undo, or start over." } else { "" }
   Notice { text: "{news}{ending}", subject: dried }
+}
+
+pub fn about_tool(tool: Tool) -> Notice {
+  purpose = match tool {
+    :sand | :rock | :palm | :shallow | :deep => "choose a square to lay it on"
+    :fish => "choose water for it to swim in"
+    :animal(_) => "choose sand for it to stand on"
+    :turn => "choose an animal to turn clockwise"
+    :remove => "choose a fish or an animal to take away"
+  }
+
+  Notice { text: "{tool_label(tool)}: {purpose}." }
 }

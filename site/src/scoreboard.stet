@@ -1,6 +1,7 @@
 // The views that keep score: the row of levels, the count of weeks, and the result of a win.
 import icons { Icon }
 import ./board
+import ./draft
 import ./game
 import ./progress
 import ./rules/levels { levels }
@@ -14,7 +15,9 @@ pub view LevelList() {
         class="plain"
         class.won={stars > 0}
         aria-label="Oasis {index + 1}, {level.name}, {stars.with_noun("star", "stars")}"
-        aria-current={if index == game.level_index { "true" } else { "false" }}
+        aria-current={
+          if index == game.level_index and not draft.is_open { "true" } else { "false" }
+        }
         data-tip={level.name}
         on.click={game.open_level(index)}
       >

@@ -2,16 +2,32 @@
 import ./rules/animals { Animal }
 import ./rules/grid { Square, name_of }
 import ./rules/oasis { Oasis, Refusal }
+import ./rules/plan { Plan, most_of_each }
 import ./rules/pools { has_lost_pool, has_split, rivals_near }
+import ./rules/terrain { Ground }
+import ./rules/tools { Objection, Tool }
 
 // What a screen reader says for a square.
 pub fn square_label(oasis: Oasis, square: Square) -> Text {
-  var parts: List<Text> = [name_of(square), oasis.terrain[square].label]
-  if oasis.animal_at(square) is some(animal) {
+  label(
+    square,
+    oasis.terrain[square],
+    oasis.animal_at(square),
+    oasis.fish.count(it => it == square),
+  )
+}
+
+pub fn tile_label(plan: Plan, square: Square) -> Text {
+  tile = plan.tiles[square]
+  label(square, tile.ground(), tile.animal_on(square), if tile.has_fish() { 1 } else { 0 })
+}
+
+fn label(square: Square, ground: Ground, standing: Animal?, fish: Int) -> Text {
+  var parts: List<Text> = [name_of(square), ground.label]
+  if standing is some(animal) {
     parts.push("{animal.species.name} facing {animal.facing.name}")
   }
 
-  fish = oasis.fish.count(it => it == square)
   if fish > 0 { parts.push("{fish} fish") }
   parts.join(", ")
 }
@@ -57,6 +73,32 @@ pub fn about_animal(oasis: Oasis, animal: Animal) -> Text {
 }
 
 fn located(animal: Animal) -> Text { "the {animal.species.name} at {name_of(animal.square)}" }
+
+pub fn tool_label(tool: Tool) -> Text {
+  match tool {
+    :sand => "Sand"
+    :rock => "Rock"
+    :palm => "Palm"
+    :shallow => "Shallow water"
+    :deep => "Deep water"
+    :fish => "Fish"
+    :animal(species) => species.name[..1].upper_ascii() + species.name[1..]
+    :turn => "Turn"
+    :remove => "Remove"
+  }
+}
+
+pub fn objection_to(square: Square, objection: Objection) -> Text {
+  name = name_of(square)
+  match objection {
+    :needs_water => "A fish needs water, and there's none at {name}."
+    :needs_sand => "An animal needs sand to stand on, and there's none at {name}."
+    :too_many_fish => "An oasis can't have more than {most_of_each} fish."
+    :too_many_animals => "An oasis can't have more than {most_of_each} animals."
+    :nobody_to_turn => "There's no animal at {name} to turn."
+    :nothing_to_remove => "There's no fish or animal at {name} to remove."
+  }
+}
 
 // Joins phrases as in "this, that and the other".
 pub fn listed(phrases: [Text]) -> Text {

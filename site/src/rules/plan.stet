@@ -29,6 +29,11 @@ pub fn Tile.has_fish(self) -> Bool { self is :water(_, true) }
 
 pub fn Tile.has_animal(self) -> Bool { self is :animal(_, _) }
 
+pub fn Tile.animal_on(self, square: Square) -> Animal? {
+  :animal(species, facing) = self else return none
+  Animal { species, square, facing }
+}
+
 pub const most_of_each = 12
 
 pub type Tiles = [Tile; square_count]
@@ -92,7 +97,7 @@ pub fn Plan.animals(self) -> List<Animal> {
 
   var animals = List<Animal>()
   for square, tile in @tiles {
-    if tile is :animal(species, facing) { animals.push(Animal { species, square, facing }) }
+    if tile.animal_on(square) is some(animal) { animals.push(animal) }
   }
 
   animals

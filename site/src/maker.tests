@@ -1,0 +1,98 @@
+import test_tabs { TestColor, css }
+import ./helpers {
+  color_in, draw, draw_twin_pools, dry_in_turn, features, go_to_level, is_watery, let_settle,
+  notice, open_game, square, twin_pools_features,
+}
+
+with test_tabs
+
+test "a draft shows in words and in the picture, and outlasts a reload" {
+  set_time_limit(2m)
+  tab = open_game()
+  draw_twin_pools(tab)
+  tab.reload()
+  tab.click("Make an oasis")
+  let_settle()
+  expect features(tab) == twin_pools_features and tab.value("Name") == "Twin Pools"
+  expect is_watery(color_in(tab, "E4")) and not is_watery(color_in(tab, "E3"))
+  expect color_in(tab, "C4").g < 150 and color_in(tab, "D5").r > 230
+  expect color_in(tab, "H5", across: 0.7) == TestColor { r: 210, g: 149, b: 64, a: 255 }
+}
+
+test "each change to the board is a step of Undo, and so are clearing and copying" {
+  set_time_limit(2m)
+  tab = open_game()
+  tab.click("Make an oasis")
+  draw(tab, "Rock", "A1 A1")
+  draw(tab, "Hyena", "B1")
+  draw(tab, "Turn", "B1")
+  tab.click("Clear")
+  tab.click("Copy…")
+  tab.click("11. The Gorge")
+  gorge = features(tab)
+  expect gorge.has("C1, sand, rhino facing south") and tab.value("Name") == "My oasis"
+
+  steps: List<List<Text>> = [
+    [],
+    ["A1, a rock", "B1, sand, hyena facing west"],
+    ["A1, a rock", "B1, sand, hyena facing south"],
+    ["A1, a rock"],
+    [],
+  ]
+  for step in steps {
+    tab.click("Undo")
+    expect features(tab) == step
+  }
+
+  expect tab.is_disabled("Undo")
+  for _ in steps { tab.press("y") }
+  expect features(tab) == gorge and tab.is_disabled("Redo")
+}
+
+test "a tool that can't be used says why, and changes nothing" {
+  tab = open_game()
+  tab.click("Make an oasis")
+  draw(tab, "Fish", "B2")
+  expect notice(tab) == "A fish needs water, and there's none at B2." and tab.is_disabled("Undo")
+  draw(tab, "Gazelle", "A1 B1 C1 D1 E1 F1 G1 H1 I1 J1 K1 A2 B2")
+  expect notice(tab) == "An oasis can't have more than 12 animals." and features(tab).size == 12
+}
+
+test "the keys leave the game alone while the draft covers it, and leave the name its letters" {
+  tab = open_game()
+  dry_in_turn(tab, "H2")
+  tab.click("Make an oasis")
+  for key in ["z", "r", "h", "ctrl+z"] { tab.press(key) }
+  tab.type("Name", "zf 5?")
+  tab.press("left")
+  expect tab.is_focused("Name") and tab.value("Name") == "zf 5?"
+  expect notice(tab) == "Shallow water: choose a square to lay it on."
+  go_to_level(tab, 1)
+  expect notice(tab).starts_with("Week 1: H2 dries")
+}
+
+test "two tabs draw on one draft, and Undo doesn't erase the other's work" {
+  (first, second) = (open_game(), open_game())
+  for tab in [first, second] { tab.click("Make an oasis") }
+  draw(first, "Rock", "A1")
+  draw(second, "Palm", "B1")
+  expect features(first) == ["A1, a rock", "B1, a palm"] and first.is_disabled("Undo")
+}
+
+test "a spoiled draft gives way to an empty one" {
+  tab = open_game()
+  tab.store(:local, "draft", `{"name":"Ours","plan":{"tiles":["rock"]}}`)
+  tab.reload()
+  tab.click("Make an oasis")
+  draw(tab, "Palm", "B1")
+  expect features(tab) == ["B1, a palm"]
+}
+
+test "drawing goes on when the draft can't be saved, and the page says so" {
+  tab = open_game()
+  tab.click("Make an oasis")
+  tab.set_storage_full(true)
+  draw(tab, "Palm", "B1 C1")
+  expect features(tab) == ["B1, a palm", "C1, a palm"]
+  expect tab.is_visible("Your changes couldn't be saved on this device.")
+}
