@@ -3,7 +3,7 @@ import ./grid { Square, name_of, squares_named }
 import ./oasis { Oasis }
 import ./play { Play }
 import ./pools { is_at_peace, is_peaceful }
-import ./ways { leads_to, leads_to_one }
+import ./ways { leads_to }
 
 // A game at its start isn't kept, and nor is one that's won.
 pub fn text_to_keep(play: Play) -> Text? {
@@ -25,19 +25,7 @@ pub fn bring_back(start: Oasis, text: Str) -> Play? {
   }
 
   play = try Play.after(start, try squares_named(text))
-  if play.weeks() == 0 or is_peaceful(play.oasis) { return none }
-
-  // Peace ends a game, even if more moves would bring a quarrel back.
-  earlier = play.earlier_weeks()
-  if earlier.any(then => is_peaceful(then.oasis)) { return none }
-  prove every week in 0..earlier.size {
-    every then: Oasis {
-      if leads_to(start, play.dried[..week], then) { then == earlier[week].oasis }
-    }
-  } by {
-    leads_to_one(start, earlier[week].dried, earlier[week].oasis)
-  }
-
+  if play.weeks() == 0 or is_peaceful(play.oasis) or play.has_passed_peace() { return none }
   play
 }
 

@@ -1,7 +1,8 @@
 // One attempt at a level.
 import ./grid { Square }
 import ./oasis { Oasis, Refusal }
-import ./ways { leads_through, leads_to }
+import ./pools { is_peaceful }
+import ./ways { leads_through, leads_to, leads_to_one, quarrels_until_last }
 
 // `dried` has the square that was chosen in each week so far.
 pub type Play {
@@ -59,6 +60,22 @@ pub fn Play.earlier_weeks(self) -> List<Play> {
   }
 
   weeks
+}
+
+// Peace ends a game, even if more moves would bring a quarrel back.
+pub fn Play.has_passed_peace(self) -> Bool {
+  claim result == not quarrels_until_last(@start, @dried)
+
+  earlier = @earlier_weeks()
+  prove every week in 0..earlier.size {
+    every then: Oasis {
+      if leads_to(@start, @dried[..week], then) { then == earlier[week].oasis }
+    }
+  } by {
+    leads_to_one(@start, earlier[week].dried, earlier[week].oasis)
+  }
+
+  earlier.any(then => is_peaceful(then.oasis))
 }
 
 // Plays a week, unless the move is refused. A refusal changes nothing, and costs no time.

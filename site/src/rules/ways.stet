@@ -21,6 +21,15 @@ pub spec fn is_way(start: Oasis, moves: [Square]) -> Bool {
   not moves.is_empty() and any end: Oasis { leads_to(start, moves, end) and is_at_peace(end) }
 }
 
+// No week is at peace before the last of these moves has been played.
+pub spec fn quarrels_until_last(start: Oasis, moves: [Square]) -> Bool {
+  every week in 0..moves.size {
+    every then: Oasis {
+      if leads_to(start, moves[..week], then) { not is_at_peace(then) }
+    }
+  }
+}
+
 // Some run of at least one move, and at most `weeks`, ends in peace.
 pub spec fn can_win_within(oasis: Oasis, weeks: Int) -> Bool {
   decreases max(weeks, 0)
