@@ -36,12 +36,15 @@ fn search(take inquiry: Inquiry) -> Advice {
 }
 
 fn wording(advice: Advice) -> Text {
+  no_way = "There's no way to peace within {foresight} weeks from here."
   match advice {
     :dry(next, 1) => "Dry {name_of(next)}, and there will be peace."
     :dry(next, weeks) => "Dry {name_of(next)}. Peace is {weeks} weeks away."
+    :no_way(none) => no_way
+    :no_way(some(week)) => "{no_way} The known way parts from yours in week {week}."
     :go_back(week) => {
       remedy = if week == 0 { "Start over" } else { "Undo to week {week}" }
-      "There's no way to peace within {foresight} weeks from here. {remedy}, and ask again."
+      "{no_way} {remedy}, and ask again."
     }
   }
 }

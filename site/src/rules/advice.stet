@@ -1,4 +1,5 @@
 // What to tell a player who asks for a hint.
+import ./challenge { Challenge }
 import ./grid { Square }
 import ./levels { Level }
 import ./oasis { Oasis }
@@ -7,7 +8,8 @@ import ./solver { Search }
 import ./ways { can_win_within, is_way, leads_to, leads_through, leads_to_one, wins_by_way_of }
 
 // `weeks` counts this one. `go_back` has the week to return to, which is 0 for the start.
-pub type Advice = dry(square: Square, weeks: Int) | go_back(week: Int)
+// `no_way` has the week in which the known way parts from the player's, if one is known.
+pub type Advice = dry(square: Square, weeks: Int) | go_back(week: Int) | no_way(parting: Int?)
 
 // Off course, a hint searches this many weeks ahead.
 pub const foresight = 4
@@ -54,6 +56,7 @@ pub fn Inquiry.run(edit self, count: Int) -> Advice? {
     some(:go_back(week)) => not can_win_within(@play.oasis, 4)
       and 0 <= week <= @play.dried.size
       and is_on_course(@level, @play.dried[..week])
+    some(:no_way(_)) => false
     none => true
   }
 
@@ -100,6 +103,61 @@ fn last_week_on_course(level: Level, moves: [Square]) -> Int {
   }
 
   0
+}
+
+// The same for an oasis of the player's own, of which one way is known, or in a try none.
+pub type OwnInquiry { pub readonly known: Challenge?, pub readonly play: Play, search: Search }
+  claim if @known is some(known) { @play.start == known.design.start }
+  claim @search.start == @play.oasis and @search.max_weeks == 4
+
+pub fn OwnInquiry.new(known: Challenge?, play: Play) -> OwnInquiry {
+  require if known is some(challenge) { play.start == challenge.design.start }
+  claim result.known == known and result.play == play
+
+  OwnInquiry { known, play, search: Search(play.oasis, foresight) }
+}
+
+pub fn OwnInquiry.run(edit self, count: Int) -> Advice? {
+  claim @known == old @known and @play == old @play
+  claim if result is some(:dry(square, weeks)) { brings_peace(@play.oasis, square, weeks) }
+  claim if @known is some(known) and is_partway(known.way, @play.dried) {
+    result == some(:dry(known.way[@play.dried.size], known.way.size - @play.dried.size))
+  } else {
+    match result {
+      some(:dry(_, weeks)) => weeks <= 4 and not can_win_within(@play.oasis, weeks - 1)
+      some(:go_back(_)) => false
+      some(:no_way(parting)) => not can_win_within(@play.oasis, 4)
+        and parting == @known.map(it => weeks_in_common(it.way, @play.dried) + 1)
+      none => true
+    }
+  }
+
+  if @known is some(known) and is_partway(known.way, @play.dried) {
+    proof goes_on_to_peace(@play, known.way)
+    return :dry(known.way[@play.weeks()], known.par() - @play.weeks())
+  }
+
+  match @search.run(count) {
+    :way(moves) => :dry(moves[0], moves.size)
+    :no_way => :no_way(@known.map(it => weeks_in_common(it.way, @play.dried) + 1))
+    :unfinished => none
+  }
+}
+
+fn is_partway(way: [Square], moves: [Square]) -> Bool {
+  way.starts_with(moves) and moves.size < way.size
+}
+
+fn weeks_in_common(way: [Square], moves: [Square]) -> Int {
+  claim 0 <= result <= min(way.size, moves.size) and way[..result] == moves[..result]
+  claim result == min(way.size, moves.size) or way[result] != moves[result]
+
+  weeks = min(way.size, moves.size)
+  for week in 0..weeks {
+    if way[week] != moves[week] { return week }
+  }
+
+  weeks
 }
 
 // The square can dry, and there's a way on from there that makes `weeks` in all.

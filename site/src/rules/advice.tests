@@ -1,7 +1,9 @@
 import random
+import ./challenge { challenge_of, moves }
 import ./grid { at, name_of }
 import ./levels { levels }
-import ./model { Week, every_square }
+import ./model { Week, every_square, random_oasis }
+import ./plan { Plan, twin_pools }
 import ./pools { is_peaceful }
 import ./terrain { is_edge, squares_where }
 
@@ -140,5 +142,45 @@ test "no hint costs a player a week from which par can be made" {
       expect play.dry(choices[rng.below(choices.size)]) is none
       expect_fair_hint(level, play, course)
     }
+  }
+}
+
+fn own_advice(known: Challenge?, play: Play) -> Advice {
+  var inquiry = OwnInquiry(known, play)
+  loop {
+    if inquiry.run(7) is some(advice) { return advice }
+  }
+}
+
+fn advice_after(known: Challenge, names: Str) -> Advice {
+  own_advice(known, Play.after(known.design.start, moves(names)) else panic("{names} is refused"))
+}
+
+test "on an oasis of one's own, a hint follows the known way, even past a shorter one" {
+  known = challenge_of("Twin Pools", twin_pools(), "G4 F4 E4 D4 E5")
+  expect advice_after(known, "") == :dry(at("G4"), 5)
+  expect advice_after(known, "G4 F4 E4 D4") == :dry(at("E5"), 1)
+  expect advice_after(known, "F4") is :dry(_, 1)
+}
+
+test "with no way in four weeks, it says where the known way parts, and never to go back" {
+  set_time_limit(2m)
+  known = challenge_of("Gorge", Plan.copied_from(levels[10].start), "G6 H4 H5 G3 B4 C4")
+  expect advice_after(known, "C2") == :no_way(1) and advice_after(known, "G6 C2") == :no_way(2)
+
+  // This can still make par, by another way.
+  expect advice_after(known, "H4") == :no_way(1)
+  expect own_advice(none, Play(known.design.start)) == :no_way(none)
+}
+
+test "in a try of any oasis, the hint is the model's shortest way" (seed: u32) {
+  start = random_oasis(seed)
+  match own_advice(none, Play(start)) {
+    :dry(square, weeks) => {
+      expect Week.of(start).fewest_weeks(4) == some(weeks)
+      :next(next) = Week.of(start).dry(square) else panic("the model refused the hint")
+      expect if weeks == 1 { next.is_won() } else { next.fewest_weeks(3) == some(weeks - 1) }
+    }
+    advice => expect advice == :no_way(none) and Week.of(start).fewest_weeks(4) is none
   }
 }
