@@ -88,6 +88,7 @@ h2 {
 
 .intro h2 {
   font-size: 1.7rem;
+  overflow-wrap: anywhere;
 }
 
 .intro p {
@@ -133,12 +134,19 @@ h2 {
 
 .controls button {
   min-height: 2.15rem;
+}
+
+.controls .primary {
+  grid-column: 1 / -1;
+}
+
+.controls button:not(.primary) {
   border-color: rgb(255 220 170 / 0.2);
   background: rgb(255 220 170 / 0.1);
   color: var(--cream);
 }
 
-.controls button:enabled:hover {
+.controls button:not(.primary):enabled:hover {
   background: rgb(255 220 170 / 0.2);
 }
 

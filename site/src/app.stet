@@ -11,6 +11,7 @@ import ./hint
 import ./kept
 import ./maker { Maker }
 import ./progress
+import ./rules/levels { levels }
 import ./scoreboard { LevelList, Tally, Victory }
 import ./sound
 
@@ -37,7 +38,7 @@ view Page() {
         <button
           class="plain"
           aria-current={if draft.is_open { "true" } else { "false" }}
-          on.click={draft.open()}
+          on.click={maker.open(event)}
         >
           "Make an oasis"
         </button>
@@ -69,8 +70,16 @@ view Page() {
 view Game() {
   <main>
     <hgroup class="intro">
-      <h2>{game.level.name}</h2>
-      <p>{game.level.advice}</p>
+      <h2>{game.stage.name()}</h2>
+      <p>
+        match game.stage {
+          :level(index) => "{levels[index].advice}"
+          :trial(_) => {
+            "This is a try of your draft. "
+            <button class="link" on.click={maker.open(event)}>"Back to drawing"</button>
+          }
+        }
+      </p>
     </hgroup>
     <Board/>
     <div class="report">

@@ -132,6 +132,11 @@ table direction_of(key: Str) -> Direction? {
 
 pub fn take_focus() { focus_on(@cursor) }
 
+// After a button that changes the oasis, someone at the keyboard is put on the board.
+pub fn focus_after(event: PointerEvent) {
+  if event.click_count == 0 { take_focus() }
+}
+
 fn focus_on(square: Square) { Window.focus("square-{name_of(square)}") }
 
 fn follow_arrow(square: Square, event: KeyEvent) {
@@ -153,11 +158,11 @@ pub fn enter_by_arrow(event: KeyEvent) {
 // The game changes at once, and the picture follows it over the next second or so.
 fn animate(canvas: HTMLCanvasElement) {
   var easel = Easel.on(canvas) else return
-  var scene = Scene(game.play.oasis), level_index = game.level_index
+  var scene = Scene(game.play.oasis), stage = game.stage
   loop {
     now = await Window.next_frame()
-    if level_index != game.level_index {
-      level_index = game.level_index
+    if stage != game.stage {
+      stage = game.stage
       scene = Scene(game.play.oasis)
     }
 

@@ -1,8 +1,10 @@
 // The state of the one draft that the player draws.
 import json { Json }
 import storage
+import unicode
 import extra/undo
 import ./notices { Notice }
+import ./rules/design { Design }
 import ./rules/grid { Square }
 import ./rules/plan { Plan }
 import ./rules/tools { Tool, use_tool }
@@ -43,6 +45,14 @@ pub fn use_tool_on(square: Square) {
   }
 
   redraw(next, "{words.tile_label(next, square)}.")
+}
+
+// Says why, if the draft isn't fit to try.
+pub fn design_to_try() -> Design? {
+  Design.of(unicode.trim(@name), @plan) catch flaw {
+    @notice = Notice { text: words.about_flaw(flaw), tone: :refusal }
+    return none
+  }
 }
 
 pub fn clear() { redraw(Plan(), "The board is clear. Undo brings it back.") }

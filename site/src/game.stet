@@ -5,13 +5,14 @@ import ./kept
 import ./notices { Notice }
 import ./progress
 import ./rules/grid { Square }
-import ./rules/levels { Level, levels }
+import ./rules/levels { levels }
 import ./rules/play { Play }
 import ./rules/pools { has_split, is_peaceful }
+import ./rules/stage { Stage }
 import ./sound
 
-pub var level_index = kept.level_to_reopen() else progress.next_unwon(0) else 0
-pub var play = game_to_open(levels[@level_index])
+pub var stage = kept.stage_to_reopen() else first_to_win()
+pub var play = game_to_open(@stage)
 pub var history = history_of(@play)
 
 // What came of the last thing that the player did.
@@ -20,18 +21,25 @@ var last_notice = notices.about_week(@play)
 // The square that the player is considering.
 pub var aim: Square? = none
 
-pub live level = levels[@level_index]
 pub live is_won = is_peaceful(@play.oasis)
 
 // After the last level, it's any that was skipped.
-pub live next_level = if @level_index + 1 < levels.size {
-  some(@level_index + 1)
-} else {
-  progress.next_unwon(0)
+pub live next_level = match @stage {
+  :level(index) => if index + 1 < levels.size { some(index + 1) } else { progress.next_unwon(0) }
+  else => none
 }
 
 // The oases can be won in any order.
-pub live is_summer_over = @is_won and progress.next_unwon(0) is none
+pub live is_summer_over = @is_won and @stage is :level(_) and progress.next_unwon(0) is none
+
+// A draft has no par until it has been won.
+pub live par: Int? = if @stage is :level(index) { levels[index].par() } else { none }
+
+pub live best: Int? = if @stage is :level(index) {
+  progress.best_weeks(levels[index])
+} else {
+  none
+}
 
 pub live notice = if @aim is some(square)
     and notices.about_square(@play.oasis, square) is some(about) {
@@ -40,19 +48,21 @@ pub live notice = if @aim is some(square)
   @last_notice
 }
 
-// Undo never brings back a game of another level.
-tested claim @play.start == @level.start
+// Undo never brings back a game of another oasis.
+tested claim @play.start == @stage.start()
 
-task remember_level {
-  restart on @level_index
+task remember_stage {
+  restart on @stage
 
-  kept.save_showing(@level)
+  kept.save_showing(@stage)
 }
 
-fn game_to_open(level: Level) -> Play {
+fn first_to_win() -> Stage { :level(progress.next_unwon(0) else 0) }
+
+fn game_to_open(opened: Stage) -> Play {
   claim never uses Storage.set
 
-  kept.game_of(level) else Play(level.start)
+  kept.game_of(opened) else Play(opened.start())
 }
 
 fn history_of(game: Play) -> undo.History<Play> {
@@ -86,8 +96,8 @@ pub fn dry(square: Square) {
   }
 
   @history.record(before)
-  if @is_won { progress.record(@level, @play) }
-  kept.save_game(@level, @play)
+  if @is_won and @stage is :level(index) { progress.record(levels[index], @play) }
+  kept.save_game(@stage, @play)
   tell(notices.about_move(before.oasis, square, @play))
   is_split = has_split(before.oasis.terrain, @play.oasis.terrain)
   sound.play(if @is_won { :won } else if is_split { :split } else { :dried })
@@ -103,25 +113,26 @@ pub fn go_forward() {
 
 // Starting over is a step like any other, so Undo takes it back.
 pub fn start_over() {
-  start = Play(@level.start)
+  start = Play(@stage.start())
   if @play == start { return }
   @history.change(edit @play, it => it = start)
   settle_on_week()
 }
 
-pub fn open_level(index: Int) {
+// Choosing the level that's open loses nothing, but each try starts afresh.
+pub fn open(chosen: Stage) {
   claim never uses Storage.set
 
   draft.close()
-  if index == @level_index { return }
-  @level_index = index
-  @play = game_to_open(levels[index])
+  if chosen == @stage and chosen is :level(_) { return }
+  @stage = chosen
+  @play = game_to_open(chosen)
   @history = history_of(@play)
   tell(notices.about_week(@play))
 }
 
 fn settle_on_week() {
-  kept.save_game(@level, @play)
+  kept.save_game(@stage, @play)
   sound.play(:undone)
   tell(notices.about_week(@play))
 }

@@ -1,5 +1,5 @@
 // What the page tests share.
-import test_tabs { BrowserTab, TestColor, css, open_blank_tab, wait }
+import test_tabs { BrowserTab, TestColor, becomes_true, css, open_blank_tab, wait }
 import ./rules/grid { at, column_of, row_of }
 
 // Opens the page with few frames a second, since each has to be painted.
@@ -75,3 +75,22 @@ pub const twin_pools_features: List<Text> = [
   "F4, shallow water", "G4, shallow water", "C5, shallow water", "D5, shallow water, 1 fish",
   "E5, shallow water", "F5, shallow water", "G5, deep water", "H5, sand, lion facing west",
 ]
+
+pub fn hint_from(tab: BrowserTab) -> Text {
+  tab.click("Hint")
+  expect becomes_true(2m, () => notice(tab) != "Looking for a way…")
+  notice(tab)
+}
+
+// The oasis that's showing, and its tally.
+pub fn standing(tab: BrowserTab) -> Text {
+  tally = tab.texts(css(".tally dd"))
+  "{tab.texts(css(".intro h2"))[0]}, week {tally[0]}, par {tally[1]}, best {tally[2]}"
+}
+
+pub fn copy_into_draft(tab: BrowserTab, source: Str, name: Str) {
+  tab.click("Make an oasis")
+  tab.click("Copy…")
+  tab.click(source)
+  tab.type("Name", name)
+}

@@ -7,7 +7,7 @@ import ./rules/animals { Species, feuds }
 import ./rules/pools { are_quarreling }
 
 live present =
-  Species.all.filter(species => game.level.start.animals.any(it => it.species == species))
+  Species.all.filter(species => game.stage.start().animals.any(it => it.species == species))
 
 pub view Herd() {
   <div class="herd">

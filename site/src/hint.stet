@@ -2,15 +2,17 @@
 import ./draft
 import ./game
 import ./notices { Notice }
-import ./rules/advice { Advice, Inquiry, foresight }
+import ./rules/advice { Advice, Inquiry, OwnInquiry, foresight }
 import ./rules/grid { Square, name_of }
+import ./rules/levels { levels }
 
 const positions_a_frame = 40
+const time_a_frame = 25ms
 
 pub var square: Square? = none
 
 task forget {
-  restart on game.play, draft.is_open
+  restart on game.stage, game.play, draft.is_open
 
   ask.stop()
   @square = none
@@ -21,17 +23,39 @@ pub action ask() {
   skip if running
 
   if game.is_won { return }
-  var inquiry = Inquiry(game.level, game.play)
-  advice = inquiry.run(0) else await search(inquiry)
+  advice = match game.stage {
+    :level(index) => await advise_on_level(Inquiry(levels[index], game.play))
+    :trial(_) => await advise_on_own(OwnInquiry(none, game.play))
+  }
+
   if advice is :dry(next, _) { @square = next }
   game.tell(Notice { text: wording(advice), tone: :hint, subject: @square })
 }
 
-fn search(take inquiry: Inquiry) -> Advice {
+fn advise_on_level(take inquiry: Inquiry) -> Advice {
+  inquiry.run(0) else await search(() => inquiry.run(positions_a_frame))
+}
+
+fn advise_on_own(take inquiry: OwnInquiry) -> Advice {
+  inquiry.run(0) else await search(() => run_briefly(edit inquiry))
+}
+
+// A drawn oasis may have far more shore than a level, so its search goes by the clock too.
+fn run_briefly(edit inquiry: OwnInquiry) -> Advice? {
+  began = Clock.monotonic()
+  for _ in 0..positions_a_frame {
+    if inquiry.run(1) is some(advice) { return advice }
+    if Clock.monotonic() - began > time_a_frame { break }
+  }
+
+  none
+}
+
+fn search(look_further: fn() -> Advice?) -> Advice {
   game.tell(Notice { text: "Looking for a way…", tone: :hint })
   loop {
     _ = await Window.next_frame()
-    if inquiry.run(positions_a_frame) is some(advice) { return advice }
+    if look_further() is some(advice) { return advice }
   }
 }
 

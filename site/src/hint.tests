@@ -1,15 +1,11 @@
-import test_tabs { BrowserTab, TestColor, becomes_true, wait }
-import ./helpers { color_in, dry_in_turn, go_to_level, let_settle, notice, open_game, square }
+import test_tabs { TestColor, wait }
+import ./helpers {
+  color_in, dry_in_turn, go_to_level, hint_from, let_settle, notice, open_game, square,
+}
 
 with test_tabs
 
 const gold = TestColor { r: 255, g: 210, b: 63, a: 255 }
-
-fn hint_from(tab: BrowserTab) -> Text {
-  tab.click("Hint")
-  expect becomes_true(2m, () => notice(tab) != "Looking for a way…")
-  notice(tab)
-}
 
 test "a hint names the next square and marks it, until the oasis changes" {
   tab = open_game()
@@ -128,4 +124,15 @@ test "a week in which nothing can dry says so, and still has its reasons and its
   expect notice(tab) == "This is week 23, when G5 dried. {stuck}"
   expect hint_from(tab)
     == "There's no way to peace within 4 weeks from here. Start over, and ask again."
+}
+
+test "a search is dropped if the player turns to the draft" {
+  tab = open_game()
+  go_to_level(tab, 12)
+  dry_in_turn(tab, "C2")
+  tab.click("Hint")
+  tab.click("Make an oasis")
+  go_to_level(tab, 12)
+  wait(10s)
+  expect notice(tab) == "This is week 1, when C2 dried."
 }

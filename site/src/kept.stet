@@ -1,43 +1,49 @@
 // The half-played games that the browser keeps. Each has a key of its own, so that neither a
 // spoiled game nor another tab's save can harm the rest.
-import ./rules/keeping { bring_back, text_to_keep }
-import ./rules/levels { Level, levels }
+import ./rules/keeping { bring_back, key_of, text_to_keep }
+import ./rules/levels { levels }
 import ./rules/play { Play }
+import ./rules/stage { Stage }
 
 // What the browser wouldn't store is kept here, until the page is closed.
 var unsaved = Map<Text, Text?>()
 
-fn key_of(level: Level) -> Text { "game/{level.name}" }
-
-pub fn save_game(level: Level, play: Play) {
-  require play.start == level.start
+pub fn save_game(stage: Stage, play: Play) {
+  require play.start == stage.start()
   claim before Storage.set(_, key, value) {
-    key == "game/{level.name}" and value == text_to_keep(play)
+    key_of(stage) == some(key) and value == text_to_keep(play)
   }
 
+  key = key_of(stage) else return
   text = text_to_keep(play)
-  if Storage.set(:local, key_of(level), text) {
-    _ = @unsaved.swap_remove(level.name)
-  } else {
-    @unsaved[level.name] = text
-  }
+  if Storage.set(:local, key, text) { _ = @unsaved.swap_remove(key) } else { @unsaved[key] = text }
 }
 
-pub fn game_of(level: Level) -> Play? {
-  text = @unsaved.get(level.name) else Storage.get(:local, key_of(level))
-  bring_back(level.start, try text)
+pub fn game_of(stage: Stage) -> Play? {
+  key = try key_of(stage)
+  text = @unsaved.get(key) else Storage.get(:local, key)
+  bring_back(stage.start(), try text)
+}
+
+// The oasis that's showing is saved under this name.
+fn name_of(stage: Stage) -> Text {
+  match stage {
+    :level(_) => stage.name()
+    :trial(_) => "a try"
+  }
 }
 
 // A tab remembers its own oasis, and a new tab takes the one that was opened last.
-pub fn save_showing(level: Level) {
+pub fn save_showing(stage: Stage) {
   claim before Storage.set(_, key, _) { key == "showing" }
 
-  _ = Storage.set(:session, "showing", level.name)
-  _ = Storage.set(:local, "showing", level.name)
+  _ = Storage.set(:session, "showing", name_of(stage))
+  _ = Storage.set(:local, "showing", name_of(stage))
 }
 
 // The oasis that was showing, if it has a kept game.
-pub fn level_to_reopen() -> Int? {
+pub fn stage_to_reopen() -> Stage? {
   name = try (Storage.get(:session, "showing") else Storage.get(:local, "showing"))
-  levels.find_where(level => level.name == name and game_of(level) is not none)
+  stages = List.filled_by(levels.size, index => Stage.level(index))
+  stages.first_where(stage => name_of(stage) == name and game_of(stage) is not none)
 }

@@ -4,6 +4,7 @@ import widgets/dialog
 import ./board { DraftBoard }
 import ./commands
 import ./draft
+import ./game
 import ./herd { Portrait }
 import ./rules/levels { levels }
 import ./rules/plan { Plan }
@@ -11,6 +12,16 @@ import ./rules/tools { Tool }
 import ./words
 
 pub var is_copying = false
+
+pub fn open(event: PointerEvent) {
+  draft.open()
+  board.focus_after(event)
+}
+
+fn try_draft(event: PointerEvent) {
+  game.open(:trial(draft.design_to_try() else return))
+  board.focus_after(event)
+}
 
 pub view Maker() {
   <main class="maker" aria-label="Make an oasis">
@@ -36,6 +47,7 @@ pub view Maker() {
       </button>
       <button on.click={draft.clear()}><Icon name={icons.trash}/>"Clear"</button>
       <button on.click={@is_copying = true}><Icon name={icons.files}/>"Copy…"</button>
+      <button class="primary" on.click={try_draft(event)}><Icon name={icons.play}/>"Try it"</button>
     </div>
     if @is_copying { <Sources/> }
   </main>

@@ -1,7 +1,7 @@
-import test_tabs { TestColor, css }
+import test_tabs { TestColor, css, wait }
 import ./helpers {
-  color_in, draw, draw_twin_pools, dry_in_turn, features, go_to_level, is_watery, let_settle,
-  notice, open_game, square, twin_pools_features,
+  color_in, copy_into_draft, draw, draw_twin_pools, dry_in_turn, features, go_to_level, hint_from,
+  is_watery, let_settle, notice, open_game, square, standing, twin_pools_features,
 }
 
 with test_tabs
@@ -95,4 +95,81 @@ test "drawing goes on when the draft can't be saved, and the page says so" {
   draw(tab, "Palm", "B1 C1")
   expect features(tab) == ["B1, a palm", "C1, a palm"]
   expect tab.is_visible("Your changes couldn't be saved on this device.")
+}
+
+test "Try it gives each reason in turn, until the draft is fit" {
+  set_time_limit(2m)
+  tab = open_game()
+  draw_twin_pools(tab)
+  for (tool, names, reason) in [
+    ("Turn", "H5", "The lion at H5 doesn't face water."),
+    ("Shallow water", "A8", "The lion at H5 doesn't face water."),
+    ("Fish", "A8", "The lion at H5 doesn't face water."),
+    ("Turn", "H5 H5 H5", "The fish at A8 can't reach deep water."),
+    ("Remove", "B4", "The fish at A8 can't reach deep water."),
+  ] {
+    draw(tab, tool, names)
+    tab.click("Try it")
+    expect notice(tab) == reason
+  }
+
+  tab.click("Undo")
+  draw(tab, "Sand", "A8")
+  draw(tab, "Remove", "B4")
+  tab.click("Try it")
+  expect notice(tab) == "No rivals share a pool, so there's nobody to part."
+  tab.click("Undo")
+  tab.reload()
+  tab.click("Make an oasis")
+  expect features(tab) == twin_pools_features
+  tab.click("Try it")
+  expect standing(tab) == "Twin Pools, week 0, par –, best –"
+  expect features(tab) == twin_pools_features
+}
+
+test "a draft can't be tried without a name that fits" {
+  tab = open_game()
+  copy_into_draft(tab, "1. The Narrow Neck", each("", "   ", "x".repeat(31)))
+  tab.click("Try it")
+  expect notice(tab) == "The name has to have 1 to 30 characters."
+}
+
+test "a try isn't kept, and leaves alone the game of a level that has its name and its start" {
+  tab = open_game()
+  dry_in_turn(tab, "H2")
+  copy_into_draft(tab, "1. The Narrow Neck", "The Narrow Neck")
+  tab.click("Try it")
+  dry_in_turn(tab, "C3 D6")
+  tab.click("Back to drawing")
+  tab.click("Try it")
+  expect standing(tab) == "The Narrow Neck, week 0, par –, best –" and tab.is_disabled("Undo")
+  dry_in_turn(tab, "C3 D6")
+  tab.reload()
+  expect notice(tab) == "This is week 1, when H2 dried."
+}
+
+test "water at the rim can't dry until something else is beside it" {
+  tab = open_game()
+  copy_into_draft(tab, "1. The Narrow Neck", "Rim")
+  draw(tab, "Shallow water", "A1 B1 A2")
+  tab.click("Try it")
+  dry_in_turn(tab, "A1")
+  expect notice(tab)
+    == "A1 can't dry yet, because it has only water beside it. The board's rim isn't a shore."
+  dry_in_turn(tab, "B1 A1")
+  expect notice(tab).starts_with("Week 2: A1 dries")
+}
+
+test "a hint in a try searches, and a move stops it" {
+  set_time_limit(2m)
+  tab = open_game()
+  copy_into_draft(tab, "11. The Gorge", "Gorge")
+  tab.click("Try it")
+  tab.click("Hint")
+  expect notice(tab) == "Looking for a way…"
+  dry_in_turn(tab, "C2")
+  wait(10s)
+  expect notice(tab).starts_with("Week 1: C2 dries")
+    and tab.attribute("Hint", "aria-busy") != "true"
+  expect hint_from(tab) == "There's no way to peace within 4 weeks from here."
 }

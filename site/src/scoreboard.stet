@@ -16,10 +16,10 @@ pub view LevelList() {
         class.won={stars > 0}
         aria-label="Oasis {index + 1}, {level.name}, {stars.with_noun("star", "stars")}"
         aria-current={
-          if index == game.level_index and not draft.is_open { "true" } else { "false" }
+          if game.stage == :level(index) and not draft.is_open { "true" } else { "false" }
         }
         data-tip={level.name}
-        on.click={game.open_level(index)}
+        on.click={game.open(:level(index))}
       >
         "{index + 1}"<Stars count={stars}/>
       </button>
@@ -37,28 +37,24 @@ view Stars(count: Int) {
 
 pub view Tally() {
   <dl class="tally">
-    <div class.over={game.play.weeks() > game.level.par()}>
+    <div class.over={game.par is some(par) and game.play.weeks() > par}>
       <dt>"Weeks"</dt><dd>"{game.play.weeks()}"</dd>
     </div>
-    <div><dt>"Par"</dt><dd>"{game.level.par()}"</dd></div>
-    <div>
-      <dt>"Your best"</dt>
-      <dd>
-        if progress.best_weeks(game.level) is some(best) { "{best}" } else { "–" }
-      </dd>
-    </div>
+    <div><dt>"Par"</dt><dd>{figure(game.par)}</dd></div>
+    <div><dt>"Your best"</dt><dd>{figure(game.best)}</dd></div>
   </dl>
 }
 
-// The button goes when it's pressed, so someone at the keyboard is put back on the board.
+fn figure(weeks: Int?) -> Text { weeks.map(it => "{it}") else "–" }
+
 fn move_on(index: Int, event: PointerEvent) {
-  game.open_level(index)
-  if event.click_count == 0 { board.take_focus() }
+  game.open(:level(index))
+  board.focus_after(event)
 }
 
 pub view Victory() {
   live weeks = game.play.weeks()
-  live par = game.level.par()
+  live par = game.par else @weeks
   live stars = stars_for(@weeks, @par)
 
   <div class="victory">
@@ -66,7 +62,13 @@ pub view Victory() {
     <div class="verdict">
       <h2 role="status">"Peace in {@weeks.with_noun("week", "weeks")}"</h2>
       <p>
-        if @weeks <= @par { "It can't be done in fewer." } else { "It can be done in {@par}." }
+        if @weeks > @par {
+          "It can be done in {@par}."
+        } else if game.stage is :level(_) {
+          "It can't be done in fewer."
+        } else {
+          "No shorter way is known."
+        }
         if game.is_summer_over {
           " The rains have come, and you have {progress.total_stars} of {levels.size * most_stars} stars."
         }

@@ -1,6 +1,7 @@
 // The sentences in which the page tells what has happened, or what would.
 import ./rules/animals { Animal }
-import ./rules/grid { Square, name_of }
+import ./rules/design { Flaw, longest_name }
+import ./rules/grid { Direction, Square, name_of, next_to }
 import ./rules/oasis { Oasis, Refusal }
 import ./rules/plan { Plan, most_of_each }
 import ./rules/pools { has_lost_pool, has_split, rivals_near }
@@ -36,6 +37,8 @@ pub fn reason_for(oasis: Oasis, square: Square, refusal: Refusal) -> Text {
   name = name_of(square)
   match refusal {
     :not_water => "{name} is {oasis.terrain[square].label}. Choose water at the edge of a pool."
+    :not_at_edge if Direction.all.any(direction => next_to(square, direction) is none) =>
+      "{name} can't dry yet, because it has only water beside it. The board's rim isn't a shore."
     :not_at_edge => "{name} can't dry yet, because it has water on all four sides."
     :strands_fish(fish) =>
       "{name} can't dry: the fish at {name_of(fish)} would be stranded, with no way to deep water."
@@ -97,6 +100,15 @@ pub fn objection_to(square: Square, objection: Objection) -> Text {
     :too_many_animals => "An oasis can't have more than {most_of_each} animals."
     :nobody_to_turn => "There's no animal at {name} to turn."
     :nothing_to_remove => "There's no fish or animal at {name} to remove."
+  }
+}
+
+pub fn about_flaw(flaw: Flaw) -> Text {
+  match flaw {
+    :thirsty(animal) => "The {animal.species.name} at {name_of(animal.square)} doesn't face water."
+    :stranded(fish) => "The fish at {name_of(fish)} can't reach deep water."
+    :no_quarrel => "No rivals share a pool, so there's nobody to part."
+    :bad_name => "The name has to have 1 to {longest_name} characters."
   }
 }
 

@@ -173,8 +173,8 @@ test "with no way in four weeks, it says where the known way parts, and never to
   expect own_advice(none, Play(known.design.start)) == :no_way(none)
 }
 
-test "in a try of any oasis, the hint is the model's shortest way" (seed: u32) {
-  start = random_oasis(seed)
+test "in a try of any oasis, the hint is the model's shortest way" {
+  start = random_oasis(u32(each(0..300)))
   match own_advice(none, Play(start)) {
     :dry(square, weeks) => {
       expect Week.of(start).fewest_weeks(4) == some(weeks)

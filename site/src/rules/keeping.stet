@@ -1,9 +1,22 @@
 // Which games are kept for later, and how one comes back. Only its moves are kept, as in "I5 F4".
 import ./grid { Square, name_of, squares_named }
+import ./levels { levels }
 import ./oasis { Oasis }
 import ./play { Play }
 import ./pools { is_at_peace, is_peaceful }
+import ./stage { Stage }
 import ./ways { leads_to }
+
+// What a game is kept under. A try isn't kept.
+pub fn key_of(stage: Stage) -> Text? {
+  claim if stage is :level(index) { result == some("game/{levels[index].name}") }
+  claim (result is none) == (stage is :trial(_))
+
+  match stage {
+    :level(index) => "game/{levels[index].name}"
+    :trial(_) => none
+  }
+}
 
 // A game at its start isn't kept, and nor is one that's won.
 pub fn text_to_keep(play: Play) -> Text? {

@@ -1,4 +1,3 @@
-import ./levels { levels }
 import ./maps { oasis_of }
 import ./model { Week }
 import ./play { played }
