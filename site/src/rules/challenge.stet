@@ -21,3 +21,10 @@ pub fn Challenge.of(design: Design, way: [Square]) -> Challenge? {
 }
 
 pub fn Challenge.par(self) -> Int { @way.size }
+
+// The same oasis under the same name, with the other's way if that's shorter.
+pub fn Challenge.improved_by(self, other: Challenge) -> Challenge {
+  require other.design.plan == @design.plan
+
+  Challenge { design: @design, way: if other.par() < @par() { other.way } else { @way } }
+}
