@@ -197,6 +197,11 @@ h2 {
   color: var(--faded);
 }
 
+/* A toast lies over the title, since in the usual corner it would cover the buttons. */
+.toasts {
+  --toasts-inset: 0.25rem auto auto 0.5rem;
+}
+
 dialog.panel {
   width: min(40rem, 100vw - 1rem);
   max-width: none;

@@ -1,5 +1,6 @@
 // The Last Water Hole: dry an oasis a square at a time, until rivals drink from separate pools.
 import icons { Icon }
+import widgets/toasts
 import widgets/tooltips
 import ./board { Board }
 import ./commands
@@ -10,17 +11,20 @@ import ./herd { Herd }
 import ./hint
 import ./kept
 import ./maker { Maker }
+import ./my_oases { MyOases }
+import ./own
 import ./progress
 import ./rules/levels { levels }
 import ./scoreboard { LevelList, Tally, Victory }
 import ./sound
 
 // Nothing is saved but a result, which `Scores.record` takes only from a win, the games that
-// are kept, the oasis that's showing, the draft and the sound setting.
+// are kept, the oasis that's showing, My oases, the draft and the sound setting.
 claim never uses Storage.set except [
   progress.record,
   kept.save_game,
   kept.save_showing,
+  own.save,
   draft.rename,
   draft.show,
   sound.toggle,
@@ -28,6 +32,7 @@ claim never uses Storage.set except [
 
 // A result comes only from a move, and never from a game that's brought back.
 claim never uses progress.record except [game.dry]
+claim never uses own.record except [game.dry]
 
 view Page() {
   <div class="page dark" on.keydown={commands.press(event)}>
@@ -41,6 +46,13 @@ view Page() {
           on.click={maker.open(event)}
         >
           "Make an oasis"
+        </button>
+        <button
+          class="plain"
+          aria-current={if game.stage is :own(_) and not draft.is_open { "true" } else { "false" }}
+          on.click={my_oases.open()}
+        >
+          "My oases"
         </button>
       </div>
       <button
@@ -63,6 +75,8 @@ view Page() {
     </header>
     if draft.is_open { <Maker/> } else { <Game/> }
     if commands.is_help_open { <Help on.close={commands.close_help()}/> }
+    if my_oases.is_open { <MyOases/> }
+    <toasts.ToastList/>
     <tooltips.Tooltips/>
   </div>
 }
@@ -74,8 +88,13 @@ view Game() {
       <p>
         match game.stage {
           :level(index) => "{levels[index].advice}"
+          :own(_) => "Part every pair of rivals. Par is the shortest way that's known so far."
           :trial(_) => {
-            "This is a try of your draft. "
+            if game.listing is some(listing) {
+              "This draft is in My oases, as “{listing.design().name}”. "
+            } else {
+              "Win this try to put your draft in My oases. "
+            }
             <button class="link" on.click={maker.open(event)}>"Back to drawing"</button>
           }
         }

@@ -3,6 +3,7 @@ import extra/undo
 import ./draft
 import ./kept
 import ./notices { Notice }
+import ./own
 import ./progress
 import ./rules/grid { Square }
 import ./rules/levels { levels }
@@ -32,14 +33,23 @@ pub live next_level = match @stage {
 // The oases can be won in any order.
 pub live is_summer_over = @is_won and @stage is :level(_) and progress.next_unwon(0) is none
 
-// A draft has no par until it has been won.
-pub live par: Int? = if @stage is :level(index) { levels[index].par() } else { none }
+// This is none for one of the twelve, and for a draft that has never been won.
+pub live listing = if @stage.design() is some(design) { own.find(design.plan) } else { none }
 
-pub live best: Int? = if @stage is :level(index) {
+pub live par = if @stage is :level(index) {
+  some(levels[index].par())
+} else {
+  @listing?.challenge.par()
+}
+
+pub live best = if @stage is :level(index) {
   progress.best_weeks(levels[index])
 } else {
-  none
+  @listing?.best
 }
+
+// A try has none, even if its oasis is listed.
+pub live known_way = if @stage is :own(_) { @listing?.challenge } else { none }
 
 pub live notice = if @aim is some(square)
     and notices.about_square(@play.oasis, square) is some(about) {
@@ -96,7 +106,13 @@ pub fn dry(square: Square) {
   }
 
   @history.record(before)
-  if @is_won and @stage is :level(index) { progress.record(levels[index], @play) }
+  if @is_won {
+    match @stage {
+      :level(index) => progress.record(levels[index], @play)
+      :own(design) | :trial(design) => own.record(design, @play)
+    }
+  }
+
   kept.save_game(@stage, @play)
   tell(notices.about_move(before.oasis, square, @play))
   is_split = has_split(before.oasis.terrain, @play.oasis.terrain)
@@ -119,12 +135,13 @@ pub fn start_over() {
   settle_on_week()
 }
 
-// Choosing the level that's open loses nothing, but each try starts afresh.
+// Choosing the oasis that's open loses nothing. But each try starts afresh, and so does one of the
+// player's own that's been won, since it has been asked for to play.
 pub fn open(chosen: Stage) {
   claim never uses Storage.set
 
   draft.close()
-  if chosen == @stage and chosen is :level(_) { return }
+  if chosen == @stage and (chosen is :level(_) or (chosen is :own(_) and not @is_won)) { return }
   @stage = chosen
   @play = game_to_open(chosen)
   @history = history_of(@play)

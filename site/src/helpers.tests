@@ -94,3 +94,29 @@ pub fn copy_into_draft(tab: BrowserTab, source: Str, name: Str) {
   tab.click(source)
   tab.type("Name", name)
 }
+
+// Each row of My oases, as in "Twin Pools, Par 5, 3 stars".
+pub fn listed(tab: BrowserTab) -> List<Text> {
+  tab.click("My oases")
+  rows = List.filled_by(tab.count(css(".list li")), index => {
+    row = ".list li:nth-child({index + 1})"
+    words = tab.texts(css("{row} b, {row} small")).join(", ")
+    "{words}, {tab.name_of(css("{row} [role=img]"))}"
+  })
+
+  tab.click("Close")
+  rows
+}
+
+// Presses a button such as "Play Twin Pools" in My oases.
+pub fn from_list(tab: BrowserTab, button: Str) {
+  tab.click("My oases")
+  tab.click(button)
+}
+
+pub fn try_out(tab: BrowserTab, names: Str) {
+  tab.click("Try it")
+  dry_in_turn(tab, names)
+}
+
+pub fn verdict(tab: BrowserTab) -> List<Text> { tab.texts(css(".verdict h2, .verdict p")) }

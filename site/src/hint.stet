@@ -12,7 +12,7 @@ const time_a_frame = 25ms
 pub var square: Square? = none
 
 task forget {
-  restart on game.stage, game.play, draft.is_open
+  restart on game.stage, game.play, game.known_way, draft.is_open
 
   ask.stop()
   @square = none
@@ -25,7 +25,7 @@ pub action ask() {
   if game.is_won { return }
   advice = match game.stage {
     :level(index) => await advise_on_level(Inquiry(levels[index], game.play))
-    :trial(_) => await advise_on_own(OwnInquiry(none, game.play))
+    :own(_) | :trial(_) => await advise_on_own(OwnInquiry(game.known_way, game.play))
   }
 
   if advice is :dry(next, _) { @square = next }

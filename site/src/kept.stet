@@ -1,7 +1,9 @@
 // The half-played games that the browser keeps. Each has a key of its own, so that neither a
 // spoiled game nor another tab's save can harm the rest.
+import ./own
 import ./rules/keeping { bring_back, key_of, text_to_keep }
 import ./rules/levels { levels }
+import ./rules/listing { key_for }
 import ./rules/play { Play }
 import ./rules/stage { Stage }
 
@@ -16,7 +18,12 @@ pub fn save_game(stage: Stage, play: Play) {
 
   key = key_of(stage) else return
   text = text_to_keep(play)
-  if Storage.set(:local, key, text) { _ = @unsaved.swap_remove(key) } else { @unsaved[key] = text }
+  if Storage.set(:local, key, text) {
+    _ = @unsaved.swap_remove(key)
+  } else {
+    if stage is :own(_) and not @unsaved.has(key) { own.warn_of_unsaved() }
+    @unsaved[key] = text
+  }
 }
 
 pub fn game_of(stage: Stage) -> Play? {
@@ -29,6 +36,7 @@ pub fn game_of(stage: Stage) -> Play? {
 fn name_of(stage: Stage) -> Text {
   match stage {
     :level(_) => stage.name()
+    :own(design) => key_for(design.plan)
     :trial(_) => "a try"
   }
 }
@@ -45,5 +53,6 @@ pub fn save_showing(stage: Stage) {
 pub fn stage_to_reopen() -> Stage? {
   name = try (Storage.get(:session, "showing") else Storage.get(:local, "showing"))
   stages = List.filled_by(levels.size, index => Stage.level(index))
+    + own.newest_first.map(listing => Stage.own(listing.design()))
   stages.first_where(stage => name_of(stage) == name and game_of(stage) is not none)
 }

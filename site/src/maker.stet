@@ -6,7 +6,9 @@ import ./commands
 import ./draft
 import ./game
 import ./herd { Portrait }
+import ./own
 import ./rules/levels { levels }
+import ./rules/packing { id_of }
 import ./rules/plan { Plan }
 import ./rules/tools { Tool }
 import ./words
@@ -94,6 +96,11 @@ view Sources() {
       for index, level in levels key index {
         <button on.click={copy_from(level.name, Plan.copied_from(level.start))}>
           "{index + 1}. {level.name}"
+        </button>
+      }
+      for listing in own.newest_first key id_of(listing.plan()) {
+        <button on.click={copy_from(listing.design().name, listing.plan())}>
+          {listing.design().name}
         </button>
       }
     </div>

@@ -1,7 +1,7 @@
 import test_tabs { TestColor, css, wait }
 import ./helpers {
   color_in, copy_into_draft, draw, draw_twin_pools, dry_in_turn, features, go_to_level, hint_from,
-  is_watery, let_settle, notice, open_game, square, standing, twin_pools_features,
+  is_watery, let_settle, listed, notice, open_game, square, standing, twin_pools_features,
 }
 
 with test_tabs
@@ -121,7 +121,7 @@ test "Try it gives each reason in turn, until the draft is fit" {
   tab.click("Undo")
   tab.reload()
   tab.click("Make an oasis")
-  expect features(tab) == twin_pools_features
+  expect features(tab) == twin_pools_features and listed(tab).is_empty()
   tab.click("Try it")
   expect standing(tab) == "Twin Pools, week 0, par –, best –"
   expect features(tab) == twin_pools_features

@@ -27,7 +27,7 @@ pub view LevelList() {
   </nav>
 }
 
-view Stars(count: Int) {
+pub view Stars(count: Int) {
   <span class="stars" aria-hidden="true">
     for star in 0..most_stars {
       <span class.earned={star < count}><Icon name={icons.star}/></span>

@@ -1,7 +1,9 @@
 // Which games are kept for later, and how one comes back. Only its moves are kept, as in "I5 F4".
+import ./design { Design }
 import ./grid { Square, name_of, squares_named }
 import ./levels { levels }
 import ./oasis { Oasis }
+import ./packing { id_of, ids_differ }
 import ./play { Play }
 import ./pools { is_at_peace, is_peaceful }
 import ./stage { Stage }
@@ -14,8 +16,16 @@ pub fn key_of(stage: Stage) -> Text? {
 
   match stage {
     :level(index) => "game/{levels[index].name}"
+    :own(design) => "own-game/{id_of(design.plan)}"
     :trial(_) => none
   }
+}
+
+// One of the player's own shares its key with no other oasis, whatever their names.
+pub proof fn games_stay_apart(design: Design, other: Stage) {
+  claim (key_of(:own(design)) == key_of(other)) == (other is :own(it) and it.plan == design.plan)
+
+  if other is :own(it) { ids_differ(design.plan, it.plan) }
 }
 
 // A game at its start isn't kept, and nor is one that's won.

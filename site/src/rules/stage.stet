@@ -3,19 +3,23 @@ import ./design { Design }
 import ./levels { levels }
 import ./oasis { Oasis }
 
-// A level is one of the twelve, and a trial is a try of the draft.
-pub type Stage = level(index: Int) | trial(Design)
+// It's one of the twelve, one from My oases, or a try of the draft.
+pub type Stage = level(index: Int) | own(Design) | trial(Design)
 
 pub fn Stage.name(self) -> Text {
   match self {
     :level(index) => levels[index].name
-    :trial(design) => design.name
+    :own(design) | :trial(design) => design.name
   }
 }
 
 pub fn Stage.start(self) -> Oasis {
   match self {
     :level(index) => levels[index].start
-    :trial(design) => design.start
+    :own(design) | :trial(design) => design.start
   }
+}
+
+pub fn Stage.design(self) -> Design? {
+  if self is :own(design) | :trial(design) { design } else { none }
 }

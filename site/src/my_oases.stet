@@ -1,0 +1,60 @@
+// The list of the player's own oases.
+import widgets/dialog
+import ./board
+import ./game
+import ./own
+import ./rules/listing { Listing }
+import ./rules/packing { id_of }
+import ./rules/scores { stars_for }
+import ./scoreboard { Stars }
+
+pub var is_open = false
+
+pub fn open() { @is_open = true }
+
+pub fn close() { @is_open = false }
+
+pub view MyOases() {
+  <dialog.Dialog class="panel" aria-label="My oases" on.close={close()}>
+    <h2 tabindex="-1" autofocus>"My oases"</h2>
+    if own.has_unsaved {
+      <p role="alert">"Some of this couldn't be saved, and lasts only until you leave the page."</p>
+    }
+    if own.newest_first.is_empty() {
+      <p>"There are none yet. Make an oasis and win it, or open a link to someone else's."</p>
+    }
+    <ul class="list">
+      for listing in own.newest_first key id_of(listing.plan()) { <Row listing={listing}/> }
+    </ul>
+    <footer><button on.click={close()}>"Close"</button></footer>
+  </dialog.Dialog>
+}
+
+fn play(listing: Listing, event: PointerEvent) {
+  close()
+  game.open(:own(listing.design()))
+  board.focus_after(event)
+}
+
+view Row(listing: Listing) {
+  live name = listing.design().name
+  live par = listing.challenge.par()
+  live stars = listing.best.map(best => stars_for(best, @par)) else 0
+
+  <li>
+    <div class="entry">
+      <b>{@name}</b>
+      <small>
+        "Par {@par}"
+        <span role="img" aria-label={@stars.with_noun("star", "stars")}>
+          <Stars count={@stars}/>
+        </span>
+      </small>
+    </div>
+    <div class="actions">
+      <button class="primary" aria-label="Play {@name}" on.click={play(listing, event)}>
+        "Play"
+      </button>
+    </div>
+  </li>
+}

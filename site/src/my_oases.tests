@@ -1,0 +1,166 @@
+import json
+import test_tabs { BrowserTab, css }
+import ./helpers {
+  copy_into_draft, draw, draw_twin_pools, dry_in_turn, from_list, go_to_level, hint_from, listed,
+  notice, open_game, standing, try_out, verdict,
+}
+import ./rules/levels { levels }
+
+with test_tabs
+
+// Makes an oasis from the first level and a rock, and wins it by these moves.
+fn make(tab: BrowserTab, name: Str, rock: Str, way: Str) {
+  copy_into_draft(tab, "1. The Narrow Neck", name)
+  draw(tab, "Rock", rock)
+  try_out(tab, way)
+}
+
+test "a try that's won is listed with its way, and then plays and reloads like a level" {
+  set_time_limit(2m)
+  tab = open_game()
+  draw_twin_pools(tab)
+  try_out(tab, "G4 F4 E4 D4 E5")
+  expect verdict(tab) == ["Peace in 5 weeks", "No shorter way is known."]
+  expect listed(tab) == ["Twin Pools, Par 5, 3 stars"] and tab.count(css("nav .earned")) == 0
+  from_list(tab, "Play Twin Pools")
+  dry_in_turn(tab, "G4")
+  tab.reload()
+  expect standing(tab) == "Twin Pools, week 1, par 5, best 5"
+  expect hint_from(tab) == "Dry F4. Peace is 4 weeks away."
+}
+
+test "a copy of a level is separate from it, and its hints never send the player back" {
+  set_time_limit(5m)
+  tab = open_game()
+  copy_into_draft(tab, "11. The Gorge", "The Gorge")
+  try_out(tab, "G6 H4 H5 G3 B4 C4")
+  expect tab.is_visible("Oasis 11, The Gorge, 0 stars")
+  from_list(tab, "Play The Gorge")
+  dry_in_turn(tab, "G6 C2")
+  expect hint_from(tab)
+    == "There's no way to peace within 4 weeks from here. The known way parts from yours in week 2."
+  tab.click("Undo")
+  dry_in_turn(tab, "H4 C2")
+  hint = hint_from(tab)
+  expect hint.starts_with("Dry ") and hint.ends_with(". Peace is 4 weeks away.")
+  go_to_level(tab, 11)
+  expect standing(tab) == "The Gorge, week 0, par 6, best –"
+}
+
+test "the same oasis is listed once, under its first name, and a shorter win sets its par" {
+  set_time_limit(2m)
+  tab = open_game()
+  make(tab, "First", "A1", "H2 I2 F4")
+  make(tab, "Second", "B1", "F4")
+  from_list(tab, "Play First")
+  dry_in_turn(tab, "J3")
+  make(tab, "Renamed", "A1", "H2 I2 J3 F4")
+  expect verdict(tab) == ["Peace in 4 weeks", "It can be done in 3."]
+  expect tab.has_text(css(".intro p"), "This draft is in My oases, as “First”.")
+  expect listed(tab) == ["Second, Par 1, 3 stars", "First, Par 3, 3 stars"]
+
+  // The try left its game alone.
+  from_list(tab, "Play First")
+  expect standing(tab) == "First, week 1, par 3, best 3"
+  dry_in_turn(tab, "F4")
+  expect verdict(tab) == ["Peace in 2 weeks", "No shorter way is known."]
+  from_list(tab, "Play First")
+  expect standing(tab) == "First, week 0, par 2, best 2"
+  expect hint_from(tab) == "Dry J3. Peace is 2 weeks away."
+}
+
+test "a try has no known way, even if its oasis is listed" {
+  tab = open_game()
+  make(tab, "First", "A1", "H2 I2 F4")
+  tab.click("Start over")
+  expect hint_from(tab) == "Dry F4, and there will be peace."
+}
+
+test "two oases of one name keep their own games" {
+  set_time_limit(2m)
+  tab = open_game()
+  make(tab, "Twin", "A1", "H2 F4")
+  make(tab, "Twin", "B1", "F4")
+  from_list(tab, css(".list li:last-child .primary"))
+  dry_in_turn(tab, "J3")
+  from_list(tab, css(".list li:first-child .primary"))
+  expect standing(tab) == "Twin, week 0, par 1, best 1"
+  dry_in_turn(tab, "J3 J4")
+  tab.reload()
+  expect standing(tab) == "Twin, week 2, par 1, best 1"
+  from_list(tab, css(".list li:last-child .primary"))
+  expect standing(tab) == "Twin, week 1, par 2, best 2"
+}
+
+test "an oasis of one's own brings no rain, and adds nothing to the total of stars" {
+  set_time_limit(2m)
+  tab = open_game()
+  best = Map.of(levels, level => (level.name, level.par() + 1))
+  tab.store(:local, "scores", "\{\"best\":{json.encode(best)}}")
+  make(tab, "The Narrow Neck", "A1", "F4")
+  expect verdict(tab)[1] == "No shorter way is known." and not tab.is_visible("Next oasis")
+  go_to_level(tab, 1)
+  dry_in_turn(tab, "H2 F4")
+  expect verdict(tab)[1] == "It can be done in 1. The rains have come, and you have 24 of 36 stars."
+}
+
+test "a spoiled oasis is dropped alone" {
+  set_time_limit(2m)
+  tab = open_game()
+  make(tab, "Spoiled", "A1", "F4")
+  [key] = tab.stored_keys(:local).filter(it => it.starts_with("oasis/")) else panic("one is saved")
+  make(tab, "Sound", "B1", "F4")
+  from_list(tab, "Play Spoiled")
+  dry_in_turn(tab, "H2")
+  tab.store(:local, key, `{"code":`, is_heard: false)
+  tab.reload()
+  expect listed(tab) == ["Sound, Par 1, 3 stars"]
+  expect standing(tab) == "The Narrow Neck, week 0, par 1, best –"
+}
+
+const unsaved = "That couldn't be saved, so it lasts only until you leave the page."
+
+test "when saving fails the page says so, play goes on, and the next save makes up for it" {
+  set_time_limit(2m)
+  tab = open_game()
+  copy_into_draft(tab, "1. The Narrow Neck", "Unsaved")
+  tab.set_storage_full(true)
+  try_out(tab, "H2 F4")
+  expect tab.count(css(".toast"), showing: unsaved) == 1
+  from_list(tab, "Play Unsaved")
+  dry_in_turn(tab, "J3")
+  go_to_level(tab, 2)
+  tab.click("My oases")
+  expect tab.has_text(css("dialog [role=alert]"), "Some of this couldn't be saved")
+  tab.click("Play Unsaved")
+  expect standing(tab) == "Unsaved, week 1, par 2, best 2"
+
+  tab.set_storage_full(false)
+  make(tab, "Saved", "A1", "F4")
+  tab.reload()
+  expect listed(tab) == ["Saved, Par 1, 3 stars", "Unsaved, Par 2, 3 stars"]
+}
+
+test "the page says so too when only a game of one's own can't be saved" {
+  tab = open_game()
+  make(tab, "Mine", "A1", "F4")
+  from_list(tab, "Play Mine")
+  tab.set_storage_full(true)
+  dry_in_turn(tab, "H2 I2")
+  expect tab.count(css(".toast"), showing: unsaved) == 1
+}
+
+test "two tabs lose neither each other's oases nor a shorter way" {
+  set_time_limit(2m)
+  (first, second) = (open_game(), open_game())
+  make(first, "One", "A1", "H2 I2 J3 F4")
+  make(second, "Two", "B1", "F4")
+  for tab in [first, second] { from_list(tab, "Play One") }
+  expect hint_from(first) == "Dry H2. Peace is 4 weeks away."
+  dry_in_turn(second, "F4")
+  expect notice(first) == "Choose a square at the water's edge to dry."
+  dry_in_turn(first, "H2 F4")
+  for tab in [first, second] {
+    expect listed(tab) == ["Two, Par 1, 3 stars", "One, Par 1, 3 stars"]
+  }
+}

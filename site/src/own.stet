@@ -1,0 +1,67 @@
+// My oases: those that the player has made or received, as the browser keeps them.
+import storage
+import widgets/toasts
+import ./rules/design { Design }
+import ./rules/listing { Listing, key_for, key_prefix, merged }
+import ./rules/plan { Plan }
+import ./rules/play { Play }
+
+var saved = read_all()
+live other_tabs = storage.watch(key_prefix, on.outside_change: @saved = read_all())
+
+// What the browser wouldn't store is kept here, until the page is closed.
+var unsaved = Map<Plan, Listing>()
+
+pub live has_unsaved = not @unsaved.is_empty()
+
+pub live newest_first = (@saved.keys() + @unsaved.keys().filter(plan => not @saved.has(plan)))
+  .filter_map(plan => find(plan))
+  .sorted_by(listing => listing.number)
+  .reversed()
+
+pub fn find(plan: Plan) -> Listing? {
+  if @unsaved.get(plan) is some(news) { merged(@saved.get(plan), news) } else { @saved.get(plan) }
+}
+
+fn read(key: Str) -> Listing? { Listing.read(key, try Storage.get(:local, key)) }
+
+fn read_all() -> Map<Plan, Listing> {
+  keys = Storage.keys(:local).filter(key => key.starts_with(key_prefix))
+  Map.of(keys.filter_map(key => read(key)), listing => (listing.plan(), listing))
+}
+
+// If a number has been edited up to the limit, the later ones tie with it.
+fn next_number() -> Int {
+  newest = @newest_first.first()?.number else 0
+  newest.checked_add(1) else newest
+}
+
+pub fn record(design: Design, play: Play) {
+  add(Listing.won(design, play, next_number()) else panic("only a win is recorded"))
+}
+
+fn add(news: Listing) {
+  @unsaved[news.plan()] = merged(@unsaved.get(news.plan()), news)
+  save_all()
+  if @unsaved.has(news.plan()) { warn_of_unsaved() }
+}
+
+// There may be room now for what couldn't be saved before.
+fn save_all() {
+  for news in @unsaved.values() { save(news) }
+}
+
+// It's read afresh, in case this tab has missed another's save.
+fn save(news: Listing) {
+  key = key_for(news.plan())
+  stored = read(key)
+  listing = merged(stored, news)
+  if stored == some(listing) or Storage.set(:local, key, listing.text_to_save()) {
+    @saved[news.plan()] = listing
+    _ = @unsaved.swap_remove(news.plan())
+  }
+}
+
+pub fn warn_of_unsaved() {
+  toasts.show("That couldn't be saved, so it lasts only until you leave the page.", kind: :error)
+}
