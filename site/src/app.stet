@@ -16,6 +16,7 @@ import ./own
 import ./progress
 import ./rules/levels { levels }
 import ./scoreboard { LevelList, Tally, Victory }
+import ./sharing { ShareDialog }
 import ./sound
 
 // Nothing is saved but a result, which `Scores.record` takes only from a win, the games that
@@ -76,6 +77,7 @@ view Page() {
     if draft.is_open { <Maker/> } else { <Game/> }
     if commands.is_help_open { <Help on.close={commands.close_help()}/> }
     if my_oases.is_open { <MyOases/> }
+    <ShareDialog/>
     <toasts.ToastList/>
     <tooltips.Tooltips/>
   </div>

@@ -3,10 +3,10 @@ import test_tabs { BrowserTab, TestColor, becomes_true, css, open_blank_tab, wai
 import ./rules/grid { at, column_of, row_of }
 
 // Opens the page with few frames a second, since each has to be painted.
-pub fn open_game() -> BrowserTab {
-  tab = open_blank_tab()
+pub fn open_game(address: Str = "/", browser: Str = "tab") -> BrowserTab {
+  tab = open_blank_tab(browser: browser)
   tab.set_frame_rate(4)
-  tab.visit("/")
+  tab.visit(address)
   tab
 }
 
@@ -120,3 +120,11 @@ pub fn try_out(tab: BrowserTab, names: Str) {
 }
 
 pub fn verdict(tab: BrowserTab) -> List<Text> { tab.texts(css(".verdict h2, .verdict p")) }
+
+// Gives the path and fragment of the link that Share has just shown and copied.
+pub fn shared_link(tab: BrowserTab) -> Text {
+  link = tab.value("Link")
+  expect tab.copied() == link and link.starts_with("http")
+  tab.press("escape")
+  "/{link.cut_text("//").1?.cut('/').1 else panic("{link} has no path")}"
+}

@@ -13,7 +13,7 @@ import ./rules/plan { Plan }
 import ./rules/tools { Tool }
 import ./words
 
-pub var is_copying = false
+var is_copying = false
 
 pub fn open(event: PointerEvent) {
   draft.open()
@@ -85,11 +85,13 @@ view ToolButton(tool: Tool, shortcut: Str) {
 
 fn copy_from(name: Str, plan: Plan) {
   draft.copy_in(name, plan)
-  @is_copying = false
+  close_sources()
 }
 
+pub fn close_sources() { @is_copying = false }
+
 view Sources() {
-  <dialog.Dialog class="panel" aria-label="Copy an oasis" on.close={@is_copying = false}>
+  <dialog.Dialog class="panel" aria-label="Copy an oasis" on.close={close_sources()}>
     <h2 tabindex="-1" autofocus>"Copy an oasis"</h2>
     <p>"Its start takes the place of your board, which Undo brings back."</p>
     <div class="sources">
@@ -104,6 +106,6 @@ view Sources() {
         </button>
       }
     </div>
-    <footer><button on.click={@is_copying = false}>"Cancel"</button></footer>
+    <footer><button on.click={close_sources()}>"Cancel"</button></footer>
   </dialog.Dialog>
 }

@@ -7,6 +7,7 @@ import ./rules/listing { Listing }
 import ./rules/packing { id_of }
 import ./rules/scores { stars_for }
 import ./scoreboard { Stars }
+import ./sharing
 
 pub var is_open = false
 
@@ -54,6 +55,9 @@ view Row(listing: Listing) {
     <div class="actions">
       <button class="primary" aria-label="Play {@name}" on.click={play(listing, event)}>
         "Play"
+      </button>
+      <button aria-label="Share {@name}" on.click={sharing.share(listing.challenge)}>
+        "Share"
       </button>
     </div>
   </li>

@@ -1,6 +1,7 @@
 // My oases: those that the player has made or received, as the browser keeps them.
 import storage
 import widgets/toasts
+import ./rules/challenge { Challenge }
 import ./rules/design { Design }
 import ./rules/listing { Listing, key_for, key_prefix, merged }
 import ./rules/plan { Plan }
@@ -38,6 +39,12 @@ fn next_number() -> Int {
 
 pub fn record(design: Design, play: Play) {
   add(Listing.won(design, play, next_number()) else panic("only a win is recorded"))
+}
+
+// Returns it as it's listed, which may be under an earlier name.
+pub fn receive(challenge: Challenge) -> Listing {
+  add(Listing.received(challenge, next_number()))
+  find(challenge.design.plan) else panic("it has just been added")
 }
 
 fn add(news: Listing) {

@@ -6,6 +6,7 @@ import ./game
 import ./progress
 import ./rules/levels { levels }
 import ./rules/scores { most_stars, stars_for }
+import ./sharing
 
 pub view LevelList() {
   <nav aria-label="Oases">
@@ -77,6 +78,10 @@ pub view Victory() {
     if game.next_level is some(next) {
       <button class="primary" autofocus on.click={move_on(next, event)}>
         "Next oasis"<Icon name={icons.arrow_right}/>
+      </button>
+    } else if game.listing is some(listing) {
+      <button class="primary" autofocus on.click={sharing.share(listing.challenge)}>
+        "Share"<Icon name={icons.share_2}/>
       </button>
     }
   </div>
