@@ -1,5 +1,6 @@
 // The Last Water Hole: dry an oasis a square at a time, until rivals drink from separate pools.
 import icons { Icon }
+import widgets/dialog
 import widgets/toasts
 import widgets/tooltips
 import ./board { Board }
@@ -26,6 +27,7 @@ claim never uses Storage.set except [
   kept.save_game,
   kept.save_showing,
   own.save,
+  own.erase,
   draft.rename,
   draft.show,
   sound.toggle,
@@ -34,6 +36,9 @@ claim never uses Storage.set except [
 // A result comes only from a move, and never from a game that's brought back.
 claim never uses progress.record except [game.dry]
 claim never uses own.record except [game.dry]
+
+// An oasis is removed only once the player has said so.
+claim before own.erase(_) { dialog.confirm returned true }
 
 view Page() {
   <div class="page dark" on.keydown={commands.press(event)}>
@@ -78,6 +83,7 @@ view Page() {
     if commands.is_help_open { <Help on.close={commands.close_help()}/> }
     if my_oases.is_open { <MyOases/> }
     <ShareDialog/>
+    <dialog.ConfirmDialog/>
     <toasts.ToastList/>
     <tooltips.Tooltips/>
   </div>

@@ -67,6 +67,13 @@ task remember_stage {
   kept.save_showing(@stage)
 }
 
+// This tab or another may remove the oasis that's showing.
+task leave_removed {
+  run while @stage is :own(_) and @listing is none
+
+  switch_to(first_to_win())
+}
+
 fn first_to_win() -> Stage { :level(progress.next_unwon(0) else 0) }
 
 fn game_to_open(opened: Stage) -> Play {
@@ -142,6 +149,12 @@ pub fn open(chosen: Stage) {
 
   draft.close()
   if chosen == @stage and (chosen is :level(_) or (chosen is :own(_) and not @is_won)) { return }
+  switch_to(chosen)
+}
+
+fn switch_to(chosen: Stage) {
+  claim never uses Storage.set
+
   @stage = chosen
   @play = game_to_open(chosen)
   @history = history_of(@play)

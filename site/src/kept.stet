@@ -21,10 +21,12 @@ pub fn save_game(stage: Stage, play: Play) {
   if Storage.set(:local, key, text) {
     _ = @unsaved.swap_remove(key)
   } else {
-    if stage is :own(_) and not @unsaved.has(key) { own.warn_of_unsaved() }
+    if stage is :own(_) and text is not none and not @unsaved.has(key) { own.warn_of_unsaved() }
     @unsaved[key] = text
   }
 }
+
+pub fn drop_game(stage: Stage) { save_game(stage, Play(stage.start())) }
 
 pub fn game_of(stage: Stage) -> Play? {
   key = try key_of(stage)

@@ -2,7 +2,9 @@
 import widgets/dialog
 import ./board
 import ./game
+import ./kept
 import ./own
+import ./rules/design { Design }
 import ./rules/listing { Listing }
 import ./rules/packing { id_of }
 import ./rules/scores { stars_for }
@@ -17,7 +19,7 @@ pub fn close() { @is_open = false }
 
 pub view MyOases() {
   <dialog.Dialog class="panel" aria-label="My oases" on.close={close()}>
-    <h2 tabindex="-1" autofocus>"My oases"</h2>
+    <h2 id="my-oases" tabindex="-1" autofocus>"My oases"</h2>
     if own.has_unsaved {
       <p role="alert">"Some of this couldn't be saved, and lasts only until you leave the page."</p>
     }
@@ -35,6 +37,21 @@ fn play(listing: Listing, event: PointerEvent) {
   close()
   game.open(:own(listing.design()))
   board.focus_after(event)
+}
+
+action ask_to_remove(design: Design) {
+  skip if running
+
+  is_sure = await dialog.confirm(
+    "Remove “{design.name}”?",
+    detail: "Your result and any half-played game go with it.",
+    accept: "Remove",
+    is_destructive: true,
+  )
+  if not is_sure { return }
+  kept.drop_game(:own(design))
+  own.remove(design.plan)
+  Window.focus("my-oases")
 }
 
 view Row(listing: Listing) {
@@ -58,6 +75,9 @@ view Row(listing: Listing) {
       </button>
       <button aria-label="Share {@name}" on.click={sharing.share(listing.challenge)}>
         "Share"
+      </button>
+      <button aria-label="Remove {@name}" on.click={ask_to_remove(listing.design())}>
+        "Remove"
       </button>
     </div>
   </li>

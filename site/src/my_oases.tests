@@ -164,3 +164,40 @@ test "two tabs lose neither each other's oases nor a shorter way" {
     expect listed(tab) == ["Two, Par 1, 3 stars", "One, Par 1, 3 stars"]
   }
 }
+
+test "an oasis is removed only after a yes, with its result and its game, in every tab" {
+  set_time_limit(2m)
+  tab = open_game()
+  make(tab, "Stays", "A1", "F4")
+  make(tab, "Goes", "B1", "F4")
+  from_list(tab, "Play Goes")
+  dry_in_turn(tab, "H2")
+  other = open_game()
+  expect standing(other) == "Goes, week 1, par 1, best 1"
+  from_list(tab, "Remove Goes")
+  tab.click("Cancel")
+  expect tab.count(css(".list li")) == 2
+  tab.click("Remove Goes")
+  tab.click("Remove")
+  expect tab.is_focused(css("#my-oases"))
+  tab.click("Close")
+  for each_tab in [tab, other] {
+    expect standing(each_tab) == "The Narrow Neck, week 0, par 1, best –"
+    expect listed(each_tab) == ["Stays, Par 1, 3 stars"]
+  }
+
+  make(tab, "Back", "B1", "H2 I2 F4")
+  from_list(tab, "Play Back")
+  expect standing(tab) == "Back, week 0, par 3, best 3"
+}
+
+test "removing the oasis that's behind the draft leaves the draft open" {
+  tab = open_game()
+  make(tab, "Goes", "B1", "F4")
+  from_list(tab, "Play Goes")
+  tab.click("Make an oasis")
+  from_list(tab, "Remove Goes")
+  tab.click("Remove")
+  tab.click("Close")
+  expect tab.is_visible("Try it")
+}

@@ -60,12 +60,30 @@ fn save_all() {
 
 // It's read afresh, in case this tab has missed another's save.
 fn save(news: Listing) {
-  key = key_for(news.plan())
-  stored = read(key)
+  claim before Storage.set(_, key, _) { key == key_for(news.plan()) }
+
+  stored = read(key_for(news.plan()))
   listing = merged(stored, news)
-  if stored == some(listing) or Storage.set(:local, key, listing.text_to_save()) {
+  if stored == some(listing) or Storage.set(:local, key_for(news.plan()), listing.text_to_save()) {
     @saved[news.plan()] = listing
     _ = @unsaved.swap_remove(news.plan())
+  }
+}
+
+// Removing one makes room, which may be just what another was waiting for.
+pub fn remove(plan: Plan) {
+  erase(plan)
+  _ = @unsaved.swap_remove(plan)
+  save_all()
+}
+
+fn erase(plan: Plan) {
+  claim before Storage.set(_, key, value) { key == key_for(plan) and value is none }
+
+  if Storage.set(:local, key_for(plan), none) {
+    _ = @saved.swap_remove(plan)
+  } else if @saved.has(plan) {
+    toasts.show("This browser wouldn't remove that oasis.", kind: :error)
   }
 }
 

@@ -45,6 +45,12 @@ test "Ann and Ben send each other Twin Pools, and keep their own results and gam
   ann.visit(bens)
   expect standing(ann) == "Twin Pools, week 1, par 2, best 5"
   expect features(ann).has("G4, dried mud") and listed(ann) == ["Twin Pools, Par 2, 1 star"]
+  from_list(ann, "Remove Twin Pools")
+  ann.click("Remove")
+  ann.reload()
+  expect listed(ann).is_empty()
+  ann.visit(bens)
+  expect standing(ann) == "Twin Pools, week 0, par 2, best –"
 }
 
 fn win_split_rock_copy(tab: BrowserTab) {
@@ -152,4 +158,25 @@ test "when saving fails, a link can still be opened, won and shared" {
   expect tab.has_text(css(".toast"), "couldn't be saved")
   dry_in_turn(tab, "E4 E5")
   expect share_win(tab) == link_with("E4 E5")
+}
+
+test "a link to the oasis that's showing loses nothing, and can be opened again once it's removed" {
+  set_time_limit(2m)
+  link = link_with("E4 E5")
+  tab = open_game(address: link)
+  dry_in_turn(tab, "G4 F4")
+  tab.click("Undo")
+  tab.visit(link)
+  expect standing(tab) == "Twin Pools, week 1, par 2, best –" and tab.is_enabled("Redo")
+  from_list(tab, "Remove Twin Pools")
+  tab.click("Remove")
+  tab.visit(link)
+  expect standing(tab) == "Twin Pools, week 0, par 2, best –"
+}
+
+test "a link that comes while the page asks about a removal removes nothing" {
+  tab = open_game(address: link_with("E4 E5"))
+  from_list(tab, "Remove Twin Pools")
+  tab.visit(link_with("E4 E5"))
+  expect not tab.is_visible(role(:dialog)) and listed(tab) == ["Twin Pools, Par 2, 0 stars"]
 }
