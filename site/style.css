@@ -86,9 +86,15 @@ h2 {
   font-family: var(--font-heading);
 }
 
+/* A player's name for an oasis may be one long word. */
+.intro,
+.notice,
+dialog {
+  overflow-wrap: anywhere;
+}
+
 .intro h2 {
   font-size: 1.7rem;
-  overflow-wrap: anywhere;
 }
 
 .intro p {
@@ -205,8 +211,23 @@ h2 {
 dialog.panel {
   width: min(40rem, 100vw - 1rem);
   max-width: none;
+}
+
+dialog {
   background: #2e191e;
   color: var(--cream);
+}
+
+dialog button:not(.primary, .danger) {
+  background: rgb(255 220 170 / 0.1);
+}
+
+dialog button:not(.primary, .danger):hover {
+  background: rgb(255 220 170 / 0.2);
+}
+
+.confirm h2 {
+  margin-bottom: 1rem;
 }
 
 .panel h2 {
@@ -366,5 +387,13 @@ dialog.panel {
 
   .tally {
     align-self: start;
+  }
+
+  /* The title gives its room to the row of oases. */
+  @media (max-width: 52rem) {
+    h1 {
+      width: 0;
+      overflow: hidden;
+    }
   }
 }

@@ -1,6 +1,7 @@
-import test_tabs { BrowserTab, css, open_blank_tab }
+import test_tabs { BrowserTab, css }
 import ./helpers {
-  color_in, dry_in_turn, go_to_level, is_watery, let_settle, notice, open_game, square,
+  color_in, dry_in_turn, go_to_level, is_watery, let_settle, notice, open_game, open_on_phone,
+  square,
 }
 
 with test_tabs
@@ -106,15 +107,6 @@ test "an animal tells of its rivals, and clicking it is no mistake" {
   expect notice(tab) == "The lion at K4 quarrels with the zebra at B4."
   tab.hover(css("h1"))
   expect notice(tab) == invitation
-}
-
-fn open_on_phone() -> BrowserTab {
-  tab = open_blank_tab()
-  tab.set_frame_rate(4)
-  tab.add_touch_screen()
-  tab.resize(390, 800)
-  tab.visit("/")
-  tab
 }
 
 test "a finger has to tap the same square twice running" {

@@ -33,6 +33,10 @@ pub view Help(on.close) {
     <p>
       "Par is the fewest weeks possible, and earns three stars. Up to {leeway} weeks more earns two."
     </p>
+    <h3>"Your own oases"</h3>
+    <p>
+      "Draw one under “Make an oasis”, and win a try of it to put it in “My oases”, where you can share it by a link. Its par is only the shortest way that's known, so anyone may beat it."
+    </p>
     <h3>"Keys"</h3>
     <p>
       "The arrow keys choose a square and Enter "

@@ -128,3 +128,12 @@ pub fn shared_link(tab: BrowserTab) -> Text {
   tab.press("escape")
   "/{link.cut_text("//").1?.cut('/').1 else panic("{link} has no path")}"
 }
+
+pub fn open_on_phone() -> BrowserTab {
+  tab = open_blank_tab()
+  tab.set_frame_rate(4)
+  tab.add_touch_screen()
+  tab.resize(390, 800)
+  tab.visit("/")
+  tab
+}

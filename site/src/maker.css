@@ -86,7 +86,6 @@
 .sources button {
   justify-content: start;
   min-height: 2.75rem;
-  overflow-wrap: anywhere;
   text-align: start;
   white-space: normal;
 }

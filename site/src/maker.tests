@@ -1,8 +1,10 @@
-import test_tabs { TestColor, css, wait }
+import test_tabs { BrowserTab, TestColor, css, wait }
 import ./helpers {
-  color_in, copy_into_draft, draw, draw_twin_pools, dry_in_turn, features, go_to_level, hint_from,
-  is_watery, let_settle, listed, notice, open_game, square, standing, twin_pools_features,
+  color_in, copy_into_draft, draw, draw_twin_pools, dry_in_turn, features, from_list, go_to_level,
+  hint_from, is_watery, let_settle, listed, notice, open_game, open_on_phone, shared_link,
+  twin_pools_strokes, square, standing, twin_pools_features,
 }
+import ./rules/grid { at, column_of, row_of }
 
 with test_tabs
 
@@ -172,4 +174,98 @@ test "a hint in a try searches, and a move stops it" {
   expect notice(tab).starts_with("Week 1: C2 dries")
     and tab.attribute("Hint", "aria-busy") != "true"
   expect hint_from(tab) == "There's no way to peace within 4 weeks from here."
+}
+
+fn expect_all_in_view(tab: BrowserTab, width: Int, height: Int) {
+  expect tab.bounding_box(css(".page")).y == 0.0 and not tab.overflows_horizontally(css("html"))
+  board = tab.bounding_box(css(".board"))
+  others = tab.bounding_boxes(css(".name, .tools button, .report, .controls button"))
+  expect others.size == 23 and not others.any(box => box.overlaps(board))
+  for box in others + [board] {
+    expect box.x >= 0.0 and box.x + box.width <= F64(width) and box.y + box.height <= F64(height)
+    expect box.width >= 30.0 and box.height >= 30.0
+  }
+}
+
+fn tab_to(tab: BrowserTab, label: Str) {
+  for _ in 0..50 {
+    if tab.is_focused(label) { return }
+    tab.press("tab")
+  }
+
+  panic("Tab never gets to {label}")
+}
+
+fn press_by_keys(tab: BrowserTab, label: Str) {
+  tab_to(tab, label)
+  tab.press("enter")
+}
+
+// Goes from the square that has the focus to each of these by the arrows, and presses Enter there.
+fn choose_by_keys(tab: BrowserTab, names: Str) {
+  for name in names.words() {
+    (from, to) = (at(tab.name_of(css(".squares :focus"))[..2]), at(name))
+    for _ in column_of(from)..column_of(to) { tab.press("right") }
+    for _ in column_of(to)..column_of(from) { tab.press("left") }
+    for _ in row_of(from)..row_of(to) { tab.press("down") }
+    for _ in row_of(to)..row_of(from) { tab.press("up") }
+    tab.press("enter")
+  }
+}
+
+test "on a small phone, either way up, a finger can draw Twin Pools, and so can the keys alone" {
+  set_time_limit(5m)
+  (width, height) = each((360, 640), (844, 390))
+  tab = open_on_phone()
+  tab.resize(width, height)
+  tab.tap("Make an oasis")
+  for (tool, names) in twin_pools_strokes {
+    tab.tap(tool)
+    for name in names.words() { tab.tap(square(name)) }
+    expect_all_in_view(tab, width, height)
+  }
+
+  expect features(tab) == twin_pools_features
+  press_by_keys(tab, "Clear")
+  expect features(tab).is_empty()
+  tab_to(tab, "Name")
+  tab.press("ctrl+a")
+  for key in "shift+t w i n space shift+p o o l s".words() { tab.press(key) }
+
+  // The first tool is reached by Tab, and the rest by their own keys.
+  press_by_keys(tab, "Deep water")
+  tab.press("down")
+  choose_by_keys(tab, twin_pools_strokes[0].1)
+  for index, key in ["w", "f", "4", "5"] {
+    tab.press(key)
+    choose_by_keys(tab, twin_pools_strokes[index + 1].1)
+  }
+
+  expect features(tab) == twin_pools_features
+  press_by_keys(tab, "Try it")
+  choose_by_keys(tab, "E4 E5")
+  expect notice(tab) == "Peace in 2 weeks" and tab.is_focused("Share")
+  tab.press("enter")
+  expect shared_link(tab).size <= "/".size + 300
+  press_by_keys(tab, "My oases")
+  press_by_keys(tab, "Play Twin Pools")
+  choose_by_keys(tab, "G4")
+  expect standing(tab) == "Twin Pools, week 1, par 2, best 2"
+}
+
+test "on a small phone, the longest name leaves room for the board and its line" {
+  set_time_limit(2m)
+  (width, height) = each((360, 640), (844, 390))
+  tab = open_on_phone()
+  tab.resize(width, height)
+  copy_into_draft(tab, "1. The Narrow Neck", "W".repeat(30))
+  tab.click("Try it")
+  dry_in_turn(tab, "F4")
+  tab.click("Start over")
+  for is_try in [true, false] {
+    if not is_try { from_list(tab, "Play {"W".repeat(30)}") }
+    (intro, line) = (tab.bounding_box(css(".intro")), tab.bounding_box(css(".report")))
+    expect line.y + line.height - tab.bounding_box(css(".page")).y <= F64(height)
+    expect intro.x + intro.width <= F64(width) and not tab.overflows_horizontally(css("html"))
+  }
 }

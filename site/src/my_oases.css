@@ -5,7 +5,6 @@ li {
 .entry {
   flex: 1 1 10rem;
   min-width: 0;
-  overflow-wrap: anywhere;
 }
 
 .entry small {

@@ -1,7 +1,3 @@
-h2 {
-  overflow-wrap: anywhere;
-}
-
 textarea {
   width: 100%;
   background: var(--well);
