@@ -51,6 +51,11 @@ fn bytes_of(plan: Plan) -> List<u8> {
 
 fn plan_from(bytes: [u8]) -> Plan? {
   require bytes.size == square_count
+  claim every plan: Plan {
+    if (every square: Square { tile_of(bytes[square]) == some(plan.tiles[square]) }) {
+      result == some(plan)
+    }
+  }
 
   var tiles = [Tile.sand; square_count]
   for square, byte in bytes { tiles[square] = try tile_of(byte) }
@@ -65,22 +70,62 @@ pub proof fn ids_differ(a: Plan, b: Plan) { claim (id_of(a) == id_of(b)) == (a =
 pub fn pack(challenge: Challenge) -> Text {
   claim unpack(result) == some(challenge)
 
-  design = challenge.design
-  way = challenge.way.map(square => u8(square))
-  contents = bytes_of(design.plan) + way + [end_of_way] + design.name.bytes
-  var bytes = List<u8>()
-  bytes.put_be32(crc32(0, contents))
-  codec.base64_url(bytes + contents)
+  sealed(contents_of(challenge))
+}
+
+pub fn unpack(code: Str) -> Challenge? {
+  claim never panics
+
+  challenge_from(try unsealed(code))
 }
 
 // The check sum stops a damaged link from passing for some other oasis.
-pub fn unpack(code: Str) -> Challenge? {
+fn sealed(contents: [u8]) -> Text {
+  claim unsealed(result) is some(back) and back == contents
+
+  var bytes = List<u8>()
+  bytes.put_be32(crc32(0, contents))
+  bytes.extend(contents)
+  prove bytes[4..] == contents
+  proof codec.base64_round_trip(bytes, codec.base64_url_safe)
+  codec.base64_url(bytes)
+}
+
+fn unsealed(code: Str) -> List<u8>? {
   bytes = try codec.from_base64_exact(code, codec.base64_url_safe)
-  if bytes.size < 4 + square_count or bytes.be32(0) != some(crc32(0, bytes[4..])) { return none }
-  plan = try plan_from(bytes[4..4 + square_count])
-  (way_bytes, some(name)) = bytes[4 + square_count..].cut(end_of_way) else return none
+  sum = try bytes.be32(0)
+  if sum == crc32(0, bytes[4..]) { bytes[4..].list() } else { none }
+}
+
+fn contents_of(challenge: Challenge) -> List<u8> {
+  claim challenge_from(result) == some(challenge)
+
+  design = challenge.design
+  (board, way) = (bytes_of(design.plan), bytes_of_way(challenge.way))
+  contents = concat([board, way, [end_of_way], design.name.bytes])
+  prove contents[..square_count] == board
+  prove contents[square_count..].cut(end_of_way) == (way[..], some(design.name.bytes))
+  prove Design.of(design.name, design.plan) returns again and again == design
+  contents
+}
+
+fn challenge_from(contents: [u8]) -> Challenge? {
+  claim never panics
+
+  if contents.size < square_count { return none }
+  plan = try plan_from(contents[..square_count])
+  (way, some(name)) = contents[square_count..].cut(end_of_way) else return none
   design = Design.of(try name.utf8(), plan) catch _ { return none }
-  var way = List<Square>()
-  for byte in way_bytes { way.push(try Square.of(byte)) }
-  Challenge.of(design, way)
+  Challenge.of(design, try way_from(way))
+}
+
+fn bytes_of_way(way: [Square]) -> List<u8> {
+  claim not result.has(end_of_way) and way_from(result) is some(back) and back == way
+
+  way.map(square => u8(square))
+}
+
+fn way_from(bytes: [u8]) -> List<Square>? {
+  if bytes.any(byte => byte >= square_count) { return none }
+  bytes.map(byte => Square(byte))
 }

@@ -8,12 +8,6 @@ pub fn forged(tiles: [Tile], way: Str, name: Str = "Twin Pools") -> Text {
   sealed(tiles.map(byte_of) + moves(way).map(it => u8(it)) + [end_of_way] + name.bytes)
 }
 
-fn sealed(contents: [u8]) -> Text {
-  var bytes = List<u8>()
-  bytes.put_be32(crc32(0, contents))
-  codec.base64_url(bytes + contents)
-}
-
 fn bens() -> Challenge { challenge_of("Twin Pools", twin_pools(), "E4 E5") }
 
 test "a code that has been shared still means what it did" {

@@ -48,6 +48,7 @@ pub fn Play.weeks(self) -> Int { @dried.size }
 
 // The game as it stood in each week before this one, from the start on.
 pub fn Play.earlier_weeks(self) -> List<Play> {
+  claim never panics
   claim result.size == @dried.size
   claim every week, then in result { then.start == @start and then.dried == @dried[..week] }
 
@@ -55,6 +56,8 @@ pub fn Play.earlier_weeks(self) -> List<Play> {
   for week, square in @dried {
     invariant then.start == @start and then.dried == @dried[..week]
 
+    proof leads_through(@start, @dried, @oasis, week + 1)
+    proof leads_to_one(@start, then.dried, then.oasis)
     weeks.push(then)
     if then.dry(square) is not none { panic("these weeks have been played") }
   }
