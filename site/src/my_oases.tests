@@ -201,3 +201,36 @@ test "removing the oasis that's behind the draft leaves the draft open" {
   tab.click("Close")
   expect tab.is_visible("Try it")
 }
+
+test "the second half of a double click doesn't act on the screen that the first has brought" {
+  set_time_limit(2m)
+  tab = open_game()
+  make(tab, "Mine", "A1", "F4")
+  tab.click("Make an oasis")
+  tab.click("Copy…")
+  tab.double_click("5. Split Rock")
+  expect notice(tab) == "This is a copy of Split Rock."
+  tab.point_at("Try it", 250.0, 15.0)
+  tab.double_click("Try it")
+  expect notice(tab) == "Choose a square at the water's edge to dry."
+  tab.click("My oases")
+  tab.double_click("Play Mine")
+  expect standing(tab) == "Mine, week 0, par 1, best 1"
+}
+
+test "a hint stays while another tab lists some other oasis" {
+  (first, second) = (open_game(), open_game())
+  make(first, "One", "A1", "H2 F4")
+  from_list(first, "Play One")
+  hint = hint_from(first)
+  make(second, "Two", "B1", "F4")
+  expect notice(first) == hint and listed(first).size == 2
+}
+
+test "no run of clicks and keys breaks the draft, a try or the list" {
+  set_time_limit(3m)
+  tab = open_game()
+  make(tab, "Mine", "A1", "H2 F4")
+  tab.click(each("Make an oasis", "Share", "My oases"))
+  tab.run_random_steps(50)
+}
