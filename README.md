@@ -88,7 +88,7 @@ once all twelve are won, each win of one of them brings the rains.
   without scrolling. The board's letters and numbers are easy to read, and stand outside the
   picture, so nothing in it covers them.
 
-**A limit.** Saved results aren't judged one by one. One that can't be read hides all the others, and
+**A limit.** Saved results of the twelve aren't judged one by one. One that can't be read hides all the others, and
 the next win moves them to the key `scores.unread`. One below par is believed, and can never be
 bettered. The page writes neither, so it takes an edit by hand, or a change to a level's map.
 
@@ -103,6 +103,7 @@ bettered. The page writes neither, so it takes an edit by hand, or a change to a
 - A square holds one fish, on water, or one animal, on sand, and loses it if the ground stops suiting
   it. Twelve of each is the most. A new animal faces water if it can, and one that replaces another
   faces as that did.
+- Each tool has a key, which its tooltip and "How to play" give. The arrows and Enter then use it.
 - The name has 1 to 30 characters, counted as Unicode code points, without any spaces round it.
 - Mouse, finger and keyboard each do everything. At 360 by 640 and 844 by 390, the tools and the whole
   board show together.
@@ -112,8 +113,10 @@ bettered. The page writes neither, so it takes an edit by hand, or a change to a
 - "Try it" plays the draft by the usual rules. It's refused, with the reason, if an animal doesn't
   face water, or else a fish can't reach deep water, or else no rivals share a pool, or else the name
   is too short or too long. It names the first such square, by rows.
-- A try isn't kept, and never touches a kept game. Winning puts the oasis in My oases, with that game
-  as its result and its *known way*, whose length is par. If it's there already, that's one more win.
+- A try isn't kept, and never touches a kept game. A reload during one opens the first oasis that's
+  still to win, and a reload while drawing goes by the oasis that showed last.
+- Winning puts the oasis in My oases, with that game as its result and its *known way*, whose length
+  is par. If it's there already, that's one more win.
 
 **My oases**
 
@@ -191,6 +194,8 @@ what each species weighs. The model below checks the first two, and the order of
 
 **Hints, forecasts and results**
 
+A *level* is one of the twelve, and the hints here are theirs.
+
 - A way that the solver finds can be played, brings peace and is a shortest one. When it says that
   there's none within so many weeks, there is none (solver.stet). That it gets to an answer is only
   tested.
@@ -214,8 +219,33 @@ what each species weighs. The model below checks the first two, and the order of
   (keeping.stet). That the names read back as the same squares, and that the page saves each week and
   reopens the right oasis, are only tested.
 - Only a move can record a result, and the page saves nothing else but the games, the oasis that's
-  showing and the sound setting (app.stet). Bringing a game back writes nothing (game.stet), and a
-  game is saved only under its own oasis's key (kept.stet).
+  showing, My oases, the draft and the sound setting (app.stet). Bringing a game back writes nothing
+  (game.stet), and a game is saved only under its own oasis's key (kept.stet).
+
+**Your own oases**
+
+- A draft has at most twelve fish and twelve animals, each alone on ground that suits it (plan.stet).
+  A tool does its job on the chosen square and changes no other, and objects just when the square
+  doesn't suit it or there would be thirteen (tools.stet). Which way a new animal faces, copying, Undo
+  and Redo are only tested.
+- A draft is fit to try just when it has none of the four flaws, and the one that's given is the first
+  (design.stet). How it then plays depends on its board alone.
+- Every oasis in My oases has a known way that can be played, and first brings peace at its last move,
+  whether it came from a win, a link or storage (challenge.stet). Its result is never below its par
+  (listing.stet).
+- A link's code gives back just the name, the oasis and the way that were put in it, and reading a
+  code never panics (packing.stet). That the code gets into the address and out again, and that a
+  damaged one is refused, are only tested.
+- A win or a link for an oasis that's listed leaves it its name and its place, and gives it the shorter
+  way and the better result. A link has no result to give (listing.stet). Opening one saves nothing but
+  the oasis that it holds (sharing.stet).
+- Two oases of your own share a key just when their boards are the same, and none shares its game's
+  key with one of the twelve. A try has no key (packing.stet, keeping.stet). A saved oasis is written
+  and read only under its own key (own.stet, listing.stet), and is removed only after a yes (app.stet).
+  That it reads back as it was saved, the list's order, and that its game goes with it, are only tested.
+- While the moves begin the known way, a hint is its next square and the weeks left. Otherwise it's a
+  shortest way within four weeks, or a true "no way" with the right week of parting. It never sends a
+  player back (advice.stet). That a try is given no known way is only tested.
 
 ## What's checked as it runs
 
@@ -223,12 +253,14 @@ what each species weighs. The model below checks the first two, and the order of
   ways to par are found then too, among the squares that the level lists. That takes about two
   seconds after a change to the rules, and stet then notes that `levels` is slow to work out.
 - Asking for a hint and saving a game both check that the game began on its level.
-- Saved results are all ignored unless every one can be read and is at least one week. One that was
-  written by hand is otherwise believed.
+- Saved results of the twelve are all ignored unless every one can be read and is at least one week.
+  One that was written by hand is otherwise believed.
+- Each of My oases has its way played through as it's read, from a link or from storage. A result of
+  par or more that was written by hand is believed.
 
 ## What's only tested
 
-- That each par is the fewest weeks possible. One test searches every shorter game with the proved
+- That each par of the twelve is the fewest weeks possible. One test searches every shorter game with the proved
   solver, and another with the model.
 - That each level has every way to par. A test tries every game of that length, and then judges the
   hint in each week that's on course. After a change to a map, it names the squares to list.
@@ -248,7 +280,9 @@ what each species weighs. The model below checks the first two, and the order of
 - That a held Enter presses only once. Both the page and Stet guard against that, so the test passes
   without the page's own guard.
 
-Nothing checks how the sounds sound.
+Nothing checks how the sounds sound. That the page keeps drawing during a search was measured by hand.
+On a crowded board that's nearly all shore, a hint took 20 seconds, at about 35 frames a second. With
+10,000 oases listed, the page opened in a second, and the list in five.
 
 ## The code
 
@@ -257,13 +291,17 @@ Nothing checks how the sounds sound.
 | rules/ | The game, with no vars or views. Start at oasis.stet. The maps are in levels.stet. |
 | rules/proofs/ | The lemmas about pools and the solver. |
 | picture/ | The canvas. Start at scene.stet. There are no image files. |
-| game.stet, hint.stet, progress.stet, kept.stet | The state, and what's saved. |
+| rules/plan, design, challenge, listing | An oasis of your own: drawn, fit to play, won, and listed. |
+| game.stet, hint.stet, progress.stet, kept.stet, draft.stet, own.stet | The state, and what's saved. |
 | words.stet, notices.stet | The sentences under the board. |
 | app.stet, board.stet, scoreboard.stet, herd.stet, help.stet | The views. Each square is an invisible button over the canvas, for the keyboard and screen readers. |
+| maker.stet, my_oases.stet, sharing.stet | The views for drawing, the list and links. |
 
-Of Stet's parts, it uses the look, icons, dialog, tooltips, shortcuts and extra/undo. It leaves:
+Of Stet's parts, it uses the look, icons, dialog, tooltips, shortcuts, extra/undo, and toasts for a
+refused link or a failed save. It leaves:
 
-- toasts, since a forecast changes with each square and belongs in one fixed line under the board;
+- toasts for a forecast, which changes with each square and belongs in one fixed line under the board;
+- extra/data_table, since My oases is a list in one fixed order, with nothing to sort or select;
 - tabs, which would take the arrow keys, where those have to bring the focus to the board;
 - list_keys, which moves along a list, where the board needs two directions;
 - extra/zoomable, since the whole board fits a phone, and a double tap has to dry a square.

@@ -31,7 +31,7 @@ pub view Help(on.close) {
       </li>
     </ul>
     <p>
-      "Par is the fewest weeks possible, and earns three stars. Up to {leeway} weeks more earns two."
+      "On the twelve oases, par is the fewest weeks possible. It earns three stars, and up to {leeway} weeks more earns two."
     </p>
     <h3>"Your own oases"</h3>
     <p>

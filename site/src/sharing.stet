@@ -43,6 +43,14 @@ task open_link {
 
   // The link leaves the address, so that a reload doesn't open it again.
   router.replace(safe_href(home()) else "/")
+  open_code(code)
+}
+
+fn open_code(code: Str) {
+  // It saves no game and no level's result, and nothing at all if it's refused.
+  claim never uses Storage.set except [own.receive]
+  claim before own.receive(received) { unpack(code) == some(received) }
+
   challenge = unpack(code) else {
     toasts.show("That link doesn't hold an oasis that can be won.", kind: :error, duration: 15s)
     return
