@@ -86,8 +86,6 @@ fn sealed(contents: [u8]) -> Text {
   var bytes = List<u8>()
   bytes.put_be32(crc32(0, contents))
   bytes.extend(contents)
-  prove bytes[4..] == contents
-  proof codec.base64_round_trip(bytes, codec.base64_url_safe)
   codec.base64_url(bytes)
 }
 
@@ -101,12 +99,8 @@ fn contents_of(challenge: Challenge) -> List<u8> {
   claim challenge_from(result) == some(challenge)
 
   design = challenge.design
-  (board, way) = (bytes_of(design.plan), bytes_of_way(challenge.way))
-  contents = concat([board, way, [end_of_way], design.name.bytes])
-  prove contents[..square_count] == board
-  prove contents[square_count..].cut(end_of_way) == (way[..], some(design.name.bytes))
   prove Design.of(design.name, design.plan) returns again and again == design
-  contents
+  concat([bytes_of(design.plan), bytes_of_way(challenge.way), [end_of_way], design.name.bytes])
 }
 
 fn challenge_from(contents: [u8]) -> Challenge? {

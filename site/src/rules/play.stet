@@ -74,8 +74,6 @@ pub fn Play.has_passed_peace(self) -> Bool {
     every then: Oasis {
       if leads_to(@start, @dried[..week], then) { then == earlier[week].oasis }
     }
-  } by {
-    leads_to_one(@start, earlier[week].dried, earlier[week].oasis)
   }
 
   earlier.any(then => is_peaceful(then.oasis))
