@@ -237,11 +237,11 @@ A *level* is one of the twelve, and the hints here are theirs.
   code never panics (packing.stet). That the code gets into the address and out again, and that a
   damaged one is refused, are only tested.
 - A win or a link for an oasis that's listed leaves it its name and its place, and gives it the shorter
-  way and the better result. A link has no result to give (listing.stet). Opening one saves nothing but
-  the oasis that it holds (sharing.stet).
+  way and the better result. A link has no result to give (listing.stet). Opening one lists only the
+  oasis that it holds, and saves no game and no result of the twelve (sharing.stet).
 - Two oases of your own share a key just when their boards are the same, and none shares its game's
-  key with one of the twelve. A try has no key (packing.stet, keeping.stet). A saved oasis is written
-  and read only under its own key (own.stet, listing.stet), and is removed only after a yes (app.stet).
+  key with one of the twelve. A try has no key (packing.stet, keeping.stet). A saved oasis is taken
+  only from its own key (listing.stet), and is removed only after a yes (app.stet).
   That it reads back as it was saved, the list's order, and that its game goes with it, are only tested.
 - While the moves begin the known way, a hint is its next square and the weeks left. Otherwise it's a
   shortest way within four weeks, or a true "no way" with the right week of parting. It never sends a

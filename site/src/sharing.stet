@@ -47,7 +47,7 @@ task open_link {
 }
 
 fn open_code(code: Str) {
-  // It saves no game and no level's result, and nothing at all if it's refused.
+  // It saves no game and no level's result, and lists only what the link holds.
   claim never uses Storage.set except [own.receive]
   claim before own.receive(received) { unpack(code) == some(received) }
 

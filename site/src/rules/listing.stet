@@ -68,6 +68,8 @@ pub const key_prefix = "oasis/"
 // rest.
 pub fn key_for(plan: Plan) -> Text { "{key_prefix}{id_of(plan)}" }
 
+pub proof fn keys_differ(a: Plan, b: Plan) { claim (key_for(a) == key_for(b)) == (a == b) }
+
 data Saved { code: Text, best: Int?, number: Int }
 Saved is Json { is_saved = true }
 
