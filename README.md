@@ -3,7 +3,7 @@
 A puzzle in a web page, drawn on a 2D canvas. Summer is shrinking an oasis, and you choose which
 square dries each week. The animals shuffle round the shore, the fish retreat, and you win when no
 two rivals drink from the same pool. There are twelve oases, and each has a par to match. You can
-make more, and share them by link.
+make more, flip them, and share them by link.
 
     stet run --watch    # serves it at http://127.0.0.1:8080
     stet test           # needs Chromium, and with --scripts, Python 3.10 or later
@@ -12,6 +12,14 @@ make more, and share them by link.
 
 It's written in Stet, whose pages are experimental, and it needs Node 22.15 or later to build. It has
 been tried only in Chromium.
+
+## An open question
+
+Should Flip do more when the flipped way doesn't win? The rules' ties aren't the same in a mirror: an
+animal goes to its own left, those of one size choose from the top left, and a fish goes east before
+west. So a mirror image may need another way, or have none. That's common, and is so for copies of
+nine of the twelve. Every listed oasis has to be winnable in its par, so such a mirror image opens as a
+try, and is listed once it's won. A search could list some of them at once, but may take many seconds.
 
 ## How to play
 
@@ -38,7 +46,8 @@ once all twelve are won, each win of one of them brings the rains.
 
 - A place is *free* unless a larger animal has chosen it, or one of the same size has it. So a large
   animal may push a small one even when an empty place is just as near.
-- The rim of the board isn't a shore, so water there can dry only if it's beside something else.
+- The rim of the board isn't a shore, so water there can dry only if it's beside something else. The
+  picture shows it running off the board, with no bank there.
 - Animals of one size choose in the order that they stood in at the start, by rows from the top left.
 - Between places that are equally near, an animal goes furthest to its own left, and then furthest
   ahead. That sends a line of pushed animals clockwise round a pool. There it faces the way that it
@@ -120,9 +129,9 @@ bettered. The page writes neither, so it takes an edit by hand, or a change to a
 
 **My oases**
 
-- It lists those made or received, newest first, with name, par and stars. Each can be played, shared,
-  or removed after a question, along with its result and game. Any tab that's playing it then goes to
-  the first of the twelve that's still to win.
+- It lists those made or received, newest first, with name, par and stars. Each can be played, flipped,
+  shared, or removed after a question, along with its result and game. Any tab that's playing it then
+  goes to the first of the twelve that's still to win.
 - Two are the same when ground, fish, animals and facings all are. The same oasis is listed once,
   under its first name and in its first place. A copy of one of the twelve is separate from it.
 - A shorter win, or a link with a shorter way, replaces the known way, and stars follow the new par.
@@ -131,6 +140,20 @@ bettered. The page writes neither, so it takes an edit by hand, or a change to a
 - A win at par says "No shorter way is known."
 - A saved oasis that's spoiled is dropped alone. If saving fails, the page says so, and playing and
   sharing go on until it's closed or reloaded.
+
+**Flipping**
+
+- "Flip" lists an oasis's mirror image as the newest, with no result, and shows it for play. Column A
+  changes places with K, B with J, and so on, with their ground, fish and animals. East and west change
+  places too. From then on it's an oasis like any other.
+- Its name is the first 20 characters of the old one, less any spaces at their end, and " (flipped)".
+- The known way is flipped with it, and gives its par. If that brings peace early, it ends there.
+- If the mirror image is listed already, that one is shown, with its own name, place, result and kept
+  game. It takes the flipped way if that wins and is shorter. An oasis that's its own mirror image is
+  simply shown.
+- If the flipped way doesn't win, and the mirror image isn't listed, it opens as a try, and the page
+  says why. Winning lists it, as for any try. The draft is left alone.
+- Mouse, finger and keyboard can each flip. At 360 by 640, a row's four buttons fit side by side.
 
 **Links**
 
@@ -157,6 +180,8 @@ bettered. The page writes neither, so it takes an edit by hand, or a change to a
 - Every oasis in My oases can be won in its par, however it got there.
 - A link gives exactly the oasis that was shared.
 - No oasis gets another's result or kept game, whatever their names, and the twelve play as before.
+- A flipped oasis is the exact mirror image, so flipping that gives the first one's board again.
+- Flipping never changes a result or a kept game.
 
 ## What's proved
 
