@@ -162,6 +162,40 @@ test "water at the rim can't dry until something else is beside it" {
   expect notice(tab).starts_with("Week 2: A1 dries")
 }
 
+// The water is A7, B7, A8 and B8.
+fn expect_water_to_run_off(tab: BrowserTab) {
+  let_settle()
+  open_water = color_in(tab, "A8", across: 0.8, down: 0.2)
+  expect is_watery(open_water)
+  for name in ["A7", "A8"] {
+    expect color_in(tab, name, across: 0.01, down: 0.6) == open_water
+  }
+
+  for name in ["A8", "B8"] {
+    expect color_in(tab, name, across: 0.4, down: 0.99) == open_water
+  }
+
+  // The bank is still there along the top and the right, all the way to the rim.
+  expect not is_watery(color_in(tab, "A6", across: 0.01, down: 0.9))
+  expect not is_watery(color_in(tab, "C8", across: 0.1, down: 0.99))
+  expect color_in(tab, "A7", across: 0.01, down: 0.12).r > open_water.r + 20
+  expect color_in(tab, "B8", across: 0.88, down: 0.99).r > open_water.r + 20
+}
+
+test "water at the rim is drawn running off the board, in the draft and in a try" {
+  set_time_limit(2m)
+  tab = open_game()
+  draw_twin_pools(tab)
+  draw(tab, "Shallow water", "A7 B7 A8 B8")
+  expect_water_to_run_off(tab)
+  tab.click("Try it")
+  expect_water_to_run_off(tab)
+  dry_in_turn(tab, "A8")
+  expect notice(tab).starts_with("A8 can't dry yet")
+  dry_in_turn(tab, "A7")
+  expect notice(tab).starts_with("Week 1: A7 dries")
+}
+
 test "a hint in a try searches, and a move stops it" {
   set_time_limit(2m)
   tab = open_game()

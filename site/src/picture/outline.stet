@@ -8,8 +8,12 @@ import ./geometry { Point, ease, side }
 pub type Cover = [F64; square_count]
 
 const samples_a_side = 5
-const samples_across = columns * samples_a_side + 1
-const samples_down = rows * samples_a_side + 1
+
+// The rim of the board isn't a shore, so the samples go on past it by this many. That's far enough
+// to keep the line out of sight there, and the pale water that's painted along it too.
+const margin = 3
+const samples_across = columns * samples_a_side + 1 + 2 * margin
+const samples_down = rows * samples_a_side + 1 + 2 * margin
 
 // Where two squares meet at a corner the blur is a half, so a level above that keeps them apart.
 const level = 0.57
@@ -45,7 +49,7 @@ pub fn outlines(cover: Cover) -> List<List<Point>> {
   lines
 }
 
-// The rim of the board counts as uncovered, so that every line closes.
+// The outermost samples count as uncovered, so that every line closes.
 fn blurred(cover: Cover, sample: Sample) -> F64 {
   if not (0 < sample.0 < samples_across - 1 and 0 < sample.1 < samples_down - 1) { return 0.0 }
   (left, right, rightward) = straddled(sample.0, columns)
@@ -57,8 +61,9 @@ fn blurred(cover: Cover, sample: Sample) -> F64 {
 }
 
 // The two columns or rows whose centers a sample lies between, and the weight of the second.
+// Beyond the rim, it's as it is at the rim.
 fn straddled(sample: Int, count: Int) -> (Int, Int, F64) {
-  position = F64(sample) / F64(samples_a_side) - 0.5
+  position = F64((sample - margin).clamp(0, count * samples_a_side)) / F64(samples_a_side) - 0.5
   first = position.floor().to_int_clamped()
   (max(first, 0), min(first + 1, count - 1), ease(0.05, 0.95, position - F64(first)))
 }
@@ -86,7 +91,7 @@ fn position_of(blur: [F64], crossing: Crossing) -> Point {
 }
 
 fn point_of(sample: Sample) -> Point {
-  vec2(F64(sample.0), F64(sample.1)) * (side / F64(samples_a_side))
+  vec2(F64(sample.0 - margin), F64(sample.1 - margin)) * (side / F64(samples_a_side))
 }
 
 fn wobbled(point: Point) -> Point {

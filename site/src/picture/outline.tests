@@ -1,4 +1,4 @@
-import ../rules/grid { Square, at }
+import ../rules/grid { Direction, Square, at, next_to }
 import ./geometry { center_of }
 
 fn covering(names: Str) -> Cover {
@@ -40,5 +40,21 @@ test "the outlines hold the middle of every covered square, and of no other" (
   lines = outlines(cover)
   for square in 0..square_count {
     expect is_inside(lines, center_of(square)) == squares.has(square)
+  }
+}
+
+test "a covered square at the rim runs well off the board, and no other does" (
+  squares: List<Square>,
+) {
+  var cover = [0.0; square_count]
+  for square in squares { cover[square] = 1.0 }
+  lines = outlines(cover)
+  for square in 0..square_count {
+    for way in Direction.all.filter(it => next_to(square, it) is none) {
+      for reach in [45.0, 50.0, 85.0] {
+        point = center_of(square) + vec2(F64(way.across), F64(way.down)) * reach
+        expect is_inside(lines, point) == squares.has(square)
+      }
+    }
   }
 }
