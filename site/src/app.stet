@@ -97,7 +97,12 @@ view Game() {
         match game.stage {
           :level(index) => "{levels[index].advice}"
           :own(_) => "Part every pair of rivals. Par is the shortest way that's known so far."
-          :trial(_) => {
+          :trial(_, true) => if game.listing is none {
+            "Ties go differently in a mirror, so the flipped way doesn't win. Win this try to put it in My oases."
+          } else {
+            "This mirror image is now in My oases."
+          }
+          :trial(_, false) => {
             if game.listing is some(listing) {
               "This draft is in My oases, as “{listing.design().name}”. "
             } else {

@@ -33,7 +33,7 @@ pub live next_level = match @stage {
 // The oases can be won in any order.
 pub live is_summer_over = @is_won and @stage is :level(_) and progress.next_unwon(0) is none
 
-// This is none for one of the twelve, and for a draft that has never been won.
+// This is none for one of the twelve, and for a try of an oasis that has never been won.
 pub live listing = if @stage.design() is some(design) { own.find(design.plan) } else { none }
 
 pub live par = if @stage is :level(index) {
@@ -116,7 +116,7 @@ pub fn dry(square: Square) {
   if @is_won {
     match @stage {
       :level(index) => progress.record(levels[index], @play)
-      :own(design) | :trial(design) => own.record(design, @play)
+      :own(design) | :trial(design, _) => own.record(design, @play)
     }
   }
 

@@ -35,7 +35,7 @@ pub view Help(on.close) {
     </p>
     <h3>"Your own oases"</h3>
     <p>
-      "Draw one under “Make an oasis”, and win a try of it to put it in “My oases”, where you can share it by a link. Its par is only the shortest way that's known, so anyone may beat it."
+      "Draw one under “Make an oasis”, and win a try of it to put it in “My oases”, where you can share it by a link, or flip it to play its mirror image. Its par is only the shortest way that's known, so anyone may beat it."
     </p>
     <h3>"Keys"</h3>
     <p>

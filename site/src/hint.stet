@@ -25,7 +25,7 @@ pub action ask() {
   if game.is_won { return }
   advice = match game.stage {
     :level(index) => await advise_on_level(Inquiry(levels[index], game.play))
-    :own(_) | :trial(_) => await advise_on_own(OwnInquiry(game.known_way, game.play))
+    :own(_) | :trial(_, _) => await advise_on_own(OwnInquiry(game.known_way, game.play))
   }
 
   if advice is :dry(next, _) { @square = next }

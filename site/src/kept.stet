@@ -39,7 +39,7 @@ fn name_of(stage: Stage) -> Text {
   match stage {
     :level(_) => stage.name()
     :own(design) => key_for(design.plan)
-    :trial(_) => "a try"
+    :trial(_, _) => "a try"
   }
 }
 

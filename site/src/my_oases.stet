@@ -4,10 +4,13 @@ import ./board
 import ./game
 import ./kept
 import ./own
+import ./rules/challenge { Challenge }
 import ./rules/design { Design }
+import ./rules/flipping { flip_challenge, flip_design }
 import ./rules/listing { Listing }
 import ./rules/packing { id_of }
 import ./rules/scores { stars_for }
+import ./rules/stage { Stage }
 import ./scoreboard { Stars }
 import ./sharing
 
@@ -33,10 +36,21 @@ pub view MyOases() {
   </dialog.Dialog>
 }
 
-fn play(listing: Listing, event: PointerEvent) {
+fn play(stage: Stage, event: PointerEvent) {
   close()
-  game.open(:own(listing.design()))
+  game.open(stage)
   board.focus_after(event)
+}
+
+fn flip(challenge: Challenge, event: PointerEvent) {
+  mirror = flip_design(challenge.design)
+  if mirror.plan != challenge.design.plan and flip_challenge(challenge) is some(flipped) {
+    _ = own.receive(flipped)
+  }
+
+  // Nothing is listed without a way to win it, so then the player has to find one in a try.
+  listed = own.find(mirror.plan).map(listing => Stage.own(listing.design()))
+  play(listed else :trial(mirror, is_flipped: true), event)
 }
 
 action ask_to_remove(design: Design) {
@@ -70,9 +84,14 @@ view Row(listing: Listing) {
       </small>
     </div>
     <div class="actions">
-      <button class="primary" aria-label="Play {@name}" on.click={play(listing, event)}>
+      <button
+        class="primary"
+        aria-label="Play {@name}"
+        on.click={play(:own(listing.design()), event)}
+      >
         "Play"
       </button>
+      <button aria-label="Flip {@name}" on.click={flip(listing.challenge, event)}>"Flip"</button>
       <button aria-label="Share {@name}" on.click={sharing.share(listing.challenge)}>
         "Share"
       </button>
