@@ -1,7 +1,8 @@
 import test_tabs { BrowserTab, css }
 import ./helpers {
   copy_into_draft, draw, draw_twin_pools, dry_in_turn, features, from_list, hint_from, listed,
-  notice, open_game, shared_link, standing, try_out, twin_pools_features,
+  notice, open_game, open_on_phone, press_by_keys, shared_link, standing, try_out,
+  twin_pools_features,
 }
 
 with test_tabs
@@ -118,4 +119,82 @@ test "if the flipped way doesn't win, the mirror image is a try, and is listed o
   from_list(tab, "Flip Mine")
   expect standing(tab) == "Mine (flipped), week 1, par 3, best 3"
   expect hint_from(tab) == "Dry H3. Peace is 2 weeks away."
+}
+
+fn expect_side_by_side(tab: BrowserTab) {
+  (panel, buttons) = (tab.bounding_box(css("dialog")), tab.bounding_boxes(css(".actions button")))
+  expect tab.texts(css(".actions button")) == ["Play", "Flip", "Share", "Remove"]
+  expect not tab.overflows_horizontally(css("dialog"))
+  var left = panel.x
+  for box in buttons {
+    expect box.y == buttons[0].y and box.x >= left and box.width >= 44.0 and box.height >= 44.0
+    left = box.x + box.width
+  }
+
+  expect left <= panel.x + panel.width
+}
+
+test "on a small phone a row's four buttons fit, and a finger can flip, and so can the keys alone" {
+  set_time_limit(3m)
+  name = "The Long Dry Summer of the Zoo"
+  tab = open_on_phone()
+  draw_twin_pools(tab)
+  draw(tab, "Palm", "A1")
+  draw(tab, "Rock", "C8")
+  tab.type("Name", name)
+  try_out(tab, "E4 E5")
+  press_by_keys(tab, "My oases")
+  for width in [320, 360] {
+    tab.resize(width, 640)
+    expect_side_by_side(tab)
+  }
+
+  if each(true, false) {
+    tab.tap("Flip {name}")
+  } else {
+    press_by_keys(tab, "Flip {name}")
+    expect tab.count(css(".squares :focus")) == 1
+  }
+
+  expect standing(tab) == "The Long Dry Summer (flipped), week 0, par 2, best –"
+  expect features(tab) == ["K1, a palm"] + flipped_features + ["I8, a rock"]
+}
+
+// The second click would land on the mirror image's water, and add a week to its game.
+test "a double click on Flip dries nothing" {
+  set_time_limit(2m)
+  tab = open_game()
+  draw_twin_pools(tab)
+  try_out(tab, "E4 E5")
+  tab.click("My oases")
+  tab.double_click("Flip Twin Pools")
+  expect standing(tab) == "Twin Pools (flipped), week 0, par 2, best –"
+}
+
+test "when saving fails, the page says so, and the mirror image can still be played" {
+  set_time_limit(2m)
+  tab = open_game()
+  copy_into_draft(tab, "1. The Narrow Neck", "Mine")
+  try_out(tab, "F4")
+  tab.set_storage_full(true)
+  from_list(tab, "Flip Mine")
+  expect tab.has_text(css(".toast"), "couldn't be saved")
+  dry_in_turn(tab, "F4")
+  expect standing(tab) == "Mine (flipped), week 1, par 1, best 1"
+}
+
+test "two tabs that flip one oasis share one mirror image, with its result and its game" {
+  set_time_limit(2m)
+  (first, second) = (open_game(), open_game())
+  copy_into_draft(first, "1. The Narrow Neck", "Mine")
+  try_out(first, "F4")
+  for tab in [first, second] { tab.click("My oases") }
+  first.click("Flip Mine")
+  dry_in_turn(first, "D2 F4")
+  first.click("Undo")
+  second.click("Flip Mine")
+  expect standing(second) == "Mine (flipped), week 1, par 1, best 2"
+  for tab in [first, second] {
+    expect listed(tab) == ["Mine (flipped), Par 1, 2 stars", "Mine, Par 1, 3 stars"]
+  }
 }

@@ -137,3 +137,17 @@ pub fn open_on_phone() -> BrowserTab {
   tab.visit("/")
   tab
 }
+
+pub fn tab_to(tab: BrowserTab, label: Str) {
+  for _ in 0..50 {
+    if tab.is_focused(label) { return }
+    tab.press("tab")
+  }
+
+  panic("Tab never gets to {label}")
+}
+
+pub fn press_by_keys(tab: BrowserTab, label: Str) {
+  tab_to(tab, label)
+  tab.press("enter")
+}

@@ -1,8 +1,8 @@
 import test_tabs { BrowserTab, TestColor, css, wait }
 import ./helpers {
   color_in, copy_into_draft, draw, draw_twin_pools, dry_in_turn, features, from_list, go_to_level,
-  hint_from, is_watery, let_settle, listed, notice, open_game, open_on_phone, shared_link,
-  twin_pools_strokes, square, standing, twin_pools_features,
+  hint_from, is_watery, let_settle, listed, notice, open_game, open_on_phone, press_by_keys, shared_link,
+  twin_pools_strokes, square, standing, tab_to, twin_pools_features,
 }
 import ./rules/grid { at, column_of, row_of }
 
@@ -219,20 +219,6 @@ fn expect_all_in_view(tab: BrowserTab, width: Int, height: Int) {
     expect box.x >= 0.0 and box.x + box.width <= F64(width) and box.y + box.height <= F64(height)
     expect box.width >= 30.0 and box.height >= 30.0
   }
-}
-
-fn tab_to(tab: BrowserTab, label: Str) {
-  for _ in 0..50 {
-    if tab.is_focused(label) { return }
-    tab.press("tab")
-  }
-
-  panic("Tab never gets to {label}")
-}
-
-fn press_by_keys(tab: BrowserTab, label: Str) {
-  tab_to(tab, label)
-  tab.press("enter")
 }
 
 // Goes from the square that has the focus to each of these by the arrows, and presses Enter there.
