@@ -43,6 +43,10 @@ fn play(stage: Stage, event: PointerEvent) {
 }
 
 fn flip(challenge: Challenge, event: PointerEvent) {
+  // It saves no game and no level's result, and lists only the mirror image.
+  claim never uses Storage.set except [own.receive]
+  claim before own.receive(received) { flip_challenge(challenge) == some(received) }
+
   mirror = flip_design(challenge.design)
   if mirror.plan != challenge.design.plan and flip_challenge(challenge) is some(flipped) {
     _ = own.receive(flipped)

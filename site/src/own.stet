@@ -43,6 +43,8 @@ pub fn record(design: Design, play: Play) {
 
 // Returns it as it's listed, which may be under an earlier name.
 pub fn receive(challenge: Challenge) -> Listing {
+  claim before add(news) { news.challenge == challenge and news.best is none }
+
   add(Listing.received(challenge, next_number()))
   find(challenge.design.plan) else panic("it has just been added")
 }
