@@ -79,12 +79,12 @@ pub fn flip_challenge(challenge: Challenge) -> Challenge? {
     }
 
     proof leads_to_one(mirror.start, play.dried, play.oasis)
+
+    // If this move is refused, no longer run of the way can be played either.
     prove every weeks in week + 1..=way.size {
       every end: Oasis {
         if leads_to(mirror.start, way[..weeks], end) { play.oasis.dry(way[week]) is :dried(_) }
       }
-    } by {
-      leads_through(mirror.start, way[..weeks], end, week + 1)
     }
 
     if play.dry(flip_square(square)) is not none { return none }
