@@ -153,6 +153,8 @@ bettered. The page writes neither, so it takes an edit by hand, or a change to a
   simply shown.
 - If the flipped way doesn't win, and the mirror image isn't listed, it opens as a try, and the page
   says why. Winning lists it, as for any try. The draft is left alone.
+- A mirror image starts with no kept game, unless one was left when its entry was spoiled or couldn't be
+  saved. That game comes back, as it would by a link.
 - Mouse, finger and keyboard can each flip. At 360 by 640, a row's four buttons fit side by side.
 
 **Links**
@@ -256,14 +258,20 @@ A *level* is one of the twelve, and the hints here are theirs.
 - A draft is fit to try just when it has none of the four flaws, and the one that's given is the first
   (design.stet). How it then plays depends on its board alone.
 - Every oasis in My oases has a known way that can be played, and first brings peace at its last move,
-  whether it came from a win, a link or storage (challenge.stet). Its result is never below its par
-  (listing.stet).
+  whether it came from a win, a link, a flip or storage (challenge.stet). Its result is never below its
+  par (listing.stet).
 - A link's code gives back just the name, the oasis and the way that were put in it, and reading a
   code never panics (packing.stet). That the code gets into the address and out again, and that a
   damaged one is refused, are only tested.
 - A win or a link for an oasis that's listed leaves it its name and its place, and gives it the shorter
   way and the better result. A link has no result to give (listing.stet). Opening one lists only the
   oasis that it holds, and saves no game and no result of the twelve (sharing.stet).
+- A flipped board is the exact mirror image, and flipping it gives the first board again. Its way is
+  the known way flipped, up to the first week of peace, and it has none just when no week of that brings
+  peace (flipping.stet). Its name is only tested.
+- A flip lists nothing but the mirror image, and saves no game and no result of the twelve
+  (my_oases.stet). Like a link, it has no result to give (own.stet), so it changes none (listing.stet).
+  That it does list and show the mirror image, or else opens a try, is only tested.
 - Two oases of your own share a key just when their boards are the same, and none shares its game's
   key with one of the twelve. A try has no key (packing.stet, keeping.stet). A saved oasis is taken
   only from its own key (listing.stet), and is removed only after a yes (app.stet).
@@ -282,6 +290,8 @@ A *level* is one of the twelve, and the hints here are theirs.
   One that was written by hand is otherwise believed.
 - Each of My oases has its way played through as it's read, from a link or from storage. A result of
   par or more that was written by hand is believed.
+- Each flip checks that the mirror image is fit to play, and would panic if it weren't. Random oases
+  test that it is.
 
 ## What's only tested
 
@@ -307,7 +317,8 @@ A *level* is one of the twelve, and the hints here are theirs.
 
 Nothing checks how the sounds sound. That the page keeps drawing during a search was measured by hand.
 On a crowded board that's nearly all shore, a hint took 20 seconds, at about 35 frames a second. With
-10,000 oases listed, the page opened in a second, and the list in five.
+10,000 oases listed, the page opened in a second, and the list in five. Flipping a full board with a
+way of 57 weeks then took a twentieth of a second.
 
 ## The code
 
@@ -316,7 +327,7 @@ On a crowded board that's nearly all shore, a hint took 20 seconds, at about 35 
 | rules/ | The game, with no vars or views. Start at oasis.stet. The maps are in levels.stet. |
 | rules/proofs/ | The lemmas about pools and the solver. |
 | picture/ | The canvas. Start at scene.stet. There are no image files. |
-| rules/plan, design, challenge, listing | An oasis of your own: drawn, fit to play, won, and listed. |
+| rules/plan, design, challenge, listing, flipping | An oasis of your own: drawn, fit to play, won, listed and flipped. |
 | game.stet, hint.stet, progress.stet, kept.stet, draft.stet, own.stet | The state, and what's saved. |
 | words.stet, notices.stet | The sentences under the board. |
 | app.stet, board.stet, scoreboard.stet, herd.stet, help.stet | The views. Each square is an invisible button over the canvas, for the keyboard and screen readers. |
