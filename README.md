@@ -214,7 +214,7 @@ but drawing it and putting it into words aren't. The other claims are about call
   drink from one pool. Water is calm just when someone drinks from its pool, and no two rivals do
   (pools.stet).
 - Play is stuck just when rivals still quarrel and every square is refused (pools.stet). That the
-  report then says so is only tested.
+  report then says so is only tested, and only from week 1 on.
 
 The claims take from the code which ground is land or water, which square an animal drinks from, and
 what each species weighs. The model below checks the first two, and the order of the weights.
@@ -263,19 +263,21 @@ A *level* is one of the twelve, and the hints here are theirs.
 - A link's code gives back just the name, the oasis and the way that were put in it, and reading a
   code never panics (packing.stet). That the code gets into the address and out again, and that a
   damaged one is refused, are only tested.
-- A win or a link for an oasis that's listed leaves it its name and its place, and gives it the shorter
-  way and the better result. A link has no result to give (listing.stet). Opening one lists only the
-  oasis that it holds, and saves no game and no result of the twelve (sharing.stet).
 - A flipped board is the exact mirror image, and flipping it gives the first board again. Its way is
   the known way flipped, up to the first week of peace, and it has none just when no week of that brings
   peace (flipping.stet). Its name is only tested.
-- A flip lists nothing but the mirror image, and saves no game and no result of the twelve
-  (my_oases.stet). Like a link, it has no result to give (own.stet), so it changes none (listing.stet).
-  That it does list and show the mirror image, or else opens a try, is only tested.
+- A link offers My oases only the oasis that it holds, and a flip only the mirror image. Neither comes
+  with a result, or records one for the twelve (sharing.stet, my_oases.stet, own.stet, app.stet). That
+  the oasis is then listed and shown, or that a flip opens a try instead, is only tested.
+- When a win, a link or a flip is merged with an oasis that's listed, the oasis keeps its name and its
+  place, and takes the shorter way and the better result (listing.stet). That the page saves just that
+  merge, and nothing else with it, is only tested. So it's tested, and not proved, that a link or a flip
+  never changes a kept game, or a result in My oases.
 - Two oases of your own share a key just when their boards are the same, and none shares its game's
   key with one of the twelve. A try has no key (packing.stet, keeping.stet). A saved oasis is taken
   only from its own key (listing.stet), and is removed only after a yes (app.stet).
-  That it reads back as it was saved, the list's order, and that its game goes with it, are only tested.
+  That it reads back as it was saved, the list's order, and that its game is removed with it and no
+  sooner, are only tested.
 - While the moves begin the known way, a hint is its next square and the weeks left. Otherwise it's a
   shortest way within four weeks, or a true "no way" with the right week of parting. It never sends a
   player back (advice.stet). That a try is given no known way is only tested.
