@@ -70,7 +70,7 @@ README.md names each of these gaps. They were tried, and could hurt a player.
   first. That's README.md's open question. It happened for 10 of the 60 random oases, and for a copy of
   oasis 3 with the way C2 E4. The try that opens has no par, and isn't kept. After H2 H3 there, a second
   press of Flip went back to week 0 with nothing to undo, and a reload left it for oasis 1.
-- **One spoiled result hides all twelve.** With all won, and some results then edited to 0, a reload
+- **One spoiled result hides all twelve.** With all won, and one result then edited to 0, a reload
   opened oasis 1 with no best. It takes an edit by hand.
 - **A flipped name is cut by code points,** so it can end in half an emoji. Nineteen letters and a flag
   became nineteen letters, a lone "🇫" and " (flipped)".
