@@ -81,3 +81,79 @@ README.md said that a flip is proved to change no result and save no game, and m
 In a scratch copy, own.stet was changed so that every flip or link wiped that oasis's result and dropped
 its kept game, and `stet prove` still passed. The committed code does neither. README.md now says which
 part is only tested, so the ticket's "Flipping never changes a result or a kept game" rests on tests.
+
+## 2027-01-09, at 490d230
+
+A second review of the same code, which looked where the first didn't. Its four bugs weren't tried
+again, and what README.md calls proved wasn't checked.
+
+**Tried,** on the built site in headless Chromium:
+
+- Storage that fills and then has room again, with one tab and with two. Storage that's cleared from
+  another tab. Back and Forward, and a page that comes back from the browser's cache.
+- Links with a query, a doubled slash, stray characters or 500,000 letters, and a bad one over a dialog.
+- Drawing odd shores, typing a name by an input method, double clicks in the maker, and a try of 63 weeks.
+- Taps on the edges and corners of squares, a pen, Caps Lock and modifier keys, and arrows in dialogs.
+- High contrast, and 156 window sizes with five pairs of rivals and the widest name.
+- Eight hints on seven of the twelve, after one to three moves. The slowest took 2.6 seconds.
+- 4,638 random clicks, taps, keys, links and reloads in two tabs, with the picture moving. Nothing
+  panicked, and no result of the twelve was lost.
+
+To *fill storage* below, put text under some other key of localStorage until no more fits, and wait
+a few seconds. To *free* it, remove that key.
+
+### Bugs, worst first
+
+**1. After one failed save, a tab can stop saving results or the draft, though there's room again.**
+
+- Input: in tab A, fill storage, win oasis 1 by F4, and dismiss "Your changes couldn't be saved on this
+  device." Free storage. In tab B, win oasis 2 by D5 D4, and close it. In tab A, win oasis 3 by C2 E4
+  and oasis 4 by C6 B4 G4, and reload.
+- Right: oases 3 and 4 keep their stars. README.md says that the browser keeps your best results, and
+  there was room for them. Without tab B, the next win is saved, and oasis 1's with it.
+- Seen: both wins show three stars and a best, with no new warning, and after the reload only oasis 2
+  has a result. Before the reload, tab A never shows oasis 2's stars.
+- The draft does the same. Lay water at A1 in tab A while storage is full, dismiss the warning, and free
+  it. Lay K8 in tab B, and then B1 and C1 in tab A. Tab A shows A1, B1 and C1 with no new warning, and
+  after a reload only K8. README.md says that the draft outlasts a reload and is the same in every tab.
+
+**2. In high contrast, a win or an oasis shows three stars whatever it has earned.**
+
+- Input: turn on forced colors, as Windows's contrast themes do. It was emulated here, light and dark.
+  In a fresh browser, win oasis 1 by C3 J5 I2 F4.
+- Right: one star for that win, which is three weeks over par, and none for the other eleven.
+- Seen: three solid stars beside "Peace in 4 weeks", and three under each of the eleven that were never
+  played. Only the button of the oasis that's showing is right. So the player can't see which are won.
+
+**3. A removed oasis's game can come back.**
+
+- Input: open Twin Pools's link in tab A, fill storage, and dry G4 F4. Remove the oasis in tab B, and
+  free storage. Tab A goes to oasis 1, as it should. Open the link again in tab A.
+- Right: week 0. README.md and the question both say that its game is removed with it.
+- Seen: "This is week 2, when F4 dried."
+
+**4. A won try can ask to be won, and Redo's win doesn't list it.**
+
+- Input: draw Twin Pools, try it, and win by E4 E5. Remove it in My oases, and close the list. Press
+  Undo, and then Redo.
+- Right: README.md says that winning puts the oasis in My oases. So either the win lists it, or the page
+  doesn't show it as won.
+- Seen: "Peace in 2 weeks" and "Win this try to put your draft in My oases." show together, before Undo
+  and after Redo, with no par, no Share and nothing listed. Undo and then a click on E5 does list it.
+
+**5. The line says "a elephant".**
+
+- Input: on a clear board, draw shallow water at C4, D4 and E4, elephants at C3 and D3, and a rhino at
+  E3. Try it, and point at C4.
+- Right: "an elephant".
+- Seen: "If C4 dries, a elephant steps to C4." The week's report has it too.
+
+### For the owner to decide
+
+- **A pen dries a square at its first tap,** though README.md says "On a touch screen, tap once to look
+  and again to dry." So a pen that can't hover gets no forecast. It was an emulated pen, on C3 of oasis 1.
+- **Typing the draft's name in one tab ends Undo in another.** Copy oasis 12 and press Clear in tab A,
+  and type one letter of the name in tab B. Tab A still says "The board is clear. Undo brings it back.",
+  but it doesn't. README.md allows that after "another tab's change", yet the board wasn't changed.
+- **Alt and Left doesn't go back while a square has the focus,** which it has after any click on the
+  board. It moves to the next square. README.md leaves that key to the browser only off the board.
