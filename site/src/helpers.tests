@@ -1,6 +1,8 @@
 // What the page tests share.
 import test_tabs { BrowserTab, TestColor, becomes_true, css, open_blank_tab, wait }
 import ./rules/grid { at, column_of, row_of }
+import ./rules/packing { forged }
+import ./rules/plan { twin_pools }
 
 // Opens the page with few frames a second, since each has to be painted.
 pub fn open_game(address: Str = "/", browser: Str = "tab") -> BrowserTab {
@@ -57,6 +59,11 @@ pub fn draw_twin_pools(tab: BrowserTab) {
   tab.click("Make an oasis")
   tab.type("Name", "Twin Pools")
   for (tool, names) in twin_pools_strokes { draw(tab, tool, names) }
+}
+
+// A link to Twin Pools, whose way and name needn't keep the rules.
+pub fn link_with(way: Str, name: Str = "Twin Pools") -> Text {
+  "/#oasis={forged(twin_pools().tiles, way, name: name)}"
 }
 
 // What a screen reader says for each square that isn't bare sand.

@@ -1,6 +1,7 @@
 import test_tabs { BrowserTab, css }
 import ./helpers {
-  dry_in_turn, go_to_level, is_watery, color_in, let_settle, notice, open_game, square,
+  dry_in_turn, from_list, go_to_level, is_watery, color_in, let_settle, link_with, notice,
+  open_game, square,
 }
 
 with test_tabs
@@ -105,4 +106,50 @@ test "two tabs don't lose each other's games, and each reopens its own" {
   go_to_level(second, 5)
   expect showing(second) == "Split Rock, week 2, best –"
   expect showing(open_game()) == "Split Rock, week 2, best –"
+}
+
+test "the button of the oasis that's showing brings another tab's game, and loses nothing" {
+  (first, second) = (open_game(), open_game())
+  dry_in_turn(second, "C3 J5")
+  second.close()
+  go_to_level(first, 1)
+  expect notice(first) == "This is week 2, when J5 dried."
+  first.click("Undo")
+  go_to_level(first, 1)
+  first.click("Redo")
+  expect notice(first) == "This is week 2, when J5 dried."
+  dry_in_turn(first, "F4")
+  go_to_level(first, 1)
+  expect notice(first) == "Peace in 3 weeks"
+}
+
+test "a link, Play and Flip each bring another tab's game of the oasis that's showing" {
+  set_time_limit(2m)
+  link = link_with("G4 F4 E4 D4 E5")
+  (first, second) = (open_game(address: link), open_game(address: link))
+  dry_in_turn(second, "G4 F4 E4")
+  first.visit(link)
+  expect showing(first) == "Twin Pools, week 3, best –"
+  dry_in_turn(second, "D4")
+  from_list(first, "Play Twin Pools")
+  expect showing(first) == "Twin Pools, week 4, best –"
+
+  for tab in [first, second] { from_list(tab, "Flip Twin Pools") }
+  dry_in_turn(second, "E4 F4 G4")
+  second.close()
+  from_list(first, "Flip Twin Pools")
+  expect showing(first) == "Twin Pools (flipped), week 3, best –"
+  from_list(first, "Play Twin Pools")
+  expect showing(first) == "Twin Pools, week 4, best –"
+}
+
+test "a game that couldn't be saved doesn't hide one that another tab has kept since" {
+  (first, second) = (open_game(), open_game())
+  first.set_storage_full(true)
+  dry_in_turn(first, "H2")
+  first.set_storage_full(false)
+  go_to_level(first, each(1, 2))
+  dry_in_turn(second, "C3 J5")
+  go_to_level(first, 1)
+  expect notice(first) == "This is week 2, when J5 dried."
 }

@@ -1,18 +1,12 @@
 import test_tabs { BrowserTab, css, role }
 import ./helpers {
   copy_into_draft, draw, draw_twin_pools, dry_in_turn, features, from_list, go_to_level, hint_from,
-  listed, notice, open_game, shared_link, standing, try_out, twin_pools_features, verdict,
+  link_with, listed, notice, open_game, shared_link, standing, try_out, twin_pools_features, verdict,
 }
-import ./rules/packing { forged }
-import ./rules/plan { twin_pools }
 
 with test_tabs
 
 const refusal = "That link doesn't hold an oasis that can be won."
-
-fn link_with(way: Str, name: Str = "Twin Pools") -> Text {
-  "/#oasis={forged(twin_pools().tiles, way, name: name)}"
-}
 
 fn share_win(tab: BrowserTab) -> Text {
   tab.click("Share")
