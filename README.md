@@ -80,7 +80,11 @@ once all twelve are won, each win of one of them brings the rains.
 - A kept game comes back as exactly what its moves lead to, on its own oasis, and never changes a
   best result by coming back. One that can't be read or played, or would already be won, is dropped
   alone.
-- If saving fails, play goes on, and the games last until the page is closed or reloaded.
+- Asking for an oasis, by its button, Play, Flip or a link, shows its kept game, even in a tab that's
+  showing that oasis already. There, if none is kept or it's the one that's showing, the tab's game
+  stays as it is, Redo included. So a win goes on showing, and Start over plays it again.
+- If saving fails, play goes on, and a game lasts until the page is closed or reloaded, or another tab
+  changes what's kept for that oasis.
 - Tabs share their games, and the last save of each oasis wins. A new tab counts as a reload of the one
   that last opened an oasis.
 
@@ -309,6 +313,8 @@ A *level* is one of the twelve, and the hints here are theirs.
   the proved code. The tests read back the words and sample the canvas's pixels. session.tests plays
   at random, with Undo, Redo, other oases and reloads, and checks every square and the saved results
   after each step.
+- That asking for an oasis shows its kept game. shared_games.tests plays two tabs at random, while
+  storage fills and empties.
 - That the board and the line under it fit together in windows from 320 by 320 pixels up, though it
   may take a scroll to get there, and a long sentence may run over. At 360 by 640 and 844 by 390, that
   each oasis's advice and board show at once with a forecast of four moves, in the tests' fonts.

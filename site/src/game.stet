@@ -142,14 +142,14 @@ pub fn start_over() {
   settle_on_week()
 }
 
-// Choosing the oasis that's open loses nothing. But each try starts afresh, and so does one of the
-// player's own that's been won, since it has been asked for to play.
+// Choosing the oasis that's open loses nothing, unless another tab has kept a different game of it.
+// Each try starts afresh.
 pub fn open(chosen: Stage) {
   claim never uses Storage.set
 
   draft.close()
-  if chosen == @stage and (chosen is :level(_) or (chosen is :own(_) and not @is_won)) { return }
-  switch_to(chosen)
+  is_showing = chosen == @stage and (kept.game_of(chosen) else @play) == @play
+  if not is_showing or chosen is :trial(_, _) { switch_to(chosen) }
 }
 
 fn switch_to(chosen: Stage) {

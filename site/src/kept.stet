@@ -1,5 +1,6 @@
 // The half-played games that the browser keeps. Each has a key of its own, so that neither a
 // spoiled game nor another tab's save can harm the rest.
+import storage
 import ./own
 import ./rules/keeping { bring_back, key_of, text_to_keep }
 import ./rules/levels { levels }
@@ -7,8 +8,17 @@ import ./rules/listing { key_for }
 import ./rules/play { Play }
 import ./rules/stage { Stage }
 
-// What the browser wouldn't store is kept here, until the page is closed.
-var unsaved = Map<Text, Text?>()
+// `stored` is the text that this one failed to replace.
+data Unsaved { text: Text?, stored: Text? }
+
+// What the browser wouldn't store is kept here, until the page is closed or another tab saves a
+// game of that oasis.
+var unsaved = Map<Text, Unsaved>()
+
+live other_tabs = storage.watch(
+  "",
+  on.outside_change: @unsaved.retain((key, game) => game.stored == Storage.get(:local, key)),
+)
 
 pub fn save_game(stage: Stage, play: Play) {
   require play.start == stage.start()
@@ -22,7 +32,7 @@ pub fn save_game(stage: Stage, play: Play) {
     _ = @unsaved.swap_remove(key)
   } else {
     if stage is :own(_) and text is not none and not @unsaved.has(key) { own.warn_of_unsaved() }
-    @unsaved[key] = text
+    @unsaved[key] = Unsaved { text, stored: Storage.get(:local, key) }
   }
 }
 
@@ -30,7 +40,10 @@ pub fn drop_game(stage: Stage) { save_game(stage, Play(stage.start())) }
 
 pub fn game_of(stage: Stage) -> Play? {
   key = try key_of(stage)
-  text = @unsaved.get(key) else Storage.get(:local, key)
+
+  // This tab may have missed another's save.
+  stored = Storage.get(:local, key)
+  text = if @unsaved.get(key) is some(game) and game.stored == stored { game.text } else { stored }
   bring_back(stage.start(), try text)
 }
 

@@ -143,6 +143,28 @@ test "a link, Play and Flip each bring another tab's game of the oasis that's sh
   expect showing(first) == "Twin Pools, week 4, best –"
 }
 
+test "a tab that missed another's save still finds that game, and not one that it couldn't save" {
+  tab = open_game()
+  tab.set_storage_full(true)
+  dry_in_turn(tab, "H2")
+  tab.set_storage_full(false)
+  tab.store(:local, "game/The Narrow Neck", "C3 J5", is_heard: false)
+  go_to_level(tab, 1)
+  expect notice(tab) == "This is week 2, when J5 dried."
+}
+
+test "a game that couldn't be saved stays replaced when another tab comes back to the kept week" {
+  (first, second) = (open_game(), open_game())
+  dry_in_turn(second, "C3")
+  first.set_storage_full(true)
+  dry_in_turn(first, "H2")
+  first.set_storage_full(false)
+  dry_in_turn(second, "J5")
+  second.click("Undo")
+  go_to_level(first, 1)
+  expect notice(first) == "This is week 1, when C3 dried."
+}
+
 test "a game that couldn't be saved doesn't hide one that another tab has kept since" {
   (first, second) = (open_game(), open_game())
   first.set_storage_full(true)

@@ -65,7 +65,8 @@ test "the same oasis is listed once, under its first name, and a shorter win set
   dry_in_turn(tab, "F4")
   expect verdict(tab) == ["Peace in 2 weeks", "No shorter way is known."]
   from_list(tab, "Play First")
-  expect standing(tab) == "First, week 0, par 2, best 2"
+  expect standing(tab) == "First, week 2, par 2, best 2"
+  tab.click("Start over")
   expect hint_from(tab) == "Dry J3. Peace is 2 weeks away."
 }
 

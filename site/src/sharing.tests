@@ -1,7 +1,8 @@
 import test_tabs { BrowserTab, css, role }
 import ./helpers {
   copy_into_draft, draw, draw_twin_pools, dry_in_turn, features, from_list, go_to_level, hint_from,
-  link_with, listed, notice, open_game, shared_link, standing, try_out, twin_pools_features, verdict,
+  link_with, listed, notice, open_game, shared_link, standing, try_out, twin_pools_features,
+  verdict,
 }
 
 with test_tabs
@@ -31,7 +32,7 @@ test "Ann and Ben send each other Twin Pools, and keep their own results and gam
   dry_in_turn(ben, "E5")
   expect standing(ben) == "Twin Pools, week 2, par 2, best 2"
   ben.visit(anns)
-  expect standing(ben) == "Twin Pools, week 0, par 2, best 2"
+  expect standing(ben) == "Twin Pools, week 2, par 2, best 2"
   expect listed(ben) == ["Twin Pools, Par 2, 3 stars"]
   from_list(ben, "Share Twin Pools")
   bens = shared_link(ben)
