@@ -136,6 +136,15 @@ pub fn shared_link(tab: BrowserTab) -> Text {
   "/{link.cut_text("//").1?.cut('/').1 else panic("{link} has no path")}"
 }
 
+// Takes these steps while storage is full, and dismisses the warning.
+pub fn while_full(tab: BrowserTab, steps: fn()) {
+  tab.set_storage_full(true)
+  steps()
+  expect tab.is_visible("Your changes couldn't be saved on this device.")
+  tab.click("Dismiss")
+  tab.set_storage_full(false)
+}
+
 pub fn open_on_phone() -> BrowserTab {
   tab = open_blank_tab()
   tab.set_frame_rate(4)

@@ -1,6 +1,8 @@
 import json
 import test_tabs { BrowserTab, css, role }
-import ./helpers { color_in, dry_in_turn, go_to_level, let_settle, notice, open_game, square }
+import ./helpers {
+  color_in, dry_in_turn, go_to_level, let_settle, notice, open_game, square, while_full,
+}
 import ./rules/grid { name_of }
 
 with test_tabs
@@ -9,6 +11,10 @@ with test_tabs
 fn tally(tab: BrowserTab) -> List<Text> { tab.texts(css(".tally dd")) }
 
 fn title(tab: BrowserTab) -> List<Text> { tab.texts(css(".intro h2")) }
+
+fn stars_of(tab: BrowserTab) -> List<Int> {
+  List.filled_by(12, index => tab.count(css("nav button:nth-child({index + 1}) .earned")))
+}
 
 test "the stars go by the weeks over par, and the best result is kept" {
   tab = open_game()
@@ -46,8 +52,7 @@ test "the results that players have saved already still count, for every level" 
       + `"The Horseshoe":8,"The Loop":5,"The Gorge":8,"The Last Water Hole":9}}`,
   )
   tab.reload()
-  stars = List.filled_by(12, index => tab.count(css("nav button:nth-child({index + 1}) .earned")))
-  expect stars == [3, 2, 1, 3, 2, 1, 3, 2, 1, 3, 2, 1]
+  expect stars_of(tab) == [3, 2, 1, 3, 2, 1, 3, 2, 1, 3, 2, 1]
 }
 
 test "two tabs don't lose each other's results" {
@@ -57,6 +62,18 @@ test "two tabs don't lose each other's results" {
   dry_in_turn(second, "D5 D4")
   first.reload()
   expect title(first) == ["Make Way"] and first.count(css("nav .earned")) == 6
+}
+
+test "after a failed save and another tab's win, later wins are saved, and the first with them" {
+  set_time_limit(2m)
+  (first, second) = (open_game(), open_game())
+  while_full(first, () => win(first, 1))
+  win(second, 2)
+  second.close()
+  for number in [3, 4] { win(first, number) }
+  expect stars_of(first) == [3, 3, 3, 3, 0, 0, 0, 0, 0, 0, 0, 0]
+  first.reload()
+  expect stars_of(first) == [3, 3, 3, 3, 0, 0, 0, 0, 0, 0, 0, 0]
 }
 
 test "saved scores that make no sense are ignored" {
