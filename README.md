@@ -88,6 +88,15 @@ once all twelve are won, each win of one of them brings the rains.
 - Tabs share their games, and the last save of each oasis wins. A new tab counts as a reload of the one
   that last opened an oasis.
 
+**When storage is full**
+
+- The page says so, and play goes on. Once there's room, a tab's next save works, whatever other tabs
+  have saved meanwhile.
+- A result that couldn't be saved is saved with that tab's next move, Undo, Redo or Start over. Each
+  oasis then has the best result that any tab has saved or this one got.
+- The last tab to change the draft wins, with the draft that it shows. Until then, a tab whose draft
+  couldn't be saved goes on showing its own.
+
 **The line, the keys and the screen**
 
 - In a week where rivals still quarrel and no square can dry, the report ends with "No square can dry
@@ -243,8 +252,8 @@ A *level* is one of the twelve, and the hints here are theirs.
   week (play.stet). That they bring back the right week is only tested.
 - A result is recorded only for a game that has won that level, and is that game's weeks. The better
   of it and the old one is kept. No other level gains, loses or changes a result, and a result earns
-  its stars as above (scores.stet). That the page records each win and stores the answer is only
-  tested.
+  its stars as above. Merging two tabs' results gives each level the better one (scores.stet). That
+  the page records each win, and stores the answer or the merge, is only tested.
 - A game is worth keeping just when it's past week 0 and isn't won. A kept text comes back just when
   it names moves that can all be played with no week at peace, and then as just what they lead to
   (keeping.stet). That the names read back as the same squares, and that the page saves each week and
@@ -314,7 +323,7 @@ A *level* is one of the twelve, and the hints here are theirs.
   at random, with Undo, Redo, other oases and reloads, and checks every square and the saved results
   after each step.
 - That asking for an oasis shows its kept game. shared_games.tests plays two tabs at random, while
-  storage fills and empties.
+  storage fills and empties. shared_saves.tests does the same for results, the draft and the sound.
 - That the board and the line under it fit together in windows from 320 by 320 pixels up, though it
   may take a scroll to get there, and a long sentence may run over. At 360 by 640 and 844 by 390, that
   each oasis's advice and board show at once with a forecast of four moves, in the tests' fonts.

@@ -24,12 +24,12 @@ import ./sound
 // are kept, the oasis that's showing, My oases, the draft and the sound setting.
 claim never uses Storage.set except [
   progress.record,
+  progress.save_all,
   kept.save_game,
   kept.save_showing,
   own.save,
   own.erase,
-  draft.rename,
-  draft.show,
+  draft.save,
   sound.toggle,
 ]
 

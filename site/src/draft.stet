@@ -31,7 +31,7 @@ pub fn open() {
 
 pub fn close() { @is_open = false }
 
-pub fn rename(typed: Str) { @saved.change(it => it.name = typed) }
+pub fn rename(typed: Str) { save(Draft { name: typed, plan: @plan }) }
 
 pub fn pick(chosen: Tool) {
   @tool = chosen
@@ -75,6 +75,10 @@ fn redraw(next: Plan, news: Str) {
 }
 
 fn show(next: Plan, news: Str) {
-  @saved.change(it => it.plan = next)
+  save(Draft { name: @name, plan: next })
   @notice = Notice { text: news }
 }
+
+// The last tab to change the draft wins, with the one that it shows. After a failed save, `change`
+// wouldn't write over another tab's.
+fn save(shown: Draft) { @saved.set(shown) }

@@ -120,7 +120,7 @@ pub fn dry(square: Square) {
     }
   }
 
-  kept.save_game(@stage, @play)
+  save()
   tell(notices.about_move(before.oasis, square, @play))
   is_split = has_split(before.oasis.terrain, @play.oasis.terrain)
   sound.play(if @is_won { :won } else if is_split { :split } else { :dried })
@@ -162,7 +162,14 @@ fn switch_to(chosen: Stage) {
 }
 
 fn settle_on_week() {
-  kept.save_game(@stage, @play)
+  save()
   sound.play(:undone)
   tell(notices.about_week(@play))
+}
+
+// There may be room now for a result that couldn't be saved before.
+fn save() {
+  kept.save_game(@stage, @play)
+  progress.save_all()
+  own.save_all()
 }

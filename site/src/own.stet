@@ -56,7 +56,7 @@ fn add(news: Listing) {
 }
 
 // There may be room now for what couldn't be saved before.
-fn save_all() {
+pub fn save_all() {
   for news in @unsaved.values() { save(news) }
 }
 

@@ -1,10 +1,13 @@
 // What the browser remembers from one visit to the next.
+import json
 import storage
 import ./rules/levels { Level, levels }
 import ./rules/play { Play }
 import ./rules/scores { Scores, stars_for }
 
-live saved = storage.slot("scores", Scores())
+const key = "scores"
+
+live saved = storage.slot(key, Scores())
 
 pub fn best_weeks(level: Level) -> Int? { @saved.value.best.get(level.name) }
 
@@ -24,3 +27,11 @@ pub fn next_unwon(start: Int) -> Int? {
 }
 
 pub fn record(level: Level, play: Play) { @saved.change(it => it.record(level, play)) }
+
+// After a failed save, the slot no longer takes in other tabs' results, and `change` won't write
+// over them. So they're read here, and saved together with this tab's.
+pub fn save_all() {
+  if not @saved.has_failed { return }
+  stored = json.try_decode<Scores>(Storage.get(:local, key) else "") else Scores()
+  @saved.set(@saved.value.merged_with(stored))
+}

@@ -76,6 +76,24 @@ test "after a failed save and another tab's win, later wins are saved, and the f
   expect stars_of(first) == [3, 3, 3, 3, 0, 0, 0, 0, 0, 0, 0, 0]
 }
 
+test "a win that couldn't be saved is saved by Undo too, and the page warns of the next failure" {
+  tab = open_game()
+  while_full(tab, () => win(tab, 1))
+  tab.click("Undo")
+  expect tab.stored(:local, "scores") == some(`{"best":{"The Narrow Neck":1}}`)
+  while_full(tab, () => win(tab, 2))
+}
+
+test "results that were spoiled after a failed save are set aside, and don't stop the next" {
+  tab = open_game()
+  while_full(tab, () => win(tab, 1))
+  tab.store(:local, "scores", `{"best":`)
+  win(tab, 2)
+  expect tab.stored(:local, "scores.unread") == some(`{"best":`)
+  tab.reload()
+  expect stars_of(tab)[..3] == [3, 3, 0]
+}
+
 test "saved scores that make no sense are ignored" {
   tab = open_game()
   tab.store(:local, "scores", `{"best":{"The Narrow Neck":-4}}`)

@@ -40,6 +40,20 @@ pub fn Scores.record(edit self, level: Level, play: Play) {
   @best[level.name] = play.weeks()
 }
 
+// Each level has the better of its two results, or the only one.
+pub fn Scores.merged_with(self, other: Scores) -> Scores {
+  claim every name: Text {
+    result.best.get(name) == match (@best.get(name), other.best.get(name)) {
+      (some(a), some(b)) => some(min(a, b))
+      (only, none) | (none, only) => only
+    }
+  }
+
+  var best = @best
+  for name, weeks in other.best { best[name] = min(weeks, best.get(name) else weeks) }
+  Scores { best }
+}
+
 pub const most_stars = 3
 
 // How many weeks over par still earn two stars.

@@ -20,3 +20,13 @@ test "there's no result for a game that isn't won, or for a win of another level
   scores.record(levels[1], played(levels[0].start, "F4"))
   expect scores.best.is_empty()
 }
+
+test "merged scores have each level's better result, whichever had it" {
+  var ours = Scores(), theirs = Scores()
+  ours.record(levels[0], played(levels[0].start, "H2 F4"))
+  ours.record(levels[1], played(levels[1].start, "D5 D4"))
+  theirs.record(levels[0], played(levels[0].start, "F4"))
+  expect each(ours.merged_with(theirs), theirs.merged_with(ours)).best
+      .map((name, weeks) => "{name}: {weeks}")
+    == ["The Narrow Neck: 1", "A Turn of the Head: 2"]
+}
