@@ -70,6 +70,10 @@ class Tab:
     def boxes(self, selector):
         return self.map(selector, "it => it.getBoundingClientRect().toJSON()")
 
+    def hover(self, selector):
+        [box] = self.boxes(selector)
+        self.call("Input.dispatchMouseEvent", type="mouseMoved", x=box["x"] + 5, y=box["y"] + 5)
+
     def picture(self, box):
         """The colors that show in a box, by rows, at twice the size."""
         clip = {side: box[side] for side in ["x", "y", "width", "height"]}

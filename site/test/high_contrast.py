@@ -1,6 +1,7 @@
 #!/usr/bin/env python3
 # Looks at the page's pixels with forced colors on, as in Windows's contrast themes.
 # It's a script because a page test can't turn those on.
+import collections
 import sys
 
 sys.dont_write_bytecode = True
@@ -53,10 +54,58 @@ def check_one_star(tab, theme):
     expect(f"{theme}, the row's stars", solid_stars(tab, ".list"), [0])
 
 
+# The boxes of a button's words and icons.
+marks_of = """button => [button, ...button.querySelectorAll("*")].flatMap(it => [...it.childNodes]).flatMap(node => {
+    const range = new Range();
+    range.selectNode(node);
+    const is_mark = node.nodeName === "#text" ? node.data.trim() : node.nodeName === "svg" && !node.parentNode.closest(".stars");
+    return is_mark ? [[button.ariaLabel ?? button.textContent, range.getBoundingClientRect().toJSON()]] : [];
+})"""
+
+
+def legibility(picture):
+    colors = collections.Counter(color for row in picture for color in row)
+    [(background, _)] = colors.most_common(1)
+    return max(contrast(color, background) for color in colors)
+
+
+def check_screen(tab, what, within=".page"):
+    """Each row shows the stars that it has earned, and each button that can be pressed can be read."""
+    earned = tab.map(f"{within} .stars", "it => it.querySelectorAll('.earned').length")
+    expect(f"{what}, the stars", solid_stars(tab, within), earned)
+    marks = [mark for marks in tab.map(f"{within} button:enabled", marks_of) for mark in marks]
+    expect(f"{what}, the faint buttons", [name for name, box in marks if legibility(tab.picture(box)) < 4.5], [])
+
+
+def check_every_screen(tab, theme):
+    """Goes on from one star on oasis 1, with My oases open, and meets each number of stars everywhere."""
+    check_screen(tab, f"{theme}, a row with no result", within="dialog")
+    for stars, way in [(1, "G4 F4 E4 D4 E5"), (2, "F4 E4 E5"), (3, "E4 E5")]:
+        tab.click("dialog footer button")
+        tab.click(".controls button:nth-child(3)")
+        tab.dry(way)
+        expect(f"{theme}, the stars of {way}", solid_stars(tab, ".victory"), [stars])
+        tab.click(".own button:last-child")
+        check_screen(tab, f"{theme}, the row after {way}", within="dialog")
+
+    tab.click("dialog footer button")
+    check_screen(tab, f"{theme}, an oasis of one's own")
+    for number, way in [(2, "J5 D5 D4"), (3, "C2 E4"), (4, "")]:
+        tab.click(f"nav button:nth-child({number})")
+        tab.dry(way)
+        tab.hover("nav [aria-current=true]")
+        check_screen(tab, f"{theme}, oasis {number}", within="nav")
+
+    tab.click(".own button:first-child")
+    tab.hover("h1")
+    check_screen(tab, f"{theme}, the maker")
+
+
 for scheme in ["light", "dark"]:
     with open_tab() as tab:
         tab.set_media({"forced-colors": "active", "prefers-color-scheme": scheme, "prefers-reduced-motion": "reduce"})
         tab.visit()
         check_one_star(tab, scheme)
+        check_every_screen(tab, scheme)
 
 sys.exit("\n".join(faults) or None)
