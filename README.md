@@ -109,6 +109,8 @@ once all twelve are won, each win of one of them brings the rains.
 - At 360 by 640 and at 844 by 390, the advice, the whole board and a long forecast show together
   without scrolling. The board's letters and numbers are easy to read, and stand outside the
   picture, so nothing in it covers them.
+- In high contrast, light or dark, earned stars are solid and the others hollow. The showing oasis's
+  button, and any other that's chosen, takes the theme's highlight colors.
 
 **A limit.** Saved results of the twelve aren't judged one by one. One that can't be read hides all the others, and
 the next win moves them to the key `scores.unread`. One below par is believed, and can never be
@@ -329,6 +331,8 @@ A *level* is one of the twelve, and the hints here are theirs.
   each oasis's advice and board show at once with a forecast of four moves, in the tests' fonts.
 - That each canvas is painted again after the browser wipes it, as one does when it loses its GPU.
   That's a script, in site/test.
+- That in high contrast each row of stars shows what it has earned, and the buttons can be read. That's a
+  script too, which looks at the pixels with forced colors emulated.
 - That a held Enter presses only once. Both the page and Stet guard against that, so the test passes
   without the page's own guard.
 

@@ -397,3 +397,23 @@ dialog button:not(.primary, .danger):hover {
     }
   }
 }
+
+/* In high contrast, the look lets a chosen button keep its own colors. Ours need the dark page
+   behind them, so it takes the theme's. */
+@media (forced-colors: active) {
+  button:is([aria-current="true"], [aria-pressed="true"]) {
+    background: Highlight !important;
+    box-shadow: none !important;
+    color: HighlightText !important;
+  }
+
+  button:is([aria-current="true"], [aria-pressed="true"]) * {
+    background: none !important;
+    color: inherit !important;
+  }
+
+  /* The border that buttons get here would push "Make an oasis" onto a third line. */
+  .own button {
+    padding-inline: calc(0.25rem - 1px);
+  }
+}

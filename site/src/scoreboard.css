@@ -52,6 +52,15 @@ nav button[aria-current="true"] {
   color: var(--gold);
 }
 
+/* High contrast gives all the stars one color, so those that aren't earned are hollow. */
+@media (forced-colors: active) {
+  .stars :not(.earned) > :global(svg) {
+    fill: none;
+    stroke: currentColor;
+    stroke-width: 1.5;
+  }
+}
+
 .tally {
   display: grid;
   grid-area: tally;
