@@ -1,7 +1,9 @@
-import test_tabs { TestColor, wait }
+import json
+import test_tabs { BrowserTab, TestColor, becomes_true, wait }
 import ./helpers {
-  color_in, dry_in_turn, go_to_level, hint_from, let_settle, notice, open_game, square,
+  color_in, dry_in_turn, go_to_level, hint_from, let_settle, link_with, notice, open_game, square,
 }
+import ./rules/plan { Plan, crowded_board }
 
 with test_tabs
 
@@ -135,4 +137,28 @@ test "a search is dropped if the player turns to the draft" {
   go_to_level(tab, 12)
   wait(10s)
   expect notice(tab) == "This is week 1, when C2 dried."
+}
+
+fn open_try(plan: Plan) -> BrowserTab {
+  tab = open_game()
+  tab.store(:local, "draft", "\{\"name\":\"Mine\",\"plan\":{json.encode(plan)}}")
+  tab.click("Make an oasis")
+  tab.click("Try it")
+  tab
+}
+
+fn hint_in_time(tab: BrowserTab) -> Text {
+  tab.click("Hint")
+  expect becomes_true(11s, () => notice(tab) != "Looking for a way…")
+  notice(tab)
+}
+
+test "on the crowded board a hint stops in time, and names only the weeks that it has ruled out" {
+  set_time_limit(3m)
+  tab = open_try(crowded_board())
+  expect hint_in_time(tab)
+    == "There's no way to peace within 2 weeks from here. Looking further would take too long."
+  tab.visit(link_with("G4 F4 E4 D4 E5"))
+  dry_in_turn(tab, "E4")
+  expect hint_in_time(tab) == "Dry D5, and there will be peace."
 }

@@ -15,6 +15,21 @@ pub fn twin_pools() -> Plan {
     """)
 }
 
+// It's nearly all shore, and there's no way to peace within four weeks. The ticket has a
+// thirteenth fish at K8, which the maker refuses.
+pub fn crowded_board() -> Plan {
+  plan_of("""
+    f  ~  ~  Ev ~  ~  f  ~  Rv ~  f
+    ~  Z> ~  ~  ~  ~  .  ~  ~  ~  ~
+    ~  ~  ~  ~  L> ~  ~  ~  ~  .  f
+    f  ~  .  ~  ~  =  =  Hv ~  ~  ~
+    A> ~  ~  ~  ~  .  ~  ~  f  ~  L<
+    ~  ~  f  Z^ ~  ~  ~  ~  .  ~  ~
+    ~  A> ~  ~  ~  ~  H^ ~  ~  ~  f
+    f  ~  ~  f  E^ ~  f  ~  f  R^ ~
+    """)
+}
+
 test "a plan lists its animals by rows, whatever their sizes" {
   plan = plan_of("""
     #  Lv T
