@@ -1,9 +1,14 @@
 import json
+import random
 import test_tabs { BrowserTab, TestColor, becomes_true, wait }
 import ./helpers {
   color_in, dry_in_turn, go_to_level, hint_from, let_settle, link_with, notice, open_game, square,
 }
-import ./rules/plan { Plan, crowded_board }
+import ./rules/animals { Species }
+import ./rules/design { Design }
+import ./rules/grid { Direction, at }
+import ./rules/model { Week }
+import ./rules/plan { Plan, Tile, crowded_board }
 
 with test_tabs
 
@@ -161,4 +166,44 @@ test "on the crowded board a hint stops in time, and names only the weeks that i
   tab.visit(link_with("G4 F4 E4 D4 E5"))
   dry_in_turn(tab, "E4")
   expect hint_in_time(tab) == "Dry D5, and there will be peace."
+}
+
+// A board that's fit to try, with a lake this many columns wide, and islands for up to 12 animals.
+fn random_lake(seed: u32, width: Int) -> Design {
+  var rng = random.new(seed)
+  loop {
+    var tiles = [Tile.rock; 88]
+    for place in 0..88 {
+      if place % 11 >= width { continue }
+      tiles[place] = match rng.below(12) {
+        0 | 1 => :sand
+        2 => :animal(Species.all[rng.below(8)], Direction.all[rng.below(4)])
+        else => :water(false, false)
+      }
+    }
+
+    plan = Plan.of(tiles) else continue
+    return Design.of("Mine", plan) catch _ { continue }
+  }
+}
+
+test "on any board, however slowly the page runs, a hint comes in time and the model agrees" {
+  set_time_limit(5m)
+  (seed, width) = (u32(each(1, 2, 3)), each(2, 3, 5, 11))
+  design = random_lake(seed, width)
+  tab = open_try(design.plan)
+  tab.set_frame_rate(1)
+  hint = hint_in_time(tab)
+  weeks = hint.words().list().filter_map(word => word.to_int()).first() else 1
+  start = Week.of(design.start)
+  if hint.starts_with("Dry ") {
+    :next(next) = start.dry(at(hint[4..6])) else panic("the model refused the hint")
+    expect start.fewest_weeks(weeks) == some(weeks)
+    expect if weeks == 1 { next.is_won() } else { next.fewest_weeks(weeks - 1) == some(weeks - 1) }
+  } else {
+    expect 1 <= weeks <= 4 and start.fewest_weeks(weeks) is none
+    expect hint
+      == "There's no way to peace within {weeks.with_noun("week", "weeks")} from here."
+        + if weeks < 4 { " Looking further would take too long." } else { "" }
+  }
 }
