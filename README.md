@@ -189,6 +189,11 @@ bettered. The page writes neither, so it takes an edit by hand, or a change to a
   search.
 - If there's none, it says so, and names the week in which the known way parts from the player's. A
   try has no known way, even if its oasis is listed.
+- **A limit.** A search stops after ten seconds, which count even while the tab is hidden. If it isn't
+  finished, the hint names only the weeks that it has ruled out in full, as in "There's no way to peace
+  within 2 weeks from here. Looking further would take too long." Any sentence about the known way
+  follows. So a slower device may rule out fewer weeks, but never less than one. The twelve's hints have
+  no such limit.
 - **A limit.** These hints never send a player back, since other ways to par aren't known. So one that
   finds no way doesn't mean that par is lost, and one that follows the known way may miss a shorter.
 
@@ -295,7 +300,9 @@ A *level* is one of the twelve, and the hints here are theirs.
   sooner, are only tested.
 - While the moves begin the known way, a hint is its next square and the weeks left. Otherwise it's a
   shortest way within four weeks, or a true "no way" with the right week of parting. It never sends a
-  player back (advice.stet). That a try is given no known way is only tested.
+  player back. A search that's stopped early names only weeks within which there's truly no way
+  (advice.stet). That it's stopped in time, that it names all the weeks that it has been through, and
+  that a try is given no known way, are only tested.
 
 ## What's checked as it runs
 
@@ -336,10 +343,10 @@ A *level* is one of the twelve, and the hints here are theirs.
 - That a held Enter presses only once. Both the page and Stet guard against that, so the test passes
   without the page's own guard.
 
-Nothing checks how the sounds sound. That the page keeps drawing during a search was measured by hand.
-On a crowded board that's nearly all shore, a hint took 20 seconds, at about 35 frames a second. With
-10,000 oases listed, the page opened in a second, and the list in five. Flipping a full board with a
-way of 57 weeks then took a twentieth of a second.
+Nothing checks how the sounds sound. A script times a hint on a crowded board that's nearly all shore.
+It ruled out three weeks in its ten seconds, at about 30 frames a second. By hand, with 10,000 oases
+listed, the page opened in a second, and the list in five. Flipping a full board with a way of 57 weeks
+then took a twentieth of a second.
 
 ## The code
 

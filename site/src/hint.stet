@@ -8,6 +8,7 @@ import ./rules/levels { levels }
 
 const positions_a_frame = 40
 const time_a_frame = 25ms
+const time_to_search = 10s
 
 pub var square: Square? = none
 
@@ -37,18 +38,20 @@ fn advise_on_level(take inquiry: Inquiry) -> Advice {
 }
 
 fn advise_on_own(take inquiry: OwnInquiry) -> Advice {
-  inquiry.run(0) else await search(() => run_briefly(edit inquiry))
+  deadline = Clock.monotonic() + time_to_search
+  inquiry.run(0) else await search(() => run_briefly(edit inquiry, deadline))
 }
 
-// A drawn oasis may have far more shore than a level, so its search goes by the clock too.
-fn run_briefly(edit inquiry: OwnInquiry) -> Advice? {
+// A drawn oasis may have far more shore than a level, so its search goes by the clock too. It
+// looks at one position however late it is, so the first week is always ruled out before it stops.
+fn run_briefly(edit inquiry: OwnInquiry, deadline: MonotonicTime) -> Advice? {
   began = Clock.monotonic()
   for _ in 0..positions_a_frame {
     if inquiry.run(1) is some(advice) { return advice }
     if Clock.monotonic() - began > time_a_frame { break }
   }
 
-  none
+  if Clock.monotonic() < deadline { none } else { inquiry.so_far() }
 }
 
 fn search(look_further: fn() -> Advice?) -> Advice {
@@ -60,15 +63,20 @@ fn search(look_further: fn() -> Advice?) -> Advice {
 }
 
 fn wording(advice: Advice) -> Text {
-  no_way = "There's no way to peace within {foresight} weeks from here."
   match advice {
     :dry(next, 1) => "Dry {name_of(next)}, and there will be peace."
     :dry(next, weeks) => "Dry {name_of(next)}. Peace is {weeks} weeks away."
-    :no_way(none) => no_way
-    :no_way(some(week)) => "{no_way} The known way parts from yours in week {week}."
+    :no_way(weeks, none) => no_way_within(weeks)
+    :no_way(weeks, some(week)) =>
+      "{no_way_within(weeks)} The known way parts from yours in week {week}."
     :go_back(week) => {
       remedy = if week == 0 { "Start over" } else { "Undo to week {week}" }
-      "{no_way} {remedy}, and ask again."
+      "{no_way_within(foresight)} {remedy}, and ask again."
     }
   }
+}
+
+fn no_way_within(weeks: Int) -> Text {
+  no_way = "There's no way to peace within {weeks.with_noun("week", "weeks")} from here."
+  if weeks < foresight { "{no_way} Looking further would take too long." } else { no_way }
 }

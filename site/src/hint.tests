@@ -207,3 +207,19 @@ test "on any board, however slowly the page runs, a hint comes in time and the m
         + if weeks < 4 { " Looking further would take too long." } else { "" }
   }
 }
+
+test "a search whose time runs out while the page is hidden answers as soon as it shows" {
+  set_time_limit(2m)
+  tab = open_try(crowded_board())
+  tab.click("Hint")
+  tab.hide()
+  wait(1m)
+  expect notice(tab) == "Looking for a way…"
+  tab.show()
+  wait(1s)
+  expect notice(tab)
+    == "There's no way to peace within 2 weeks from here. Looking further would take too long."
+}
+
+expect wording(:no_way(1, none))
+  == "There's no way to peace within 1 week from here. Looking further would take too long."

@@ -37,6 +37,12 @@ test "a copy of a level is separate from it, and its hints never send the player
   expect tab.is_visible("Oasis 11, The Gorge, 0 stars")
   from_list(tab, "Play The Gorge")
   dry_in_turn(tab, "G6 C2")
+
+  // This search is too long for the few frames that the tests run at, but not for a real page.
+  expect hint_from(tab)
+    == "There's no way to peace within 3 weeks from here. Looking further would take too long. "
+      + "The known way parts from yours in week 2."
+  tab.set_frame_rate(30)
   expect hint_from(tab)
     == "There's no way to peace within 4 weeks from here. The known way parts from yours in week 2."
   tab.click("Undo")

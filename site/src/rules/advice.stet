@@ -8,8 +8,12 @@ import ./solver { Search }
 import ./ways { can_win_within, is_way, leads_to, leads_through, leads_to_one, wins_by_way_of }
 
 // `weeks` counts this one. `go_back` has the week to return to, which is 0 for the start.
-// `no_way` has the week in which the known way parts from the player's, if one is known.
-pub type Advice = dry(square: Square, weeks: Int) | go_back(week: Int) | no_way(parting: Int?)
+// `no_way` has the weeks that are ruled out, and the week in which the known way parts from the
+// player's, if one is known.
+pub type Advice =
+  | dry(square: Square, weeks: Int)
+  | go_back(week: Int)
+  | no_way(weeks: Int, parting: Int?)
 
 // Off course, a hint searches this many weeks ahead.
 pub const foresight = 4
@@ -56,7 +60,7 @@ pub fn Inquiry.run(edit self, count: Int) -> Advice? {
     some(:go_back(week)) => not can_win_within(@play.oasis, 4)
       and 0 <= week <= @play.dried.size
       and is_on_course(@level, @play.dried[..week])
-    some(:no_way(_)) => false
+    some(:no_way(_, _)) => false
     none => true
   }
 
@@ -126,7 +130,8 @@ pub fn OwnInquiry.run(edit self, count: Int) -> Advice? {
     match result {
       some(:dry(_, weeks)) => weeks <= 4 and not can_win_within(@play.oasis, weeks - 1)
       some(:go_back(_)) => false
-      some(:no_way(parting)) => not can_win_within(@play.oasis, 4)
+      some(:no_way(weeks, parting)) => weeks == 4
+        and not can_win_within(@play.oasis, 4)
         and parting == @known.map(it => weeks_in_common(it.way, @play.dried) + 1)
       none => true
     }
@@ -139,10 +144,22 @@ pub fn OwnInquiry.run(edit self, count: Int) -> Advice? {
 
   match @search.run(count) {
     :way(moves) => :dry(moves[0], moves.size)
-    :no_way => :no_way(@known.map(it => weeks_in_common(it.way, @play.dried) + 1))
+    :no_way => :no_way(foresight, @parting())
     :unfinished => none
   }
 }
+
+// What can be said of a search that there's no time to finish.
+pub fn OwnInquiry.so_far(self) -> Advice {
+  claim result is :no_way(weeks, parting)
+    and weeks <= 4
+    and not can_win_within(@play.oasis, weeks)
+    and parting == @known.map(it => weeks_in_common(it.way, @play.dried) + 1)
+
+  :no_way(@search.weeks_ruled_out(), @parting())
+}
+
+fn OwnInquiry.parting(self) -> Int? { @known.map(it => weeks_in_common(it.way, @play.dried) + 1) }
 
 fn is_partway(way: [Square], moves: [Square]) -> Bool {
   way.starts_with(moves) and moves.size < way.size

@@ -166,11 +166,11 @@ test "on an oasis of one's own, a hint follows the known way, even past a shorte
 test "with no way in four weeks, it says where the known way parts, and never to go back" {
   set_time_limit(2m)
   known = challenge_of("Gorge", Plan.copied_from(levels[10].start), "G6 H4 H5 G3 B4 C4")
-  expect advice_after(known, "C2") == :no_way(1) and advice_after(known, "G6 C2") == :no_way(2)
+  expect advice_after(known, "C2") == :no_way(4, 1) and advice_after(known, "G6 C2") == :no_way(4, 2)
 
   // This can still make par, by another way.
-  expect advice_after(known, "H4") == :no_way(1)
-  expect own_advice(none, Play(known.design.start)) == :no_way(none)
+  expect advice_after(known, "H4") == :no_way(4, 1)
+  expect own_advice(none, Play(known.design.start)) == :no_way(4, none)
 }
 
 test "in a try of any oasis, the hint is the model's shortest way" {
@@ -181,6 +181,6 @@ test "in a try of any oasis, the hint is the model's shortest way" {
       :next(next) = Week.of(start).dry(square) else panic("the model refused the hint")
       expect if weeks == 1 { next.is_won() } else { next.fewest_weeks(3) == some(weeks - 1) }
     }
-    advice => expect advice == :no_way(none) and Week.of(start).fewest_weeks(4) is none
+    advice => expect advice == :no_way(4, none) and Week.of(start).fewest_weeks(4) is none
   }
 }

@@ -12,7 +12,7 @@ data Line { oasis: Oasis, moves: List<Square> }
 // fewest weeks in which it has got to each position.
 pub type Search {
   pub readonly start: Oasis,
-  pub readonly max_weeks: Int,
+  pub readonly max_weeks: Size,
   waiting: Deque<Line>,
   seen: Map<Oasis, Int>,
 }
@@ -53,6 +53,14 @@ pub fn Search.run(edit self, count: Int) -> Finding {
   }
 
   :unfinished
+}
+
+// The weeks that it has been through in full, without finding a way.
+pub fn Search.weeks_ruled_out(self) -> Int {
+  claim 0 <= result <= @max_weeks and not can_win_within(@start, result)
+
+  proof none_sooner(self, @start, frontier(@max_weeks, @waiting.items()))
+  @waiting.first()?.moves.size else @max_weeks
 }
 
 // Tries every move from the next position. One that leads to peace stays next, so that a search

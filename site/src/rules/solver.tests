@@ -36,3 +36,17 @@ test "a search that has ended gives the same answer again" {
   finding = search.run(99)
   expect finding != :unfinished and search.run(99) == finding
 }
+
+test "a week is ruled out only once every move in it has been tried" {
+  // Each of the three squares can dry, then either of the other two, and no way brings peace.
+  var search = Search(
+    oasis_of("""
+      Z> ~  ~  ~
+      #  L^ .  .
+      """),
+    2,
+  )
+  var weeks: List<Int> = [search.weeks_ruled_out()]
+  while search.run(1) == :unfinished { weeks.push(search.weeks_ruled_out()) }
+  expect weeks == [0, 1, 1, 1, 2]
+}
