@@ -103,6 +103,20 @@ test "a bad link is refused, and the page opens as usual with nothing added" {
   expect not tab.is_visible(refusal)
 }
 
+test "a link is refused if its name has spaces round it, but not for those inside" {
+  set_time_limit(2m)
+  for name in ["   ", " pad ", "pad ", " pad"] {
+    tab = open_game(address: link_with("G4 F4 E4 D4 E5", name: name))
+    expect tab.is_visible(refusal) and listed(tab).is_empty()
+    tab.close()
+  }
+
+  opened = open_game(address: link_with("G4 F4 E4 D4 E5", name: "Twin  Pools"))
+  expect opened.texts(css(".tally dd")) == ["0", "5", "–"] and not opened.is_visible(refusal)
+  from_list(opened, css(".actions button", text: "Share"))
+  expect shared_link(opened) == link_with("G4 F4 E4 D4 E5", name: "Twin  Pools")
+}
+
 test "a name comes through its link just as it is, and shows as plain text" {
   set_time_limit(2m)
   name = "<b>Zoë's</b> #1 & 100%?"

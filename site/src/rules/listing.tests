@@ -1,5 +1,6 @@
 import ./challenge { challenge_of, moves }
 import ./grid { Square }
+import ./packing { forged }
 import ./plan { twin_pools }
 import ./play { played }
 import ./tools { drawn }
@@ -42,4 +43,10 @@ test "a saved oasis is dropped if it's spoiled, beats its own par, or is under a
   spoiled = each("", "null", text[..80], text.replace("AAAA", "AAAB"), text.replace(":2,", ":1,"))
   expect Listing.read(key, text) is not none and Listing.read(key, spoiled) is none
   expect Listing.read(key_for(drawn(twin_pools(), :rock, "A1")), text) is none
+}
+
+test "a saved oasis is spoiled if its name has spaces round it" {
+  name = each("pad", "   ", " pad ", "pad ", " pad")
+  saved = Saved { code: forged(twin_pools().tiles, "E4 E5", name: name), best: 2, number: 1 }
+  expect (Listing.read(key_for(twin_pools()), json.encode(saved)) is none) == (name != "pad")
 }
