@@ -1,4 +1,5 @@
 // A drawn oasis that's fit to play, and the reasons why one isn't.
+import unicode
 import ./animals { Animal }
 import ./distances { measure }
 import ./fish { swim_of }
@@ -15,6 +16,9 @@ pub type Design { pub readonly name: Name, pub readonly plan: Plan, pub readonly
   // The plan alone decides how it plays.
   claim start_of(@plan) == some(@start)
   claim not is_at_peace(@start)
+
+  // Wherever its name came from, the maker would leave it just as it is.
+  claim unicode.trim(@name) == @name
 
 pub type Flaw = thirsty(Animal) | stranded(Square) | no_quarrel | bad_name
 

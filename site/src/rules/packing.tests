@@ -1,4 +1,6 @@
+import unicode
 import ./challenge { challenge_of, moves }
+import ./flipping { flip_challenge }
 import ./grid { at }
 import ./levels { levels }
 import ./plan { twin_pools }
@@ -75,4 +77,32 @@ test "no byte in any place makes a code panic, or read as anything but what it h
   contents[Int(place) % contents.size] = byte
   code = sealed(contents)
   if unpack(code) is some(challenge) { expect pack(challenge) == code }
+}
+
+// Spaces of each kind, and characters that only look like them.
+const name_parts: List<Text> = [
+  "a",
+  "🦓",
+  "Eleven long",
+  " ",
+  "\t",
+  "\n",
+  "\u{a0}",
+  "\u{3000}",
+  "\u{feff}",
+  "\u{200b}",
+  "\u{0}",
+]
+
+test "a code opens just when its name is one that the maker gives, and so does its flip's" (
+  picks: List<u8>,
+) {
+  typed = picks.map(pick => name_parts[Int(pick) % name_parts.size]).join("")
+  name = each(typed, Text(unicode.trim(typed)))
+  opened = unpack(forged(twin_pools().tiles, "E4 E5", name: name))
+  expect (opened is not none) == (name == unicode.trim(typed) and 1 <= name.char_count() <= 30)
+  if opened is some(challenge) {
+    flipped = flip_challenge(challenge) else panic("the flipped way wins")
+    expect unpack(pack(flipped)) == some(flipped)
+  }
 }
