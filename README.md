@@ -128,7 +128,8 @@ bettered. The page writes neither, so it takes an edit by hand, or a change to a
   it. Twelve of each is the most. A new animal faces water if it can, and one that replaces another
   faces as that did.
 - Each tool has a key, which its tooltip and "How to play" give. The arrows and Enter then use it.
-- The name has 1 to 30 characters, counted as Unicode code points, without any spaces round it.
+- The name has 1 to 30 characters, counted as Unicode code points, without any spaces round it. Those
+  are taken off a typed name, but a link that has them is refused, and a saved oasis is spoiled.
 - Mouse, finger and keyboard each do everything. At 360 by 640 and 844 by 390, the tools and the whole
   board show together.
 
@@ -314,6 +315,8 @@ A *level* is one of the twelve, and the hints here are theirs.
   One that was written by hand is otherwise believed.
 - Each of My oases has its way played through as it's read, from a link or from storage. A result of
   par or more that was written by hand is believed.
+- Each name is checked for its length and for spaces round it, whether it comes from the draft, a link,
+  a flip or storage. Drawn names test that none which the maker or a flip gives is refused.
 - Each flip checks that the mirror image is fit to play, and would panic if it weren't. Random oases
   test that it is.
 

@@ -10,15 +10,13 @@ import ./pools { is_at_peace, is_peaceful }
 
 pub const longest_name = 30
 
-pub type Name = Text where 1 <= it.char_count() <= longest_name
+// Wherever a name came from, it has none of the spaces that the maker takes off a typed one.
+pub type Name = Text where 1 <= it.char_count() <= longest_name and unicode.trim(it) == it
 
 pub type Design { pub readonly name: Name, pub readonly plan: Plan, pub readonly start: Oasis }
   // The plan alone decides how it plays.
   claim start_of(@plan) == some(@start)
   claim not is_at_peace(@start)
-
-  // Wherever its name came from, the maker would leave it just as it is.
-  claim unicode.trim(@name) == @name
 
 pub type Flaw = thirsty(Animal) | stranded(Square) | no_quarrel | bad_name
 
@@ -59,6 +57,6 @@ spec fn is_first_flaw(name: Str, plan: Plan, flaw: Flaw) -> Bool {
     :no_quarrel => start_of(plan) is some(start) and is_at_peace(start)
     :bad_name => start_of(plan) is some(start)
       and not is_at_peace(start)
-      and not (1 <= name.char_count() <= 30)
+      and not (1 <= name.char_count() <= 30 and unicode.trim(name) == name)
   }
 }

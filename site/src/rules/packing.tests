@@ -23,7 +23,7 @@ test "a code that has been shared still means what it did" {
 
 test "a copy of each level comes through its code, under any name" {
   level = levels[each(0..levels.size)]
-  name = each(" ", "<b>Zoë's</b> #1 & 100%?", "🦓".repeat(30), "ÿ\n\u{0}")
+  name = each("a  b", "<b>Zoë's</b> #1 & 100%?", "🦓".repeat(30), "ÿ\n\u{0}")
   design = Design.of(name, Plan.copied_from(level.start))
   challenge = Challenge.of(design, level.way) else panic("a level's way wins its copy")
   expect unpack(pack(challenge)) == some(challenge)
