@@ -13,14 +13,6 @@ make more, flip them, and share them by link.
 It's written in Stet, whose pages are experimental, and it needs Node 22.15 or later to build. It has
 been tried only in Chromium.
 
-## An open question
-
-Should Flip do more when the flipped way doesn't win? The rules' ties aren't the same in a mirror: an
-animal goes to its own left, those of one size choose from the top left, and a fish goes east before
-west. So a mirror image may need another way, or have none. That's common, and is so for copies of
-nine of the twelve. Every listed oasis has to be winnable in its par, so such a mirror image opens as a
-try, and is listed once it's won. A search could list some of them at once, but may take many seconds.
-
 ## How to play
 
 Point at a square on the water's edge to see what would happen, and click to dry it. On a touch
@@ -168,7 +160,11 @@ bettered. The page writes neither, so it takes an edit by hand, or a change to a
   game. It takes the flipped way if that wins and is shorter. An oasis that's its own mirror image is
   simply shown.
 - If the flipped way doesn't win, and the mirror image isn't listed, it opens as a try, and the page
-  says why. Winning lists it, as for any try. The draft is left alone.
+  says why. There's no search for another way. Winning lists it, as for any try. The draft is left alone.
+- That's because every listed oasis has to be winnable in its par, and the rules' ties aren't the same
+  in a mirror: an animal goes to its own left, those of one size choose from the top left, and a fish
+  goes east before west. So a mirror image may need another way, or have no way at all. The flipped way
+  fails for copies of nine of the twelve.
 - A mirror image starts with no kept game, unless one was left when its entry was spoiled or couldn't be
   saved. That game comes back, as it would by a link.
 - Mouse, finger and keyboard can each flip. At 360 by 640, a row's four buttons fit side by side.
