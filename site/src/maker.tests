@@ -222,6 +222,9 @@ test "a hint in a try searches, and a move stops it" {
   wait(10s)
   expect notice(tab).starts_with("Week 1: C2 dries")
     and tab.attribute("Hint", "aria-busy") != "true"
+
+  // The search needs more frames than the tests run at, to finish in its ten seconds.
+  tab.set_frame_rate(30)
   expect hint_from(tab) == "There's no way to peace within 4 weeks from here."
 }
 

@@ -166,7 +166,8 @@ test "on an oasis of one's own, a hint follows the known way, even past a shorte
 test "with no way in four weeks, it says where the known way parts, and never to go back" {
   set_time_limit(2m)
   known = challenge_of("Gorge", Plan.copied_from(levels[10].start), "G6 H4 H5 G3 B4 C4")
-  expect advice_after(known, "C2") == :no_way(4, 1) and advice_after(known, "G6 C2") == :no_way(4, 2)
+  expect advice_after(known, "C2") == :no_way(4, 1)
+    and advice_after(known, "G6 C2") == :no_way(4, 2)
 
   // This can still make par, by another way.
   expect advice_after(known, "H4") == :no_way(4, 1)
