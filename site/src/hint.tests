@@ -168,8 +168,11 @@ test "on the crowded board a hint stops in time, and names only the weeks that i
   expect hint_in_time(tab) == "Dry D5, and there will be peace."
 }
 
+// A narrower lake would seldom have rivals, and one with no columns never.
+type Width = Int where 2 <= it <= 11
+
 // A board that's fit to try, with a lake this many columns wide, and islands for up to 12 animals.
-fn random_lake(seed: u32, width: Int) -> Design {
+fn random_lake(seed: u32, width: Width) -> Design {
   var rng = random.new(seed)
   loop {
     var tiles = [Tile.rock; 88]
