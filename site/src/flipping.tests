@@ -198,3 +198,23 @@ test "two tabs that flip one oasis share one mirror image, with its result and i
     expect listed(tab) == ["Mine (flipped), Par 1, 2 stars", "Mine, Par 1, 3 stars"]
   }
 }
+
+test "a mirror image's try starts afresh at each flip, and doesn't outlast a reload" {
+  set_time_limit(2m)
+  tab = open_game()
+  copy_into_draft(tab, "3. Make Way", "Mine")
+  try_out(tab, "C2 E4")
+  from_list(tab, "Flip Mine")
+  dry_in_turn(tab, "H2 H3")
+  expect standing(tab) == "Mine (flipped), week 2, par –, best –"
+  expect tab.texts(css(".intro p")) == [
+    "Ties go differently in a mirror, so the flipped way doesn't win. "
+      + "Win this try to put it in My oases.",
+  ]
+  from_list(tab, "Flip Mine")
+  expect standing(tab) == "Mine (flipped), week 0, par –, best –" and tab.is_disabled("Undo")
+  dry_in_turn(tab, "H2")
+  tab.reload()
+  expect standing(tab) == "The Narrow Neck, week 0, par 1, best –"
+  expect listed(tab) == ["Mine, Par 2, 3 stars"]
+}

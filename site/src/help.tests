@@ -18,6 +18,23 @@ test "the rules open by their button or their key, and keys do nothing behind th
   expect not tab.is_visible(role(:dialog))
 }
 
+test "the rules list the game's keys, or the tools' while the draft is open" {
+  tab = open_game()
+  tab.click("How to play")
+  expect tab.is_visible("The arrow keys choose a square and Enter dries it.")
+  expect tab.texts(css(".help dt")) == ["Undo", "Redo", "Start over", "Hint", "How to play"]
+  tab.press("escape")
+  tab.click("Make an oasis")
+  tab.click("How to play")
+  expect tab.is_visible("The arrow keys choose a square and Enter uses the tool on it.")
+  expect tab.texts(css(".help dt")) == [
+    "Undo", "Redo", "How to play", "Sand", "Rock", "Palm", "Shallow water", "Deep water", "Fish",
+    "Turn", "Remove", "Elephant", "Rhino", "Giraffe", "Zebra", "Lion", "Warthog", "Hyena",
+    "Gazelle",
+  ]
+  expect tab.texts(css(".help dd")).join(" ") == "Z Y ? S O P W D F T X 1 2 3 4 5 6 7 8"
+}
+
 test "an arrow key brings the focus to the board from anywhere, and dries nothing" {
   set_time_limit(2m)
   tab = open_game()

@@ -168,6 +168,22 @@ test "on the crowded board a hint stops in time, and names only the weeks that i
   expect hint_in_time(tab) == "Dry D5, and there will be peace."
 }
 
+test "asking again during a search neither puts off its answer nor starts another" {
+  set_time_limit(3m)
+  tab = open_try(crowded_board())
+  tab.press("h")
+  wait(6s)
+  tab.press("h")
+  wait(3s)
+  expect notice(tab) == "Looking for a way…" and tab.attribute("Hint", "aria-busy") == "true"
+  for _ in 0..4 {
+    wait(2s)
+    expect notice(tab)
+      == "There's no way to peace within 2 weeks from here. Looking further would take too long."
+    expect tab.attribute("Hint", "aria-busy") != "true"
+  }
+}
+
 // A narrower lake would seldom have rivals, and one with no columns never.
 type Width = Int where 2 <= it <= 11
 

@@ -60,6 +60,24 @@ test "a tool that can't be used says why, and changes nothing" {
   expect notice(tab) == "An oasis can't have more than 12 animals." and features(tab).size == 12
 }
 
+test "each other objection has its sentence too, and Undo takes back the last fish that fitted" {
+  set_time_limit(2m)
+  tab = open_game()
+  copy_into_draft(tab, "1. The Narrow Neck", "Mine")
+  for (tool, names, objection) in [
+    ("Turn", "A1", "There's no animal at A1 to turn."),
+    ("Remove", "A1", "There's no fish or animal at A1 to remove."),
+    ("Lion", "C4", "An animal needs sand to stand on, and there's none at C4."),
+    ("Fish", "C3 D3 E3 G3 H3 J3 C4 D4 E4 F4 G4", "An oasis can't have more than 12 fish."),
+  ] {
+    draw(tab, tool, names)
+    expect notice(tab) == objection
+  }
+
+  tab.click("Undo")
+  expect notice(tab) == "Undone." and features(tab).count(it => it.ends_with("fish")) == 11
+}
+
 test "the keys leave the game alone while the draft covers it, and leave the name its letters" {
   tab = open_game()
   dry_in_turn(tab, "H2")

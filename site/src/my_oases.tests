@@ -2,7 +2,7 @@ import json
 import test_tabs { BrowserTab, css }
 import ./helpers {
   copy_into_draft, draw, draw_twin_pools, dry_in_turn, from_list, go_to_level, hint_from, listed,
-  notice, open_game, standing, try_out, verdict,
+  link_with, notice, open_game, standing, try_out, verdict,
 }
 import ./rules/levels { levels }
 
@@ -240,4 +240,30 @@ test "no run of clicks and keys breaks the draft, a try or the list" {
   make(tab, "Mine", "A1", "H2 F4")
   tab.click(each("Make an oasis", "Share", "My oases"))
   tab.run_random_steps(50)
+}
+
+test "a try and the list take the spaces off the draft's name, and the draft keeps them" {
+  set_time_limit(2m)
+  tab = open_game()
+  copy_into_draft(tab, "3. Make Way", "  Mine  ")
+  tab.click("Try it")
+  expect tab.texts(css(".intro h2, .intro p"))
+    == ["Mine", "Win this try to put your draft in My oases. Back to drawing"]
+  dry_in_turn(tab, "C2 E4")
+  tab.reload()
+  tab.click("Make an oasis")
+  expect tab.value("Name") == "  Mine  " and tab.is_disabled("Undo")
+  from_list(tab, "Play Mine")
+  expect tab.texts(css(".intro h2, .intro p"))
+    == ["Mine", "Part every pair of rivals. Par is the shortest way that's known so far."]
+}
+
+test "an empty list says how to fill it" {
+  invitation = "There are none yet. Make an oasis and win it, or open a link to someone else's."
+  tab = open_game()
+  tab.click("My oases")
+  expect tab.is_visible(invitation)
+  tab.visit(link_with("E4 E5"))
+  tab.click("My oases")
+  expect not tab.is_visible(invitation)
 }

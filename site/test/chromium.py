@@ -11,6 +11,12 @@ import tempfile
 import threading
 import time
 
+# Its way is E4 E5.
+twin_pools_link = (
+    "/#oasis=mDSPzgAAAAAAAAAAAAAAAAAAAAAAAAAAAAAAAAAAAAAAAAAAAAAUBQMDAwMAAAAAAAADBA"
+    "MDBRoAAAAAAAAAAAAAAAAAAAAAAAAAAAAAAAAAAAAAAAAAAAAAAAAlMP9Ud2luIFBvb2xz"
+)
+
 
 class QuietHandler(http.server.SimpleHTTPRequestHandler):
     def log_message(self, *_):

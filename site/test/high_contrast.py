@@ -5,13 +5,8 @@ import collections
 import sys
 
 sys.dont_write_bytecode = True
-from chromium import open_tab
+from chromium import open_tab, twin_pools_link
 
-# Its way is E4 E5.
-twin_pools = (
-    "/#oasis=mDSPzgAAAAAAAAAAAAAAAAAAAAAAAAAAAAAAAAAAAAAAAAAAAAAUBQMDAwMAAAAAAAADBA"
-    "MDBRoAAAAAAAAAAAAAAAAAAAAAAAAAAAAAAAAAAAAAAAAAAAAAAAAlMP9Ud2luIFBvb2xz"
-)
 faults = []
 
 
@@ -46,7 +41,7 @@ def check_one_star(tab, theme):
     tab.dry("C3 J5 I2 F4")
     expect(f"{theme}, the win's stars", solid_stars(tab, ".victory"), [1])
     expect(f"{theme}, the buttons' stars", solid_stars(tab, "nav"), [1] + [0] * 11)
-    tab.visit(twin_pools)
+    tab.visit(twin_pools_link)
     tab.wait_for(".own button:last-child[aria-current=true]")
     expect(f"{theme}, oasis 1's stars from elsewhere", solid_stars(tab, "nav button:first-child"), [1])
     tab.click(".own button:last-child")
