@@ -24,7 +24,7 @@ import ./sound
 // are kept, the oasis that's showing, My oases, the draft and the sound setting.
 claim never uses Storage.set except [
   progress.record,
-  progress.save_all,
+  progress.save_unsaved,
   kept.save_game,
   kept.save_showing,
   own.save,

@@ -80,5 +80,5 @@ fn show(next: Plan, news: Str) {
 }
 
 // The last tab to change the draft wins, with the one that it shows. After a failed save, `change`
-// wouldn't write over another tab's.
+// wouldn't write over another tab's. saving.stet says why a failed one isn't tried again.
 fn save(shown: Draft) { @saved.set(shown) }

@@ -10,6 +10,7 @@ import ./rules/levels { levels }
 import ./rules/play { Play }
 import ./rules/pools { has_split, is_peaceful }
 import ./rules/stage { Stage }
+import ./saving
 import ./sound
 
 pub var stage = kept.stage_to_reopen() else first_to_win()
@@ -120,7 +121,7 @@ pub fn dry(square: Square) {
     }
   }
 
-  save()
+  saving.save_step(@stage, @play)
   tell(notices.about_move(before.oasis, square, @play))
   is_split = has_split(before.oasis.terrain, @play.oasis.terrain)
   sound.play(if @is_won { :won } else if is_split { :split } else { :dried })
@@ -162,14 +163,7 @@ fn switch_to(chosen: Stage) {
 }
 
 fn settle_on_week() {
-  save()
+  saving.save_step(@stage, @play)
   sound.play(:undone)
   tell(notices.about_week(@play))
-}
-
-// There may be room now for a result that couldn't be saved before.
-fn save() {
-  kept.save_game(@stage, @play)
-  progress.save_all()
-  own.save_all()
 }

@@ -11,40 +11,50 @@ import ./rules/stage { Stage }
 // `stored` is the text that this one failed to replace.
 data Unsaved { text: Text?, stored: Text? }
 
-// What the browser wouldn't store is kept here, until the page is closed or another tab saves a
-// game of that oasis.
+// The last save wins, so an unsaved game is stale once another tab has changed what's stored.
+fn Unsaved.is_stale(self, key: Str) -> Bool { @stored != Storage.get(:local, key) }
+
+// What the browser wouldn't store is kept here, until the page is closed or it's stale.
 var unsaved = Map<Text, Unsaved>()
 
-live other_tabs = storage.watch(
-  "",
-  on.outside_change: @unsaved.retain((key, game) => game.stored == Storage.get(:local, key)),
-)
+// A stale game is dropped at once, or it would come back if the other tab undid its change.
+live other_tabs =
+  storage.watch("", on.outside_change: @unsaved.retain((key, game) => not game.is_stale(key)))
 
-pub fn save_game(stage: Stage, play: Play) {
+// `failed_again` is for an oasis whose last save failed too. A try, or a game that's won or at its
+// start, has `nothing_to_keep`.
+pub type Outcome = saved | failed | failed_again | nothing_to_keep
+
+pub fn save_game(stage: Stage, play: Play) -> Outcome {
   require play.start == stage.start()
   claim before Storage.set(_, key, value) {
     key_of(stage) == some(key) and value == text_to_keep(play)
   }
 
-  key = key_of(stage) else return
+  key = key_of(stage) else return :nothing_to_keep
   text = text_to_keep(play)
-  if Storage.set(:local, key, text) {
+  had_failed = @unsaved.has(key)
+  is_saved = Storage.set(:local, key, text)
+  if is_saved {
     _ = @unsaved.swap_remove(key)
   } else {
-    if stage is :own(_) and text is not none and not @unsaved.has(key) { own.warn_of_unsaved() }
     @unsaved[key] = Unsaved { text, stored: Storage.get(:local, key) }
   }
+
+  if text is none { return :nothing_to_keep }
+  if is_saved { :saved } else if had_failed { :failed_again } else { :failed }
 }
 
-pub fn drop_game(stage: Stage) { save_game(stage, Play(stage.start())) }
+pub fn drop_game(stage: Stage) { _ = save_game(stage, Play(stage.start())) }
 
 pub fn game_of(stage: Stage) -> Play? {
-  key = try key_of(stage)
+  bring_back(stage.start(), try text_under(try key_of(stage)))
+}
 
-  // This tab may have missed another's save.
-  stored = Storage.get(:local, key)
-  text = if @unsaved.get(key) is some(game) and game.stored == stored { game.text } else { stored }
-  bring_back(stage.start(), try text)
+// A stale game is still here if this tab has missed the news of another's save.
+fn text_under(key: Str) -> Text? {
+  if @unsaved.get(key) is some(game) and not game.is_stale(key) { return game.text }
+  Storage.get(:local, key)
 }
 
 // The oasis that's showing is saved under this name.

@@ -51,12 +51,12 @@ pub fn receive(challenge: Challenge) -> Listing {
 
 fn add(news: Listing) {
   @unsaved[news.plan()] = merged(@unsaved.get(news.plan()), news)
-  save_all()
+  save_unsaved()
   if @unsaved.has(news.plan()) { warn_of_unsaved() }
 }
 
-// There may be room now for what couldn't be saved before.
-pub fn save_all() {
+// News stays in `unsaved` until there's room for it. saving.stet says when this is tried again.
+pub fn save_unsaved() {
   for news in @unsaved.values() { save(news) }
 }
 
@@ -76,7 +76,7 @@ fn save(news: Listing) {
 pub fn remove(plan: Plan) {
   erase(plan)
   _ = @unsaved.swap_remove(plan)
-  save_all()
+  save_unsaved()
 }
 
 fn erase(plan: Plan) {

@@ -29,8 +29,8 @@ pub fn next_unwon(start: Int) -> Int? {
 pub fn record(level: Level, play: Play) { @saved.change(it => it.record(level, play)) }
 
 // After a failed save, the slot no longer takes in other tabs' results, and `change` won't write
-// over them. So they're read here, and saved together with this tab's.
-pub fn save_all() {
+// over them. So they're read here, and saved together with this tab's. saving.stet says when.
+pub fn save_unsaved() {
   if not @saved.has_failed { return }
   stored = json.try_decode<Scores>(Storage.get(:local, key) else "") else Scores()
   @saved.set(@saved.value.merged_with(stored))
