@@ -11,6 +11,7 @@ import ./help { Help }
 import ./herd { Herd }
 import ./hint
 import ./kept
+import ./last_shown
 import ./maker { Maker }
 import ./my_oases { MyOases }
 import ./own
@@ -26,7 +27,7 @@ claim never uses Storage.set except [
   progress.record,
   progress.save_unsaved,
   kept.save_game,
-  kept.save_showing,
+  last_shown.save,
   own.save,
   own.erase,
   draft.save,

@@ -2,6 +2,7 @@
 import extra/undo
 import ./draft
 import ./kept
+import ./last_shown
 import ./notices { Notice }
 import ./own
 import ./progress
@@ -13,7 +14,7 @@ import ./rules/stage { Stage }
 import ./saving
 import ./sound
 
-pub var stage = kept.stage_to_reopen() else first_to_win()
+pub var stage = last_shown.stage_to_reopen() else first_to_win()
 pub var play = game_to_open(@stage)
 pub var history = history_of(@play)
 
@@ -65,7 +66,7 @@ tested claim @play.start == @stage.start()
 task remember_stage {
   restart on @stage
 
-  kept.save_showing(@stage)
+  last_shown.save(@stage)
 }
 
 // This tab or another may remove the oasis that's showing.

@@ -1,10 +1,7 @@
 // The half-played games that the browser keeps. Each has a key of its own, so that neither a
 // spoiled game nor another tab's save can harm the rest.
 import storage
-import ./own
 import ./rules/keeping { bring_back, key_of, text_to_keep }
-import ./rules/levels { levels }
-import ./rules/listing { key_for }
 import ./rules/play { Play }
 import ./rules/stage { Stage }
 
@@ -55,29 +52,4 @@ pub fn game_of(stage: Stage) -> Play? {
 fn text_under(key: Str) -> Text? {
   if @unsaved.get(key) is some(game) and not game.is_stale(key) { return game.text }
   Storage.get(:local, key)
-}
-
-// The oasis that's showing is saved under this name.
-fn name_of(stage: Stage) -> Text {
-  match stage {
-    :level(_) => stage.name()
-    :own(design) => key_for(design.plan)
-    :trial(_, _) => "a try"
-  }
-}
-
-// A tab remembers its own oasis, and a new tab takes the one that was opened last.
-pub fn save_showing(stage: Stage) {
-  claim before Storage.set(_, key, _) { key == "showing" }
-
-  _ = Storage.set(:session, "showing", name_of(stage))
-  _ = Storage.set(:local, "showing", name_of(stage))
-}
-
-// The oasis that was showing, if it has a kept game.
-pub fn stage_to_reopen() -> Stage? {
-  name = try (Storage.get(:session, "showing") else Storage.get(:local, "showing"))
-  stages = List.filled_by(levels.size, index => Stage.level(index))
-    + own.newest_first.map(listing => Stage.own(listing.design()))
-  stages.first_where(stage => name_of(stage) == name and game_of(stage) is not none)
 }
