@@ -239,6 +239,3 @@ test "a search whose time runs out while the page is hidden answers as soon as i
   expect notice(tab)
     == "There's no way to peace within 2 weeks from here. Looking further would take too long."
 }
-
-expect wording(:no_way(1, none))
-  == "There's no way to peace within 1 week from here. Looking further would take too long."

@@ -1,10 +1,11 @@
 // The line under the board, which tells what has happened or what would.
+import ./rules/advice { Advice }
 import ./rules/grid { Square, name_of }
 import ./rules/oasis { Oasis, Refusal }
 import ./rules/play { Play }
 import ./rules/pools { is_stuck }
 import ./rules/tools { Tool }
-import ./words { about_animal, changes, listed, reason_for, tool_label }
+import ./words { about_animal, changes, hint_for, listed, reason_for, tool_label }
 
 pub type Tone = plain | forecast | refusal | hint
 
@@ -57,6 +58,13 @@ pub fn about_week(play: Play) -> Notice {
 fn report(oasis: Oasis, dried: Square, news: Str) -> Notice {
   ending = if is_stuck(oasis) { " No square can dry now. Undo, or start over." } else { "" }
   Notice { text: "{news}{ending}", subject: dried }
+}
+
+pub const searching = Notice { text: "Looking for a way…", tone: :hint }
+
+// `marked` is the square that the picture marks as the hint's.
+pub fn about_advice(advice: Advice, marked: Square?) -> Notice {
+  Notice { text: hint_for(advice), tone: :hint, subject: marked }
 }
 
 pub fn about_tool(tool: Tool) -> Notice {

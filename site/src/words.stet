@@ -1,4 +1,5 @@
 // The sentences in which the page tells what has happened, or what would.
+import ./rules/advice { Advice, Landmark, foresight }
 import ./rules/animals { Animal }
 import ./rules/design { Flaw, longest_name }
 import ./rules/grid { Direction, Square, name_of, next_to }
@@ -76,6 +77,29 @@ pub fn about_animal(oasis: Oasis, animal: Animal) -> Text {
 }
 
 fn located(animal: Animal) -> Text { "the {animal.species.name} at {name_of(animal.square)}" }
+
+pub fn hint_for(advice: Advice) -> Text {
+  match advice {
+    :dry(next, 1) => "Dry {name_of(next)}, and there will be peace."
+    :dry(next, weeks) => "Dry {name_of(next)}. Peace is {weeks} weeks away."
+    :no_way(landmark) => "{no_way_within(foresight)}{ending_for(landmark)}"
+    :out_of_time(weeks, landmark) =>
+      "{no_way_within(weeks)} Looking further would take too long.{ending_for(landmark)}"
+  }
+}
+
+fn no_way_within(weeks: Int) -> Text {
+  "There's no way to peace within {weeks.with_noun("week", "weeks")} from here."
+}
+
+fn ending_for(landmark: Landmark?) -> Text {
+  match landmark {
+    some(:last_on_course(0)) => " Start over, and ask again."
+    some(:last_on_course(week)) => " Undo to week {week}, and ask again."
+    some(:parting(week)) => " The known way parts from yours in week {week}."
+    none => ""
+  }
+}
 
 pub fn tool_label(tool: Tool) -> Text {
   match tool {

@@ -42,3 +42,6 @@ test "an animal is described with the rivals at its pool" {
 
 expect square_label(bank(), at("B1")) == "B1, sand, elephant facing south"
 expect square_label(bank(), at("D3")) == "D3, deep water, 1 fish"
+
+expect hint_for(:out_of_time(1, none))
+  == "There's no way to peace within 1 week from here. Looking further would take too long."

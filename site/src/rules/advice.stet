@@ -7,16 +7,158 @@ import ./play { Play }
 import ./solver { Search }
 import ./ways { can_win_within, is_way, leads_to, leads_through, leads_to_one, wins_by_way_of }
 
-// `weeks` counts this one. `go_back` has the week to return to, which is 0 for the start.
-// `no_way` has the weeks that are ruled out, and the week in which the known way parts from the
-// player's, if one is known.
+// What's known of an oasis without a search. One of the twelve has every way to par, one from My
+// oases has one way, and a try has none.
+pub type Guide = level(Level) | known_way(Challenge) | no_guide
+
+// Where the player left the guide. It's the latest week that was on course, which is 0 for the
+// start, or else the week in which the known way parts from the player's.
+pub type Landmark = last_on_course(week: Int) | parting(week: Int)
+
+// In `dry`, `weeks` counts this one. `no_way` rules out all the weeks of `foresight`, and
+// `out_of_time` only the first few.
 pub type Advice =
   | dry(square: Square, weeks: Int)
-  | go_back(week: Int)
-  | no_way(weeks: Int, parting: Int?)
+  | no_way(landmark: Landmark?)
+  | out_of_time(weeks: Int, landmark: Landmark?)
 
-// Off course, a hint searches this many weeks ahead.
+// Where the guide has no next step, a hint searches this many weeks ahead.
 pub const foresight = 4
+
+pub fn Guide.is_for(self, start: Oasis) -> Bool {
+  match self {
+    :level(level) => start == level.start
+    :known_way(known) => start == known.design.start
+    :no_guide => true
+  }
+}
+
+// The advice that takes no search, for a player who is still on one of the guide's ways.
+pub fn Guide.next_step(self, play: Play) -> Advice? {
+  require @is_for(play.start)
+  claim if result is some(advice) {
+    advice is :dry(square, weeks) and brings_peace(play.oasis, square, weeks)
+  }
+
+  claim match self {
+    :level(level) => if result is some(:dry(_, weeks)) {
+      not can_win_within(play.oasis, weeks - 1)
+        or (is_on_course(level, play.dried) and can_win_within(level.start, level.par() - 1))
+    }
+    :known_way(known) => if is_partway(known.way, play.dried) {
+      result == some(:dry(known.way[play.dried.size], known.way.size - play.dried.size))
+    } else {
+      result is none
+    }
+    :no_guide => result is none
+  }
+
+  // A player who can still make par is kept on course.
+  claim if self is :level(level) and level.has_every_par_way() and is_on_course(level, play.dried) {
+    result is some(:dry(square, weeks))
+      and weeks == level.par() - play.dried.size
+      and (weeks == 1 or is_on_course(level, play.dried + [square]))
+  }
+
+  match self {
+    :level(level) => {
+      square = try next_toward_par(level, play.dried)
+      weeks = level.par() - play.weeks()
+      prove every way in level.par_ways {
+        if way.starts_with(play.dried) and way.get(play.dried.size) == some(square) {
+          brings_peace(play.oasis, square, weeks)
+        }
+      } by {
+        goes_on_to_peace(play, way)
+      }
+
+      proof wins_by_way_of(level.start, play.dried, play.oasis, weeks - 1)
+      :dry(square, weeks)
+    }
+    :known_way(known) if is_partway(known.way, play.dried) => {
+      proof goes_on_to_peace(play, known.way)
+      :dry(known.way[play.weeks()], known.par() - play.weeks())
+    }
+    else => none
+  }
+}
+
+fn Guide.landmark(self, moves: [Square]) -> Landmark? {
+  claim is_true_landmark(self, moves, result)
+
+  match self {
+    :level(level) => :last_on_course(last_week_on_course(level, moves))
+    :known_way(known) => :parting(weeks_in_common(known.way, moves) + 1)
+    :no_guide => none
+  }
+}
+
+// A search for advice, which is run a little at a time.
+pub type Inquiry { pub readonly guide: Guide, pub readonly play: Play, search: Search }
+  claim @guide.is_for(@play.start)
+  claim @search.start == @play.oasis and @search.max_weeks == 4
+  // The guide comes first, so no search can send back a player who can still make par.
+  claim @guide.next_step(@play) is none
+
+pub fn Inquiry.new(guide: Guide, play: Play) -> Inquiry {
+  require guide.is_for(play.start)
+  proved require guide.next_step(play) is none
+  claim result.guide == guide and result.play == play
+
+  Inquiry { guide, play, search: Search(play.oasis, foresight) }
+}
+
+// Looks at up to `count` more positions, and returns none if there are more to look at.
+pub fn Inquiry.run(edit self, count: Int) -> Advice? {
+  claim @guide == old @guide and @play == old @play
+  claim if result is some(advice) {
+    advice is :dry(_, _) | :no_way(_) and is_true_finding(@guide, @play, advice)
+  }
+
+  match @search.run(count) {
+    :way(moves) => :dry(moves[0], moves.size)
+    :no_way => :no_way(@guide.landmark(@play.dried))
+    :unfinished => none
+  }
+}
+
+// What can be said of a search that there's no more time for. The twelve's are never stopped.
+pub fn Inquiry.so_far(self) -> Advice {
+  proved require @guide is not :level(_)
+  claim result is :no_way(_) | :out_of_time(_, _) and is_true_finding(@guide, @play, result)
+
+  // Time may run out just as the last position has been looked at.
+  (weeks, landmark) = (@search.weeks_ruled_out(), @guide.landmark(@play.dried))
+  if weeks == foresight { :no_way(landmark) } else { :out_of_time(weeks, landmark) }
+}
+
+// A way that a search finds is a shortest one, and the weeks that it rules out have none.
+spec fn is_true_finding(guide: Guide, play: Play, advice: Advice) -> Bool {
+  match advice {
+    :dry(square, weeks) => brings_peace(play.oasis, square, weeks)
+      and weeks <= 4
+      and not can_win_within(play.oasis, weeks - 1)
+    :no_way(landmark) =>
+      not can_win_within(play.oasis, 4) and is_true_landmark(guide, play.dried, landmark)
+    :out_of_time(weeks, landmark) => weeks < 4
+      and not can_win_within(play.oasis, weeks)
+      and is_true_landmark(guide, play.dried, landmark)
+  }
+}
+
+// Only a level sends a player back, and never past a week that was on course.
+spec fn is_true_landmark(guide: Guide, moves: [Square], landmark: Landmark?) -> Bool {
+  match guide {
+    :level(level) => landmark is some(:last_on_course(week))
+      and 0 <= week <= moves.size
+      and is_on_course(level, moves[..week])
+      and if level.has_every_par_way() {
+        every later in week + 1..=moves.size { not is_on_course(level, moves[..later]) }
+      }
+    :known_way(known) => landmark == some(:parting(weeks_in_common(known.way, moves) + 1))
+    :no_guide => landmark is none
+  }
+}
 
 // Par can still be made after these moves.
 spec fn is_on_course(level: Level, moves: [Square]) -> Bool {
@@ -37,65 +179,6 @@ fn next_toward_par(level: Level, moves: [Square]) -> Square? {
   level.par_ways.first_where(way => way.starts_with(moves))?.get(moves.size)
 }
 
-// The advice for one week of a game, which is worked out a little at a time.
-pub type Inquiry { pub readonly level: Level, pub readonly play: Play, search: Search }
-  claim @play.start == @level.start
-  claim @search.start == @play.oasis and @search.max_weeks == 4
-
-pub fn Inquiry.new(level: Level, play: Play) -> Inquiry {
-  require play.start == level.start
-  claim result.level == level and result.play == play
-
-  Inquiry { level, play, search: Search(play.oasis, foresight) }
-}
-
-// Looks at up to `count` more positions, and returns none if there are more to look at. On course,
-// there are none to look at.
-pub fn Inquiry.run(edit self, count: Int) -> Advice? {
-  claim @level == old @level and @play == old @play
-  claim match result {
-    some(:dry(square, weeks)) => brings_peace(@play.oasis, square, weeks)
-      and (not can_win_within(@play.oasis, weeks - 1)
-        or (is_on_course(@level, @play.dried) and can_win_within(@level.start, @level.par() - 1)))
-    some(:go_back(week)) => not can_win_within(@play.oasis, 4)
-      and 0 <= week <= @play.dried.size
-      and is_on_course(@level, @play.dried[..week])
-    some(:no_way(_, _)) => false
-    none => true
-  }
-
-  // A player who can still make par is kept on course, and nobody is sent past a week that was.
-  claim if @level.has_every_par_way() and is_on_course(@level, @play.dried) {
-    result is some(:dry(square, weeks))
-      and weeks == @level.par() - @play.dried.size
-      and (weeks == 1 or is_on_course(@level, @play.dried + [square]))
-  }
-
-  claim if @level.has_every_par_way() and result is some(:go_back(week)) {
-    every later in week + 1..=@play.dried.size { not is_on_course(@level, @play.dried[..later]) }
-  }
-
-  if next_toward_par(@level, @play.dried) is some(square) {
-    weeks = @level.par() - @play.weeks()
-    prove every way in @level.par_ways {
-      if way.starts_with(@play.dried) and way.get(@play.dried.size) == some(square) {
-        brings_peace(@play.oasis, square, weeks)
-      }
-    } by {
-      goes_on_to_peace(@play, way)
-    }
-
-    proof wins_by_way_of(@level.start, @play.dried, @play.oasis, weeks - 1)
-    return :dry(square, weeks)
-  }
-
-  match @search.run(count) {
-    :way(moves) => :dry(moves[0], moves.size)
-    :no_way => :go_back(last_week_on_course(@level, @play.dried))
-    :unfinished => none
-  }
-}
-
 fn last_week_on_course(level: Level, moves: [Square]) -> Int {
   claim 0 <= result <= moves.size and is_on_course(level, moves[..result])
   claim if level.has_every_par_way() {
@@ -108,58 +191,6 @@ fn last_week_on_course(level: Level, moves: [Square]) -> Int {
 
   0
 }
-
-// The same for an oasis of the player's own, of which one way is known, or in a try none.
-pub type OwnInquiry { pub readonly known: Challenge?, pub readonly play: Play, search: Search }
-  claim if @known is some(known) { @play.start == known.design.start }
-  claim @search.start == @play.oasis and @search.max_weeks == 4
-
-pub fn OwnInquiry.new(known: Challenge?, play: Play) -> OwnInquiry {
-  require if known is some(challenge) { play.start == challenge.design.start }
-  claim result.known == known and result.play == play
-
-  OwnInquiry { known, play, search: Search(play.oasis, foresight) }
-}
-
-pub fn OwnInquiry.run(edit self, count: Int) -> Advice? {
-  claim @known == old @known and @play == old @play
-  claim if result is some(:dry(square, weeks)) { brings_peace(@play.oasis, square, weeks) }
-  claim if @known is some(known) and is_partway(known.way, @play.dried) {
-    result == some(:dry(known.way[@play.dried.size], known.way.size - @play.dried.size))
-  } else {
-    match result {
-      some(:dry(_, weeks)) => weeks <= 4 and not can_win_within(@play.oasis, weeks - 1)
-      some(:go_back(_)) => false
-      some(:no_way(weeks, parting)) => weeks == 4
-        and not can_win_within(@play.oasis, 4)
-        and parting == @known.map(it => weeks_in_common(it.way, @play.dried) + 1)
-      none => true
-    }
-  }
-
-  if @known is some(known) and is_partway(known.way, @play.dried) {
-    proof goes_on_to_peace(@play, known.way)
-    return :dry(known.way[@play.weeks()], known.par() - @play.weeks())
-  }
-
-  match @search.run(count) {
-    :way(moves) => :dry(moves[0], moves.size)
-    :no_way => :no_way(foresight, @parting())
-    :unfinished => none
-  }
-}
-
-// What can be said of a search that there's no time to finish.
-pub fn OwnInquiry.so_far(self) -> Advice {
-  claim result is :no_way(weeks, parting)
-    and weeks <= 4
-    and not can_win_within(@play.oasis, weeks)
-    and parting == @known.map(it => weeks_in_common(it.way, @play.dried) + 1)
-
-  :no_way(@search.weeks_ruled_out(), @parting())
-}
-
-fn OwnInquiry.parting(self) -> Int? { @known.map(it => weeks_in_common(it.way, @play.dried) + 1) }
 
 fn is_partway(way: [Square], moves: [Square]) -> Bool {
   way.starts_with(moves) and moves.size < way.size

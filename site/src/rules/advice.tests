@@ -2,6 +2,7 @@ import random
 import ./challenge { challenge_of, moves }
 import ./grid { at, name_of }
 import ./levels { levels }
+import ./maps { oasis_of }
 import ./model { Week, every_square, random_oasis }
 import ./plan { Plan, twin_pools }
 import ./pools { is_peaceful }
@@ -17,10 +18,7 @@ fn played(names: Str) -> Play {
 }
 
 // The advice that takes no search.
-fn at_once(names: Str) -> Advice? {
-  var inquiry = Inquiry(heavyweights(), played(names))
-  inquiry.run(0)
-}
+fn at_once(names: Str) -> Advice? { Guide.level(heavyweights()).next_step(played(names)) }
 
 test "on course, the advice comes at once, and keeps to the level's own way where it can" {
   expect at_once("") == some(:dry(at("I7"), 4))
@@ -35,8 +33,9 @@ test "the week to go back to is the last that was on course" {
   expect last_week_on_course(heavyweights(), played("H6 D2 E2").dried) == 1
 }
 
-fn advice_for(level: Level, play: Play) -> Advice {
-  var inquiry = Inquiry(level, play)
+fn advice_for(guide: Guide, play: Play) -> Advice {
+  if guide.next_step(play) is some(advice) { return advice }
+  var inquiry = Inquiry(guide, play)
   loop {
     if inquiry.run(7) is some(advice) { return advice }
   }
@@ -45,15 +44,15 @@ fn advice_for(level: Level, play: Play) -> Advice {
 // Follows the hints to the end, and has the model judge each one.
 fn expect_true_hints(level: Level, take start: Play) {
   var play = start
-  if advice_for(level, play) is :go_back(week) {
+  if advice_for(:level(level), play) is :no_way(some(:last_on_course(week))) {
     expect Week.of(play.oasis).fewest_weeks(4) is none and week < play.weeks()
     play = Play.after(level.start, play.dried[..week]) else panic("these weeks have been played")
   }
 
-  :dry(_, weeks) = advice_for(level, play) else panic("going back didn't help")
+  :dry(_, weeks) = advice_for(:level(level), play) else panic("going back didn't help")
   expect Week.of(play.oasis).fewest_weeks(weeks) == some(weeks)
   for left in reverse 1..=weeks {
-    :dry(square, promised) = advice_for(level, play) else panic("the hints gave out")
+    :dry(square, promised) = advice_for(:level(level), play) else panic("the hints gave out")
     expect promised == left and play.dry(square) is none
   }
 
@@ -75,12 +74,12 @@ test "wherever the player has strayed, the hints bring peace in just the weeks t
 }
 
 test "off course, a hint sees a peace that's four weeks away, and not one that's five" {
-  expect advice_for(heavyweights(), played("D2")) is :dry(_, 4)
+  expect advice_for(:level(heavyweights()), played("D2")) is :dry(_, 4)
 
   horseshoe = levels[8]
   play = Play.after(horseshoe.start, [at("J6")]) else panic("J6 can dry")
   expect Week.of(play.oasis).fewest_weeks(5) == some(5)
-  expect advice_for(horseshoe, play) == :go_back(0)
+  expect advice_for(:level(horseshoe), play) == :no_way(:last_on_course(0))
 }
 
 // Every run of moves that first brings peace in just this many weeks, found by trying every square.
@@ -107,12 +106,12 @@ fn names_in(ways: [List<Square>]) -> List<Text> {
 
 // Judges a hint by `course`, which has the moves up to each week from which par can be made.
 fn expect_fair_hint(level: Level, play: Play, course: Set<List<Square>>) {
-  advice = advice_for(level, play)
+  advice = advice_for(:level(level), play)
   if course.has(play.dried) {
     expect advice is :dry(square, weeks)
       and course.has(play.dried + [square])
       and weeks == level.par() - play.weeks()
-  } else if advice is :go_back(week) {
+  } else if advice is :no_way(some(:last_on_course(week))) {
     expect course.has(play.dried[..week].list()) and not course.has(play.dried[..=week].list())
   }
 }
@@ -145,15 +144,11 @@ test "no hint costs a player a week from which par can be made" {
   }
 }
 
-fn own_advice(known: Challenge?, play: Play) -> Advice {
-  var inquiry = OwnInquiry(known, play)
-  loop {
-    if inquiry.run(7) is some(advice) { return advice }
-  }
-}
-
 fn advice_after(known: Challenge, names: Str) -> Advice {
-  own_advice(known, Play.after(known.design.start, moves(names)) else panic("{names} is refused"))
+  advice_for(
+    :known_way(known),
+    Play.after(known.design.start, moves(names)) else panic("{names} is refused"),
+  )
 }
 
 test "on an oasis of one's own, a hint follows the known way, even past a shorter one" {
@@ -166,22 +161,33 @@ test "on an oasis of one's own, a hint follows the known way, even past a shorte
 test "with no way in four weeks, it says where the known way parts, and never to go back" {
   set_time_limit(2m)
   known = challenge_of("Gorge", Plan.copied_from(levels[10].start), "G6 H4 H5 G3 B4 C4")
-  expect advice_after(known, "C2") == :no_way(4, 1)
-    and advice_after(known, "G6 C2") == :no_way(4, 2)
+  expect advice_after(known, "C2") == :no_way(:parting(1))
+    and advice_after(known, "G6 C2") == :no_way(:parting(2))
 
   // This can still make par, by another way.
-  expect advice_after(known, "H4") == :no_way(4, 1)
-  expect own_advice(none, Play(known.design.start)) == :no_way(4, none)
+  expect advice_after(known, "H4") == :no_way(:parting(1))
+  expect advice_for(:no_guide, Play(known.design.start)) == :no_way(none)
 }
 
 test "in a try of any oasis, the hint is the model's shortest way" {
   start = random_oasis(u32(each(0..300)))
-  match own_advice(none, Play(start)) {
+  match advice_for(:no_guide, Play(start)) {
     :dry(square, weeks) => {
       expect Week.of(start).fewest_weeks(4) == some(weeks)
       :next(next) = Week.of(start).dry(square) else panic("the model refused the hint")
       expect if weeks == 1 { next.is_won() } else { next.fewest_weeks(3) == some(weeks - 1) }
     }
-    advice => expect advice == :no_way(4, none) and Week.of(start).fewest_weeks(4) is none
+    advice => expect advice == :no_way(none) and Week.of(start).fewest_weeks(4) is none
   }
+}
+
+test "a search that's stopped is out of time only if it has weeks left to look through" {
+  // No way brings peace here, and there are few positions.
+  var inquiry = Inquiry(:no_guide, Play(oasis_of("""
+    Z> ~  ~  ~
+    #  L^ .  .
+    """)))
+  var said: List<Advice> = []
+  while inquiry.run(1) is none { said.push(inquiry.so_far()) }
+  expect said.first() == some(:out_of_time(1, none)) and said.last() == some(:no_way(none))
 }
