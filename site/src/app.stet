@@ -16,10 +16,10 @@ import ./maker { Maker }
 import ./my_oases { MyOases }
 import ./own
 import ./progress
-import ./rules/levels { levels }
 import ./scoreboard { LevelList, Tally, Victory }
 import ./sharing { ShareDialog }
 import ./sound
+import ./words
 
 // Nothing is saved but a result, which `Scores.record` takes only from a win, the games that
 // are kept, the oasis that's showing, My oases, the draft and the sound setting.
@@ -95,22 +95,9 @@ view Game() {
     <hgroup class="intro">
       <h2>{game.stage.name()}</h2>
       <p>
-        match game.stage {
-          :level(index) => "{levels[index].advice}"
-          :own(_) => "Part every pair of rivals. Par is the shortest way that's known so far."
-          :trial(_, true) => if game.listing is none {
-            "Ties go differently in a mirror, so the flipped way doesn't win. Win this try to put it in My oases."
-          } else {
-            "This mirror image is now in My oases."
-          }
-          :trial(_, false) => {
-            if game.listing is some(listing) {
-              "This draft is in My oases, as “{listing.design().name}”. "
-            } else {
-              "Win this try to put your draft in My oases. "
-            }
-            <button class="link" on.click={maker.open(event)}>"Back to drawing"</button>
-          }
+        {words.introduction(game.stage, game.listing)}
+        if game.stage is :draft_try(_) {
+          " "<button class="link" on.click={maker.open(event)}>"Back to drawing"</button>
         }
       </p>
     </hgroup>

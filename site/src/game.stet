@@ -118,7 +118,7 @@ pub fn dry(square: Square) {
   if @is_won {
     match @stage {
       :level(index) => progress.record(levels[index], @play)
-      :own(design) | :trial(design, _) => own.record(design, @play)
+      :own(design) | :draft_try(design) | :mirror_try(design) => own.record(design, @play)
     }
   }
 
@@ -144,14 +144,23 @@ pub fn start_over() {
   settle_on_week()
 }
 
-// Choosing the oasis that's open loses nothing, unless another tab has kept a different game of it.
-// Each try starts afresh.
 pub fn open(chosen: Stage) {
   claim never uses Storage.set
 
   draft.close()
-  is_showing = chosen == @stage and (kept.game_of(chosen) else @play) == @play
-  if not is_showing or chosen is :trial(_, _) { switch_to(chosen) }
+  if not can_go_on_with(chosen) { switch_to(chosen) }
+}
+
+// Whether the game that's showing is the one to show, so that it keeps its Redo, or its win.
+fn can_go_on_with(chosen: Stage) -> Bool {
+  if chosen != @stage { return false }
+
+  // Each try starts afresh.
+  if chosen.is_try() { return false }
+
+  // Another tab may have kept a different game of this oasis, and then that one is shown.
+  kept_game = kept.game_of(chosen) else return true
+  kept_game == @play
 }
 
 fn switch_to(chosen: Stage) {

@@ -10,7 +10,7 @@ fn showing_value(stage: Stage) -> Text {
   match stage {
     :level(_) => stage.name()
     :own(design) => key_for(design.plan)
-    :trial(_, _) => "a try"
+    :draft_try(_) | :mirror_try(_) => "a try"
   }
 }
 

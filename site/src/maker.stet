@@ -21,7 +21,7 @@ pub fn open(event: PointerEvent) {
 }
 
 fn try_draft(event: PointerEvent) {
-  game.open(:trial(draft.design_to_try() else return, is_flipped: false))
+  game.open(:draft_try(draft.design_to_try() else return))
   board.focus_after(event)
 }
 

@@ -54,7 +54,7 @@ fn flip(challenge: Challenge, event: PointerEvent) {
 
   // Nothing is listed without a way to win it, so then the player has to find one in a try.
   listed = own.find(mirror.plan).map(listing => Stage.own(listing.design()))
-  play(listed else :trial(mirror, is_flipped: true), event)
+  play(listed else :mirror_try(mirror), event)
 }
 
 action ask_to_remove(design: Design) {

@@ -3,11 +3,27 @@ import ./rules/advice { Advice, Landmark, foresight }
 import ./rules/animals { Animal }
 import ./rules/design { Flaw, longest_name }
 import ./rules/grid { Direction, Square, name_of, next_to }
+import ./rules/levels { levels }
+import ./rules/listing { Listing }
 import ./rules/oasis { Oasis, Refusal }
 import ./rules/plan { Plan, most_of_each }
 import ./rules/pools { has_lost_pool, has_split, rivals_near }
+import ./rules/stage { Stage }
 import ./rules/terrain { Ground }
 import ./rules/tools { Objection, Tool }
+
+// The line under the title. `listing` is this oasis's entry in My oases, if it has one.
+pub fn introduction(stage: Stage, listing: Listing?) -> Text {
+  match (stage, listing) {
+    (:level(index), _) => levels[index].advice
+    (:own(_), _) => "Part every pair of rivals. Par is the shortest way that's known so far."
+    (:draft_try(_), none) => "Win this try to put your draft in My oases."
+    (:draft_try(_), some(entry)) => "This draft is in My oases, as “{entry.design().name}”."
+    (:mirror_try(_), none) => "Ties go differently in a mirror, so the flipped way doesn't win. "
+      + "Win this try to put it in My oases."
+    (:mirror_try(_), some(_)) => "This mirror image is now in My oases."
+  }
+}
 
 // What a screen reader says for a square.
 pub fn square_label(oasis: Oasis, square: Square) -> Text {

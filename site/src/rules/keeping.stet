@@ -12,12 +12,12 @@ import ./ways { leads_to }
 // What a game is kept under. A try isn't kept.
 pub fn key_of(stage: Stage) -> Text? {
   claim if stage is :level(index) { result == some("game/{levels[index].name}") }
-  claim (result is none) == (stage is :trial(_, _))
+  claim (result is none) == (stage is :draft_try(_) | :mirror_try(_))
 
   match stage {
     :level(index) => "game/{levels[index].name}"
     :own(design) => "own-game/{id_of(design.plan)}"
-    :trial(_, _) => none
+    :draft_try(_) | :mirror_try(_) => none
   }
 }
 
