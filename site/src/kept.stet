@@ -1,7 +1,7 @@
 // The half-played games that the browser keeps. Each has a key of its own, so that neither a
 // spoiled game nor another tab's save can harm the rest.
 import storage
-import ./rules/keeping { bring_back, key_of, text_to_keep }
+import ./rules/keeping { bring_back, game_key, text_to_keep }
 import ./rules/play { Play }
 import ./rules/stage { Stage }
 
@@ -25,10 +25,10 @@ pub type Outcome = saved | failed | failed_again | nothing_to_keep
 pub fn save_game(stage: Stage, play: Play) -> Outcome {
   require play.start == stage.start()
   claim before Storage.set(_, key, value) {
-    key_of(stage) == some(key) and value == text_to_keep(play)
+    game_key(stage) == some(key) and value == text_to_keep(play)
   }
 
-  key = key_of(stage) else return :nothing_to_keep
+  key = game_key(stage) else return :nothing_to_keep
   text = text_to_keep(play)
   had_failed = @unsaved.has(key)
   is_saved = Storage.set(:local, key, text)
@@ -45,7 +45,7 @@ pub fn save_game(stage: Stage, play: Play) -> Outcome {
 pub fn drop_game(stage: Stage) { _ = save_game(stage, Play(stage.start())) }
 
 pub fn game_of(stage: Stage) -> Play? {
-  bring_back(stage.start(), try text_under(try key_of(stage)))
+  bring_back(stage.start(), try text_under(try game_key(stage)))
 }
 
 // A stale game is still here if this tab has missed the news of another's save.

@@ -2,14 +2,14 @@
 import ./kept
 import ./own
 import ./rules/levels { levels }
-import ./rules/listing { key_for }
+import ./rules/listing { listing_key }
 import ./rules/stage { Stage }
 
 // What's saved under the key "showing".
 fn showing_value(stage: Stage) -> Text {
   match stage {
     :level(_) => stage.name()
-    :own(design) => key_for(design.plan)
+    :own(design) => listing_key(design.plan)
     :draft_try(_) | :mirror_try(_) => "a try"
   }
 }

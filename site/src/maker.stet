@@ -8,7 +8,7 @@ import ./game
 import ./herd { Portrait }
 import ./own
 import ./rules/levels { levels }
-import ./rules/packing { id_of }
+import ./rules/packing { board_id }
 import ./rules/plan { Plan }
 import ./rules/tools { Tool }
 import ./words
@@ -100,7 +100,7 @@ view Sources() {
           "{index + 1}. {level.name}"
         </button>
       }
-      for listing in own.newest_first key id_of(listing.plan()) {
+      for listing in own.newest_first key board_id(listing.plan()) {
         <button on.click={copy_from(listing.design().name, listing.plan())}>
           {listing.design().name}
         </button>

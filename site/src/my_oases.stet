@@ -8,7 +8,7 @@ import ./rules/challenge { Challenge }
 import ./rules/design { Design }
 import ./rules/flipping { flip_challenge, flip_design }
 import ./rules/listing { Listing }
-import ./rules/packing { id_of }
+import ./rules/packing { board_id }
 import ./rules/scores { stars_for }
 import ./rules/stage { Stage }
 import ./scoreboard { Stars }
@@ -30,7 +30,7 @@ pub view MyOases() {
       <p>"There are none yet. Make an oasis and win it, or open a link to someone else's."</p>
     }
     <ul class="list">
-      for listing in own.newest_first key id_of(listing.plan()) { <Row listing={listing}/> }
+      for listing in own.newest_first key board_id(listing.plan()) { <Row listing={listing}/> }
     </ul>
     <footer><button on.click={close()}>"Close"</button></footer>
   </dialog.Dialog>

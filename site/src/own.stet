@@ -3,12 +3,12 @@ import storage
 import widgets/toasts
 import ./rules/challenge { Challenge }
 import ./rules/design { Design }
-import ./rules/listing { Listing, key_for, key_prefix, merged }
+import ./rules/listing { Listing, listing_key, listing_prefix, merged }
 import ./rules/plan { Plan }
 import ./rules/play { Play }
 
 var saved = read_all()
-live other_tabs = storage.watch(key_prefix, on.outside_change: @saved = read_all())
+live other_tabs = storage.watch(listing_prefix, on.outside_change: @saved = read_all())
 
 // What the browser wouldn't store is kept here, until the page is closed.
 var unsaved = Map<Plan, Listing>()
@@ -27,7 +27,7 @@ pub fn find(plan: Plan) -> Listing? {
 fn read(key: Str) -> Listing? { Listing.read(key, try Storage.get(:local, key)) }
 
 fn read_all() -> Map<Plan, Listing> {
-  keys = Storage.keys(:local).filter(key => key.starts_with(key_prefix))
+  keys = Storage.keys(:local).filter(key => key.starts_with(listing_prefix))
   Map.of(keys.filter_map(key => read(key)), listing => (listing.plan(), listing))
 }
 
@@ -62,11 +62,12 @@ pub fn save_unsaved() {
 
 // It's read afresh, in case this tab has missed another's save.
 fn save(news: Listing) {
-  claim before Storage.set(_, key, _) { key == key_for(news.plan()) }
+  claim before Storage.set(_, key, _) { key == listing_key(news.plan()) }
 
-  stored = read(key_for(news.plan()))
+  stored = read(listing_key(news.plan()))
   listing = merged(stored, news)
-  if stored == some(listing) or Storage.set(:local, key_for(news.plan()), listing.text_to_save()) {
+  if stored == some(listing)
+      or Storage.set(:local, listing_key(news.plan()), listing.text_to_save()) {
     @saved[news.plan()] = listing
     _ = @unsaved.swap_remove(news.plan())
   }
@@ -80,9 +81,9 @@ pub fn remove(plan: Plan) {
 }
 
 fn erase(plan: Plan) {
-  claim before Storage.set(_, key, value) { key == key_for(plan) and value is none }
+  claim before Storage.set(_, key, value) { key == listing_key(plan) and value is none }
 
-  if Storage.set(:local, key_for(plan), none) {
+  if Storage.set(:local, listing_key(plan), none) {
     _ = @saved.swap_remove(plan)
   } else if @saved.has(plan) {
     toasts.show("This browser wouldn't remove that oasis.", kind: :error)

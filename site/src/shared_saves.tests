@@ -4,7 +4,7 @@ import random
 import test_tabs { BrowserTab, css }
 import ./helpers { draw, dry_in_turn, features, from_list, go_to_level, link_with, open_game }
 import ./rules/grid { Square, name_of }
-import ./rules/listing { Listing, key_for }
+import ./rules/listing { Listing, listing_key }
 import ./rules/plan { twin_pools }
 import ./rules/scores { Scores }
 
@@ -21,7 +21,7 @@ fn stored_results(tab: BrowserTab) -> Map<Text, Int> {
   scores = tab.stored(:local, "scores").map(it => json.decode<Scores>(it)) else Scores()
   var results = Map<Text, Int>()
   for name, weeks in scores.best { results[name] = weeks }
-  key = key_for(twin_pools())
+  key = listing_key(twin_pools())
   if Listing.read(key, tab.stored(:local, key) else "")?.best is some(weeks) {
     results["Twin Pools"] = weeks
   }

@@ -17,7 +17,7 @@ pub fn Backdrop.of(terrain: Terrain) -> Backdrop {
   }
 }
 
-// Part of the way from this backdrop to another of the same level.
+// Part of the way from this backdrop to another of the same oasis.
 pub fn Backdrop.toward(self, other: Backdrop, share: F64) -> Backdrop {
   var blend = other
   for square in 0..square_count {
@@ -37,7 +37,7 @@ fn cover_of(terrain: Terrain, is_covered: fn(Ground) -> Bool) -> Cover {
   cover
 }
 
-// The squares that have held water, which are the same in every week of a level.
+// The squares that have held water, which are the same in every week of an oasis.
 pub fn Backdrop.basin(self) -> Cover {
   cover_of(@terrain, ground => ground.is_water or ground == :mud)
 }

@@ -5,7 +5,7 @@ import ./brush { Pen }
 import ./geometry { height, width }
 import ./land { paint_land }
 
-// The two layers are canvases that aren't on the page. The land changes with the level, and the
+// The two layers are canvases that aren't on the page. The land changes with the oasis, and the
 // backdrop, which is a copy of the land with the water on top, changes while a square dries.
 pub type Easel { screen: Pen, land: Pen, backdrop: Pen, painted: Backdrop? = none }
 

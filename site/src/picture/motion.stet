@@ -14,7 +14,7 @@ const drying_time = 0.55
 // There's a walk for each animal and a swim for each fish, in the order of the oasis's lists.
 pub data Motion { before: Oasis, after: Oasis, walks: List<Trip>, swims: List<Trip> }
 
-// Both are weeks of one level. `after` may be the earlier, when a move is undone.
+// Both are weeks of one oasis. `after` may be the earlier, when a move is undone.
 pub fn Motion.between(take before: Oasis, take after: Oasis) -> Motion {
   Motion { before, after, walks: plan_walks(before, after), swims: plan_swims(before, after) }
 }

@@ -1,4 +1,4 @@
-// The moving picture of one level.
+// The moving picture of one oasis.
 import browser
 import vectors { vec2 }
 import ../rules/grid { Square }

@@ -3,27 +3,28 @@ import ./design { Design }
 import ./grid { Square, name_of, squares_named }
 import ./levels { levels }
 import ./oasis { Oasis }
-import ./packing { id_of, ids_differ }
+import ./packing { board_id, ids_differ }
 import ./play { Play }
 import ./pools { is_at_peace, is_peaceful }
 import ./stage { Stage }
 import ./ways { leads_to }
 
 // What a game is kept under. A try isn't kept.
-pub fn key_of(stage: Stage) -> Text? {
+pub fn game_key(stage: Stage) -> Text? {
   claim if stage is :level(index) { result == some("game/{levels[index].name}") }
   claim (result is none) == (stage is :draft_try(_) | :mirror_try(_))
 
   match stage {
     :level(index) => "game/{levels[index].name}"
-    :own(design) => "own-game/{id_of(design.plan)}"
+    :own(design) => "own-game/{board_id(design.plan)}"
     :draft_try(_) | :mirror_try(_) => none
   }
 }
 
 // One of the player's own shares its key with no other oasis, whatever their names.
 pub proof fn games_stay_apart(design: Design, other: Stage) {
-  claim (key_of(:own(design)) == key_of(other)) == (other is :own(it) and it.plan == design.plan)
+  claim (game_key(:own(design)) == game_key(other))
+    == (other is :own(it) and it.plan == design.plan)
 
   if other is :own(it) { ids_differ(design.plan, it.plan) }
 }

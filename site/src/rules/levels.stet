@@ -1,4 +1,5 @@
-// The oases to play, from the gentlest to the hardest. maps.stet explains how they're drawn.
+// The twelve oases, from the gentlest to the hardest. In the code, only these are called levels.
+// maps.stet explains how they're drawn.
 import ./grid { Square, squares_named }
 import ./maps { read_map }
 import ./oasis { Oasis }

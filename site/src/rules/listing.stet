@@ -2,7 +2,7 @@
 import json { Json }
 import ./challenge { Challenge }
 import ./design { Design }
-import ./packing { id_of, pack, unpack }
+import ./packing { board_id, pack, unpack }
 import ./plan { Plan }
 import ./play { Play }
 
@@ -62,13 +62,13 @@ pub fn merged(listed: Listing?, news: Listing) -> Listing {
   Listing { challenge: first.challenge.improved_by(news.challenge), best, number: first.number }
 }
 
-pub const key_prefix = "oasis/"
+pub const listing_prefix = "oasis/"
 
-// Each has a key of its own, so that neither a spoiled one nor another tab's save can harm the
-// rest.
-pub fn key_for(plan: Plan) -> Text { "{key_prefix}{id_of(plan)}" }
+// What an entry is saved under. Each has a key of its own, so that neither a spoiled one nor
+// another tab's save can harm the rest.
+pub fn listing_key(plan: Plan) -> Text { "{listing_prefix}{board_id(plan)}" }
 
-pub proof fn keys_differ(a: Plan, b: Plan) { claim (key_for(a) == key_for(b)) == (a == b) }
+pub proof fn keys_differ(a: Plan, b: Plan) { claim (listing_key(a) == listing_key(b)) == (a == b) }
 
 data Saved { code: Text, best: Int?, number: Int }
 Saved is Json { is_saved = true }
@@ -79,11 +79,11 @@ pub fn Listing.text_to_save(self) -> Text {
 
 // Returns none if it's spoiled, or belongs under some other key.
 pub fn Listing.read(key: Str, text: Str) -> Listing? {
-  claim if result is some(listing) { key_for(listing.plan()) == key }
+  claim if result is some(listing) { listing_key(listing.plan()) == key }
 
   saved = try json.try_decode<Saved>(text)
   challenge = try unpack(saved.code)
-  if key_for(challenge.design.plan) != key { return none }
+  if listing_key(challenge.design.plan) != key { return none }
   if saved.best is some(best) and best < challenge.par() { return none }
   Listing { challenge, best: saved.best, number: saved.number }
 }

@@ -26,7 +26,7 @@ test "after any wins and links, it has the first name, the first shortest way an
     next = merged(listing, news_of("Name {number}", way, is_win, number: number))
     expect next.design().name == "Name 0" and next.number == 0 and next.best == wins.min()
     expect some(next.challenge.way) == heard.sorted_by(it => it.size).first()
-    listing = Listing.read(key_for(twin_pools()), next.text_to_save())
+    listing = Listing.read(listing_key(twin_pools()), next.text_to_save())
     expect listing == some(next)
   }
 }
@@ -39,14 +39,14 @@ test "there's no result for a game that isn't won, or for a win of another oasis
 }
 
 test "a saved oasis is dropped if it's spoiled, beats its own par, or is under another's key" {
-  (key, text) = (key_for(twin_pools()), news_of("Twin Pools", "E4 E5", true).text_to_save())
+  (key, text) = (listing_key(twin_pools()), news_of("Twin Pools", "E4 E5", true).text_to_save())
   spoiled = each("", "null", text[..80], text.replace("AAAA", "AAAB"), text.replace(":2,", ":1,"))
   expect Listing.read(key, text) is not none and Listing.read(key, spoiled) is none
-  expect Listing.read(key_for(drawn(twin_pools(), :rock, "A1")), text) is none
+  expect Listing.read(listing_key(drawn(twin_pools(), :rock, "A1")), text) is none
 }
 
 test "a saved oasis is spoiled if its name has spaces round it" {
   name = each("pad", "   ", " pad ", "pad ", " pad")
   saved = Saved { code: forged(twin_pools().tiles, "E4 E5", name: name), best: 2, number: 1 }
-  expect (Listing.read(key_for(twin_pools()), json.encode(saved)) is none) == (name != "pad")
+  expect (Listing.read(listing_key(twin_pools()), json.encode(saved)) is none) == (name != "pad")
 }

@@ -62,10 +62,10 @@ fn plan_from(bytes: [u8]) -> Plan? {
   Plan.of(tiles)
 }
 
-// A name for an oasis that no other has.
-pub fn id_of(plan: Plan) -> Text { codec.base64_url(bytes_of(plan)) }
+// Tells a drawn board from every other, whatever its oasis is named. Storage keys are made from it.
+pub fn board_id(plan: Plan) -> Text { codec.base64_url(bytes_of(plan)) }
 
-pub proof fn ids_differ(a: Plan, b: Plan) { claim (id_of(a) == id_of(b)) == (a == b) }
+pub proof fn ids_differ(a: Plan, b: Plan) { claim (board_id(a) == board_id(b)) == (a == b) }
 
 pub fn pack(challenge: Challenge) -> Text {
   claim unpack(result) == some(challenge)

@@ -1,4 +1,4 @@
-// One attempt at a level.
+// One attempt at an oasis.
 import ./grid { Square }
 import ./oasis { Oasis, Refusal }
 import ./pools { is_peaceful }
