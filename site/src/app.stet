@@ -15,6 +15,7 @@ import ./last_shown
 import ./maker { Maker }
 import ./my_oases { MyOases }
 import ./own
+import ./pointer
 import ./progress
 import ./scoreboard { LevelList, Tally, Victory }
 import ./sharing { ShareDialog }
@@ -108,7 +109,7 @@ view Game() {
       } else {
         <p role="status" class="notice {game.notice.tone.name}-notice">
           {game.notice.text}
-          if board.is_by_touch and game.notice.tone == :forecast {
+          if pointer.is_by_touch and game.notice.tone == :forecast {
             <strong>" Tap again to dry it."</strong>
           }
         </p>

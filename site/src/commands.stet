@@ -1,7 +1,7 @@
 // The keyboard's shortcuts, and what they do.
 import widgets/shortcuts
-import ./board
 import ./draft
+import ./focus
 import ./game
 import ./hint
 import ./rules/tools { Tool }
@@ -49,7 +49,7 @@ pub fn press(event: KeyEvent) {
   // A held Enter mustn't press each button that the focus moves to, and rush past a win. Stet's
   // pages drop those presses too, so this is a second guard.
   if event.repeat and event.key == "Enter" { event.prevent_default() }
-  if not @is_help_open { board.enter_by_arrow(event) }
+  if not @is_help_open { focus.enter_by_arrow(event) }
   if @listener.press(event, @current + customary) is some(command) { run(command) }
 }
 
@@ -65,7 +65,7 @@ pub fn run(command: Command) {
   }
 
   // A win gives the focus to its button, which goes when the win is taken back.
-  if was_won and not game.is_won { board.take_focus() }
+  if was_won and not game.is_won { focus.go_to_board() }
 }
 
 pub fn close_help() { @is_help_open = false }

@@ -4,6 +4,7 @@ import widgets/dialog
 import ./board { DraftBoard }
 import ./commands
 import ./draft
+import ./focus
 import ./game
 import ./herd { Portrait }
 import ./own
@@ -17,12 +18,12 @@ var is_copying = false
 
 pub fn open(event: PointerEvent) {
   draft.open()
-  board.focus_after(event)
+  focus.go_to_board_after(event)
 }
 
 fn try_draft(event: PointerEvent) {
   game.open(:draft_try(draft.design_to_try() else return))
-  board.focus_after(event)
+  focus.go_to_board_after(event)
 }
 
 pub view Maker() {

@@ -1,6 +1,6 @@
 // The list of the player's own oases.
 import widgets/dialog
-import ./board
+import ./focus
 import ./game
 import ./kept
 import ./own
@@ -39,7 +39,7 @@ pub view MyOases() {
 fn play(stage: Stage, event: PointerEvent) {
   close()
   game.open(stage)
-  board.focus_after(event)
+  focus.go_to_board_after(event)
 }
 
 fn flip(challenge: Challenge, event: PointerEvent) {

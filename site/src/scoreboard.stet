@@ -1,7 +1,7 @@
 // The views that keep score: the row of levels, the count of weeks, and the result of a win.
 import icons { Icon }
-import ./board
 import ./draft
+import ./focus
 import ./game
 import ./progress
 import ./rules/levels { levels }
@@ -50,7 +50,7 @@ fn figure(weeks: Int?) -> Text { weeks.map(it => "{it}") else "–" }
 
 fn move_on(index: Int, event: PointerEvent) {
   game.open(:level(index))
-  board.focus_after(event)
+  focus.go_to_board_after(event)
 }
 
 pub view Victory() {
