@@ -2,10 +2,9 @@
 import random
 import test_tabs { BrowserTab, css }
 import ./helpers { from_list, go_to_level, link_with, open_game, square }
-import ./rules/challenge { moves }
 import ./rules/design { Design }
 import ./rules/flipping { flip_design }
-import ./rules/grid { Square, name_of }
+import ./rules/grid { Square, name_of, squares_at }
 import ./rules/levels { levels }
 import ./rules/plan { twin_pools }
 import ./rules/play { Play }
@@ -114,7 +113,8 @@ fn Browser.take_step(edit self, who: Int, step: Step, favorite: Place, pick: Int
   shore = squares_where(it => is_edge(oasis.terrain, it))
   match step {
     :dry_any => @dry(who, shore[pick % shore.size])
-    :dry_toward_peace => @dry(who, moves(place.way).first_where(it => shore.has(it)) else shore[0])
+    :dry_toward_peace =>
+      @dry(who, squares_at(place.way).first_where(it => shore.has(it)) else shore[0])
     :undo => @step_through(who, "z", -1)
     :redo => @step_through(who, "y", 1)
     :ask => @ask(who, favorite, pick)

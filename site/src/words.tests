@@ -1,7 +1,7 @@
 import ./rules/animals { animal }
 import ./rules/grid { at }
 import ./rules/maps { oasis_of }
-import ./rules/oasis { after }
+import ./rules/play { after }
 
 fn bank() -> Oasis {
   oasis_of("""

@@ -1,6 +1,6 @@
 import ../rules/levels { levels }
 import ../rules/maps { oasis_of }
-import ../rules/oasis { after }
+import ../rules/play { after }
 
 fn ends(oasis: Oasis) -> List<(Point, Point)> {
   Mood.of(oasis).quarrels.map(line => (line[0], line[line.size - 1]))

@@ -1,6 +1,6 @@
 import ../rules/grid { at }
 import ../rules/maps { oasis_of }
-import ../rules/oasis { after }
+import ../rules/play { after }
 
 fn queue() -> Oasis {
   oasis_of("""

@@ -1,24 +1,21 @@
 import random
-import ./challenge { challenge_of, moves }
-import ./grid { at, name_of }
+import ./challenge { challenge_of }
+import ./grid { at, name_of, squares_at }
 import ./levels { levels }
 import ./maps { oasis_of }
 import ./model { Week, every_square, random_oasis }
 import ./plan { Plan, twin_pools }
+import ./play { played }
 import ./pools { is_peaceful }
 import ./terrain { is_edge, squares_where }
 
 // The way of Heavyweights is I7 G3 G4 H6.
 fn heavyweights() -> Level { levels[5] }
 
-fn played(names: Str) -> Play {
-  var play = Play(heavyweights().start)
-  for name in names.words() { expect play.dry(at(name)) is none }
-  play
-}
-
 // The advice that takes no search.
-fn at_once(names: Str) -> Advice? { Guide.level(heavyweights()).next_step(played(names)) }
+fn at_once(names: Str) -> Advice? {
+  Guide.level(heavyweights()).next_step(played(heavyweights().start, names))
+}
 
 test "on course, the advice comes at once, and keeps to the level's own way where it can" {
   expect at_once("") == some(:dry(at("I7"), 4))
@@ -28,9 +25,9 @@ test "on course, the advice comes at once, and keeps to the level's own way wher
 }
 
 test "the week to go back to is the last that was on course" {
-  expect last_week_on_course(heavyweights(), played("D2 I7").dried) == 0
-  expect last_week_on_course(heavyweights(), played("G3 I7 D2 E2").dried) == 2
-  expect last_week_on_course(heavyweights(), played("H6 D2 E2").dried) == 1
+  expect last_week_on_course(heavyweights(), squares_at("D2 I7")) == 0
+  expect last_week_on_course(heavyweights(), squares_at("G3 I7 D2 E2")) == 2
+  expect last_week_on_course(heavyweights(), squares_at("H6 D2 E2")) == 1
 }
 
 fn advice_for(guide: Guide, play: Play) -> Advice {
@@ -74,10 +71,10 @@ test "wherever the player has strayed, the hints bring peace in just the weeks t
 }
 
 test "off course, a hint sees a peace that's four weeks away, and not one that's five" {
-  expect advice_for(:level(heavyweights()), played("D2")) is :dry(_, 4)
+  expect advice_for(:level(heavyweights()), played(heavyweights().start, "D2")) is :dry(_, 4)
 
   horseshoe = levels[8]
-  play = Play.after(horseshoe.start, [at("J6")]) else panic("J6 can dry")
+  play = played(horseshoe.start, "J6")
   expect Week.of(play.oasis).fewest_weeks(5) == some(5)
   expect advice_for(:level(horseshoe), play) == :no_way(:last_on_course(0))
 }
@@ -145,10 +142,7 @@ test "no hint costs a player a week from which par can be made" {
 }
 
 fn advice_after(known: Challenge, names: Str) -> Advice {
-  advice_for(
-    :known_way(known),
-    Play.after(known.design.start, moves(names)) else panic("{names} is refused"),
-  )
+  advice_for(:known_way(known), played(known.design.start, names))
 }
 
 test "on an oasis of one's own, a hint follows the known way, even past a shorter one" {

@@ -1,16 +1,16 @@
-import ./grid { at }
+import ./grid { squares_at }
 import ./plan { Plan, plan_of, twin_pools }
-
-pub fn moves(names: Str) -> List<Square> { names.words().list().map(at) }
+import ./play { after }
 
 pub fn challenge_of(name: Str, plan: Plan, way: Str) -> Challenge {
-  Challenge.of(Design.of(name, plan), moves(way)) else panic("{way} doesn't win")
+  Challenge.of(Design.of(name, plan), squares_at(way)) else panic("{way} doesn't win")
 }
 
 test "a way has to be playable, and end at peace" {
   design = Design.of("Twin Pools", twin_pools())
-  expect Challenge.of(design, moves("E4 E5"))?.par() == some(2)
-  expect Challenge.of(design, moves(each("", "E4", "E4 E4 E5", "A1 E4 E5", "E4 E5 G4"))) is none
+  expect Challenge.of(design, squares_at("E4 E5"))?.par() == some(2)
+  expect Challenge.of(design, squares_at(each("", "E4", "E4 E4 E5", "A1 E4 E5", "E4 E5 G4")))
+    is none
 }
 
 test "a way can't go on past peace, even if the quarrel comes back and ends again" {
@@ -18,9 +18,7 @@ test "a way can't go on past peace, even if the quarrel comes back and ends agai
     .  .  .  .  .  .  .
     Z> ~  ~  ~  ~  ~  L<
     """))
-  peace = ["C2", "C2 B2", "C2 B2 E2"].map(
-    names => Play.after(design.start, moves(names)) is some(play) and is_peaceful(play.oasis)
-  )
+  peace = ["C2", "C2 B2", "C2 B2 E2"].map(names => is_peaceful(after(design.start, names)))
   expect peace == [true, false, true]
-  expect Challenge.of(design, moves("C2 B2 E2")) is none
+  expect Challenge.of(design, squares_at("C2 B2 E2")) is none
 }

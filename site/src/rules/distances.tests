@@ -1,4 +1,4 @@
-import ./grid { at, name_of }
+import ./grid { at, name_of, squares_at }
 import ./terrain { flooded }
 
 test "a walk goes round the water" {
@@ -16,7 +16,7 @@ test "a rock can close the only way" {
 }
 
 fn swims(water: Str, starts: Str) -> Distances {
-  measure(Journey { terrain: flooded(water), travel: :swim, starts: starts.words().list().map(at) })
+  measure(Journey { terrain: flooded(water), travel: :swim, starts: squares_at(starts) })
 }
 
 test "water that meets only at a corner isn't joined" {

@@ -1,10 +1,10 @@
-import ./grid { at, name_of }
+import ./grid { at, name_of, squares_at }
 import ./terrain { flooded }
 
 fn swum(shallow: Str, deep: Str, fish: Str) -> List<Text> {
   var terrain = flooded(shallow)
   for name in deep.words() { terrain[at(name)] = :deep }
-  retreat(terrain, fish.words().list().map(at)).map(end => end.map(name_of) else "stranded")
+  retreat(terrain, squares_at(fish)).map(end => end.map(name_of) else "stranded")
 }
 
 test "each fish swims one square toward the nearest deep water, and stays once it's there" {

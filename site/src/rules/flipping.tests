@@ -1,5 +1,6 @@
 import random
-import ./challenge { challenge_of, moves }
+import ./challenge { challenge_of }
+import ./grid { squares_at }
 import ./levels { levels }
 import ./model { Week, every_square, random_oasis }
 import ./plan { plan_of, twin_pools }
@@ -36,7 +37,7 @@ fn flipped_way(plan: Plan, way: Str) -> List<Square>? {
 }
 
 test "the known way is flipped too" {
-  expect flipped_way(twin_pools(), "G4 F4 E4 D4 E5") == some(moves("E4 F4 G4 H4 G5"))
+  expect flipped_way(twin_pools(), "G4 F4 E4 D4 E5") == some(squares_at("E4 F4 G4 H4 G5"))
 }
 
 test "the flipped way wins the mirror image of just three of the twelve" {

@@ -1,6 +1,9 @@
 // The square with this name, for tests.
 pub fn at(name: Str) -> Square { square_named(name) else panic("no square is named {name}") }
 
+// The squares with these names, as in "E4 E5".
+pub fn squares_at(names: Str) -> List<Square> { names.words().list().map(at) }
+
 expect name_of(0) == "A1" and name_of(12) == "B2" and name_of(87) == "K8"
 expect square_named("C4") == some(35)
 expect square_named("L1") is none and square_named("") is none

@@ -1,5 +1,5 @@
 import ./grid { column_of, columns, name_of, row_of, rows }
-import ./oasis { after }
+import ./play { after }
 import ./pools { all_pools, is_peaceful }
 import ./solver { shortest_way }
 

@@ -1,5 +1,5 @@
-import ./challenge { challenge_of, moves }
-import ./grid { Square }
+import ./challenge { challenge_of }
+import ./grid { Square, squares_at }
 import ./packing { forged }
 import ./plan { twin_pools }
 import ./play { played }
@@ -21,8 +21,8 @@ test "after any wins and links, it has the first name, the first shortest way an
   var listing: Listing? = none, heard = List<List<Square>>(), wins = List<Int>()
   for number, (pick, is_win) in events {
     way = ways[Int(pick) % ways.size]
-    heard.push(moves(way))
-    if is_win { wins.push(moves(way).size) }
+    heard.push(squares_at(way))
+    if is_win { wins.push(squares_at(way).size) }
     next = merged(listing, news_of("Name {number}", way, is_win, number: number))
     expect next.design().name == "Name 0" and next.number == 0 and next.best == wins.min()
     expect some(next.challenge.way) == heard.sorted_by(it => it.size).first()

@@ -1,17 +1,7 @@
 import ./animals { animal, spelled }
-import ./grid { at, name_of }
+import ./grid { at, name_of, squares_at }
 import ./maps { oasis_of }
-
-// The oasis after the named squares have dried in turn.
-pub fn after(start: Oasis, names: Str) -> Oasis {
-  var oasis = start
-  for name in names.words() {
-    :dried(next) = oasis.dry(at(name)) else panic("{name} was refused")
-    oasis = next
-  }
-
-  oasis
-}
+import ./play { after }
 
 fn hourglass() -> Oasis {
   oasis_of("""
@@ -75,7 +65,7 @@ test "two animals can't start on one square" {
 test "an oasis keeps what it's given, and animals of one size keep their order" {
   terrain = oasis_of("~ . ~ = . . ~ #").terrain
   animals = ["zebra E1 west", "lion F1 east", "zebra B1 west", "rhino C2 north"].map(animal)
-  fish = ["D1", "C1", "C1"].map(at)
+  fish = squares_at("D1 C1 C1")
   oasis = Oasis.of(terrain, animals, fish) else panic("it was refused")
   expect oasis.terrain == terrain and oasis.fish == fish
   expect oasis.animals.map(spelled)

@@ -1,13 +1,13 @@
 import unicode
-import ./challenge { challenge_of, moves }
+import ./challenge { challenge_of }
 import ./flipping { flip_challenge }
-import ./grid { at }
+import ./grid { at, squares_at }
 import ./levels { levels }
 import ./plan { twin_pools }
 
 // A code with a good check sum, for parts that needn't keep the rules.
 pub fn forged(tiles: [Tile], way: Str, name: Str = "Twin Pools") -> Text {
-  sealed(tiles.map(byte_of) + moves(way).map(it => u8(it)) + [end_of_way] + name.bytes)
+  sealed(tiles.map(byte_of) + squares_at(way).map(it => u8(it)) + [end_of_way] + name.bytes)
 }
 
 fn bens() -> Challenge { challenge_of("Twin Pools", twin_pools(), "E4 E5") }

@@ -1,7 +1,7 @@
 import ./animals { animal, spelled }
 import ./grid { name_of }
 import ./maps { oasis_of }
-import ./oasis { after }
+import ./play { after }
 
 fn pool_names(oasis: Oasis) -> List<Text> {
   all_pools(oasis.terrain).map(pool => pool.map(name_of).join(" "))
