@@ -1,6 +1,7 @@
 import test_tabs { BrowserTab, TestColor, css, wait }
 import ./helpers {
   color_in, dry_in_turn, go_to_level, is_watery, let_settle, notice, open_game, square,
+  weeks_played,
 }
 import ./notices { about_move }
 import ./rules/grid { name_of }
@@ -123,7 +124,7 @@ test "a move that would leave an animal thirsty is refused with the reason" {
   dry_in_turn(tab, "C4")
   expect notice(tab).starts_with("C4 can't dry: the warthog at ")
   expect notice(tab).ends_with(" would have nowhere to drink.")
-  expect tab.texts(css(".tally dd"))[0] == "26"
+  expect weeks_played(tab) == "26"
 }
 
 // What's painted near the corner of each square of a row: = for deep water and ~ for shallow.

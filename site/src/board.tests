@@ -1,7 +1,7 @@
 import test_tabs { BrowserTab, css }
 import ./helpers {
   color_in, dry_in_turn, go_to_level, is_watery, let_settle, notice, open_game, open_on_phone,
-  square,
+  square, weeks_played,
 }
 
 with test_tabs
@@ -58,8 +58,6 @@ test "Enter doesn't dry the focused square while the mouse shows another's forec
   tab.press("enter")
   expect notice(tab) == "Week 1: C3 dries and fish swim toward the deep."
 }
-
-fn weeks_played(tab: BrowserTab) -> Text { tab.texts(css(".tally dd"))[0] }
 
 test "wherever the mouse is, a key dries nothing while the line speaks of another square" {
   set_time_limit(3m)

@@ -1,6 +1,6 @@
 import random
 import test_tabs { BrowserTab, css, role, wait }
-import ./helpers { dry_in_turn, notice, open_game, square }
+import ./helpers { dry_in_turn, notice, open_game, square, weeks_played }
 
 with test_tabs
 
@@ -11,7 +11,7 @@ test "the rules open by their button or their key, and keys do nothing behind th
   expect tab.is_visible(role(:dialog, "How to play"))
   tab.press("z")
   tab.click("Back to the oasis")
-  expect not tab.is_visible(role(:dialog)) and tab.texts(css(".tally dd"))[0] == "1"
+  expect not tab.is_visible(role(:dialog)) and weeks_played(tab) == "1"
   tab.press("?")
   expect tab.is_visible(role(:dialog))
   tab.press("escape")
@@ -46,9 +46,9 @@ test "an arrow key brings the focus to the board from anywhere, and dries nothin
   dry_in_turn(tab, "H2")
   for control in ["Sound", "Hint", "Oasis 1, The Narrow Neck, 0 stars", "Undo", "Redo"] {
     tab.click(control)
-    weeks = tab.texts(css(".tally dd"))[0]
+    weeks = weeks_played(tab)
     tab.press(key)
-    expect tab.is_focused(square("H2")) and tab.texts(css(".tally dd"))[0] == weeks
+    expect tab.is_focused(square("H2")) and weeks_played(tab) == weeks
   }
 
   dry_in_turn(tab, "F4")
@@ -77,7 +77,7 @@ test "each key does what the rules say" {
     ("z", "1"), ("y", "2"), ("y", "2"), ("r", "0"), ("r", "0"), ("ctrl+z", "2"), ("r", "0"),
   ] {
     tab.press(key)
-    expect tab.texts(css(".tally dd"))[0] == weeks
+    expect weeks_played(tab) == weeks
   }
 
   tab.press("h")
@@ -135,7 +135,7 @@ test "a held arrow goes on moving, but a held Enter presses only once" {
   // A new press moves on, and holding it doesn't dry the square that the focus lands on.
   hold(tab, "enter", 4)
   expect tab.is_visible("A Turn of the Head") and tab.is_focused(square("F4"))
-  expect tab.texts(css(".tally dd"))[0] == "0"
+  expect weeks_played(tab) == "0"
   tab.press("enter")
-  expect tab.texts(css(".tally dd"))[0] == "1"
+  expect weeks_played(tab) == "1"
 }

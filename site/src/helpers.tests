@@ -1,6 +1,7 @@
 // What the page tests share.
 import test_tabs { BrowserTab, TestColor, becomes_true, css, open_blank_tab, wait }
-import ./rules/grid { at, column_of, row_of }
+import ./rules/grid { at, column_of, name_of, row_of }
+import ./rules/levels { levels }
 import ./rules/packing { forged }
 import ./rules/plan { twin_pools }
 
@@ -21,6 +22,16 @@ pub fn square(name: Str) -> Text { css("#square-{name}") }
 
 pub fn dry_in_turn(tab: BrowserTab, names: Str) {
   for name in names.words() { tab.click(square(name)) }
+}
+
+pub fn play_on(tab: BrowserTab, number: Int, names: Str) {
+  go_to_level(tab, number)
+  dry_in_turn(tab, names)
+}
+
+// Wins a level in its par.
+pub fn win(tab: BrowserTab, number: Int) {
+  play_on(tab, number, levels[number - 1].way.map(name_of).join(" "))
 }
 
 pub fn notice(tab: BrowserTab) -> Text { tab.texts(css(".report [role=status]")).join("") }
@@ -46,7 +57,7 @@ pub fn draw(tab: BrowserTab, tool: Str, names: Str) {
   for name in names.words() { tab.click(square(name)) }
 }
 
-// The tools and the squares that draw the ticket's Twin Pools.
+// The tools and the squares that draw Twin Pools, whose map is in rules/plan.tests.
 pub const twin_pools_strokes: List<(Text, Text)> = [
   ("Deep water", "C4 G5"),
   ("Shallow water", "D4 E4 F4 G4 C5 D5 E5 F5"),
@@ -83,16 +94,26 @@ pub const twin_pools_features: List<Text> = [
   "E5, shallow water", "F5, shallow water", "G5, deep water", "H5, sand, lion facing west",
 ]
 
-pub fn hint_from(tab: BrowserTab) -> Text {
+pub fn hint_from(tab: BrowserTab, within: Duration = 2m) -> Text {
   tab.click("Hint")
-  expect becomes_true(2m, () => notice(tab) != "Looking for a way…")
+  expect becomes_true(within, () => notice(tab) != "Looking for a way…")
   notice(tab)
 }
 
+pub fn title(tab: BrowserTab) -> Text {
+  [name] = tab.texts(css(".intro h2")) else panic("one oasis is showing")
+  name
+}
+
+// The weeks so far, the par and the best result.
+pub fn tally(tab: BrowserTab) -> List<Text> { tab.texts(css(".tally dd")) }
+
+pub fn weeks_played(tab: BrowserTab) -> Text { tally(tab)[0] }
+
 // The oasis that's showing, and its tally.
 pub fn standing(tab: BrowserTab) -> Text {
-  tally = tab.texts(css(".tally dd"))
-  "{tab.texts(css(".intro h2"))[0]}, week {tally[0]}, par {tally[1]}, best {tally[2]}"
+  [weeks, par, best] = tally(tab) else panic("a tally has three figures")
+  "{title(tab)}, week {weeks}, par {par}, best {best}"
 }
 
 pub fn copy_into_draft(tab: BrowserTab, source: Str, name: Str) {

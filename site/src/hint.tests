@@ -1,8 +1,9 @@
 import json
 import random
-import test_tabs { BrowserTab, TestColor, becomes_true, wait }
+import test_tabs { BrowserTab, TestColor, wait }
 import ./helpers {
-  color_in, dry_in_turn, go_to_level, hint_from, let_settle, link_with, notice, open_game, square,
+  color_in, dry_in_turn, go_to_level, hint_from, let_settle, link_with, notice, open_game, play_on,
+  square,
 }
 import ./rules/animals { Species }
 import ./rules/design { Design }
@@ -37,16 +38,14 @@ test "off course, a hint searches from where the player is" {
 test "when peace is too far off, a hint says which week to go back to" {
   set_time_limit(2m)
   tab = open_game()
-  go_to_level(tab, 12)
-  dry_in_turn(tab, "G3 C2")
+  play_on(tab, 12, "G3 C2")
   expect hint_from(tab)
     == "There's no way to peace within 4 weeks from here. Undo to week 1, and ask again."
 }
 
 test "a search is dropped if the player moves on" {
   tab = open_game()
-  go_to_level(tab, 12)
-  dry_in_turn(tab, "C2")
+  play_on(tab, 12, "C2")
   tab.click("Hint")
   expect notice(tab) == "Looking for a way…"
   tab.click("Undo")
@@ -57,8 +56,7 @@ test "a search is dropped if the player moves on" {
 test "a player who left the level's way at once is told to start over, and that helps" {
   set_time_limit(2m)
   tab = open_game()
-  go_to_level(tab, 12)
-  dry_in_turn(tab, "C2")
+  play_on(tab, 12, "C2")
   expect hint_from(tab)
     == "There's no way to peace within 4 weeks from here. Start over, and ask again."
   tab.click("Start over")
@@ -69,8 +67,7 @@ test "a player who opens well, but not as the level's own way does, is led on to
   set_time_limit(3m)
   (number, opening) = each((11, "H4"), (11, "B4"), (11, "H3"), (12, "E5"), (12, "H4"))
   tab = open_game()
-  go_to_level(tab, number)
-  dry_in_turn(tab, opening)
+  play_on(tab, number, opening)
   for weeks in reverse 1..=5 {
     hint = hint_from(tab)
     expect hint.starts_with("Dry ")
@@ -92,8 +89,7 @@ test "a player who opens well, but not as the level's own way does, is led on to
 test "a player who made one mistake is sent back only to the week before it" {
   set_time_limit(2m)
   tab = open_game()
-  go_to_level(tab, 12)
-  dry_in_turn(tab, "H4 I4 G6")
+  play_on(tab, 12, "H4 I4 G6")
   expect hint_from(tab)
     == "There's no way to peace within 4 weeks from here. Undo to week 2, and ask again."
   tab.click("Undo")
@@ -105,8 +101,7 @@ test "a player who made one mistake is sent back only to the week before it" {
 test "in The Gorge, an opening that can't make par is still sent back to the start" {
   set_time_limit(2m)
   tab = open_game()
-  go_to_level(tab, 11)
-  dry_in_turn(tab, "C2")
+  play_on(tab, 11, "C2")
   expect hint_from(tab)
     == "There's no way to peace within 4 weeks from here. Start over, and ask again."
 }
@@ -115,8 +110,7 @@ test "a week in which nothing can dry says so, and still has its reasons and its
   set_time_limit(2m)
   stuck = "No square can dry now. Undo, or start over."
   tab = open_game()
-  go_to_level(tab, 2)
-  dry_in_turn(tab, "J5 I3 I4 C3 G4 D6 E4 B4 I6 H6 J4 C4 H3 F4 C6 H5 D4 H4 D3 B5 C5 D5 G5")
+  play_on(tab, 2, "J5 I3 I4 C3 G4 D6 E4 B4 I6 H6 J4 C4 H3 F4 C6 H5 D4 H4 D3 B5 C5 D5 G5")
   expect notice(tab).starts_with("Week 23: G5 dries") and notice(tab).ends_with(". {stuck}")
   tab.hover(square("I5"))
   expect notice(tab) == "I5 can't dry: the fish at I5 would be stranded, with no way to deep water."
@@ -135,8 +129,7 @@ test "a week in which nothing can dry says so, and still has its reasons and its
 
 test "a search is dropped if the player turns to the draft" {
   tab = open_game()
-  go_to_level(tab, 12)
-  dry_in_turn(tab, "C2")
+  play_on(tab, 12, "C2")
   tab.click("Hint")
   tab.click("Make an oasis")
   go_to_level(tab, 12)
@@ -152,20 +145,14 @@ fn open_try(plan: Plan) -> BrowserTab {
   tab
 }
 
-fn hint_in_time(tab: BrowserTab) -> Text {
-  tab.click("Hint")
-  expect becomes_true(11s, () => notice(tab) != "Looking for a way…")
-  notice(tab)
-}
-
 test "on the crowded board a hint stops in time, and names only the weeks that it has ruled out" {
   set_time_limit(3m)
   tab = open_try(crowded_board())
-  expect hint_in_time(tab)
+  expect hint_from(tab, within: 11s)
     == "There's no way to peace within 2 weeks from here. Looking further would take too long."
   tab.visit(link_with("G4 F4 E4 D4 E5"))
   dry_in_turn(tab, "E4")
-  expect hint_in_time(tab) == "Dry D5, and there will be peace."
+  expect hint_from(tab, within: 11s) == "Dry D5, and there will be peace."
 }
 
 test "asking again during a search neither puts off its answer nor starts another" {
@@ -212,7 +199,7 @@ test "on any board, however slowly the page runs, a hint comes in time and the m
   design = random_lake(seed, width)
   tab = open_try(design.plan)
   tab.set_frame_rate(1)
-  hint = hint_in_time(tab)
+  hint = hint_from(tab, within: 11s)
   weeks = hint.words().list().filter_map(word => word.to_int()).first() else 1
   start = Week.of(design.start)
   if hint.starts_with("Dry ") {

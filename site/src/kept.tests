@@ -1,36 +1,25 @@
-import test_tabs { BrowserTab, css }
+import test_tabs { css }
 import ./helpers {
-  dry_in_turn, from_list, go_to_level, is_watery, color_in, let_settle, link_with, notice,
-  open_game, square,
+  color_in, dry_in_turn, from_list, go_to_level, is_watery, let_settle, link_with, notice,
+  open_game, play_on, square, standing,
 }
 
 with test_tabs
-
-// The oasis that's showing, its weeks so far and its best result.
-fn showing(tab: BrowserTab) -> Text {
-  tally = tab.texts(css(".tally dd"))
-  "{tab.texts(css(".intro h2"))[0]}, week {tally[0]}, best {tally[2]}"
-}
-
-fn play_on(tab: BrowserTab, number: Int, names: Str) {
-  go_to_level(tab, number)
-  dry_in_turn(tab, names)
-}
 
 test "each oasis keeps its own game through a reload, until it's won" {
   tab = open_game()
   play_on(tab, 5, "I5 F4")
   play_on(tab, 9, "E4")
   tab.reload()
-  expect showing(tab) == "The Horseshoe, week 1, best –"
+  expect standing(tab) == "The Horseshoe, week 1, par 5, best –"
   expect notice(tab) == "This is week 1, when E4 dried."
   go_to_level(tab, 5)
-  expect showing(tab) == "Split Rock, week 2, best –"
+  expect standing(tab) == "Split Rock, week 2, par 3, best –"
   dry_in_turn(tab, "G4")
   expect notice(tab) == "Peace in 3 weeks" and tab.count(css(".victory .earned")) == 3
   go_to_level(tab, 9)
   go_to_level(tab, 5)
-  expect showing(tab) == "Split Rock, week 0, best 3" and tab.is_disabled("Undo")
+  expect standing(tab) == "Split Rock, week 0, par 3, best 3" and tab.is_disabled("Undo")
 }
 
 test "a game comes back at the week last shown, and Undo steps back from there to the start" {
@@ -39,13 +28,13 @@ test "a game comes back at the week last shown, and Undo steps back from there t
   tab.click("Undo")
   tab.reload()
   let_settle()
-  expect showing(tab) == "Split Rock, week 1, best –"
+  expect standing(tab) == "Split Rock, week 1, par 3, best –"
   expect tab.name_of(square("I5")).starts_with("I5, dried mud")
   expect tab.name_of(square("F4")) == "F4, shallow water"
     and is_watery(color_in(tab, "F4", across: 0.9, down: 0.8))
   expect not is_watery(color_in(tab, "I5", down: 0.8))
   tab.click("Undo")
-  expect showing(tab) == "Split Rock, week 0, best –" and tab.is_disabled("Undo")
+  expect standing(tab) == "Split Rock, week 0, par 3, best –" and tab.is_disabled("Undo")
 }
 
 test "a reload opens the first oasis to win, if the one that was showing has no game" {
@@ -54,7 +43,7 @@ test "a reload opens the first oasis to win, if the one that was showing has no 
   play_on(tab, 5, "I5 F4")
   each(tab.click("Start over"), dry_in_turn(tab, "G4"), go_to_level(tab, 9))
   tab.reload()
-  expect showing(tab) == "The Narrow Neck, week 1, best –"
+  expect standing(tab) == "The Narrow Neck, week 1, par 1, best –"
 }
 
 test "a spoiled game is dropped, and the other games and the results stay" {
@@ -66,11 +55,11 @@ test "a spoiled game is dropped, and the other games and the results stay" {
   expect tab.stored(:local, "game/Split Rock") == some("I5 F4")
   tab.store(:local, "game/Split Rock", each("I5 I5", `{"dried":`, "I5 F4 G4"))
   tab.reload()
-  expect showing(tab) == "A Turn of the Head, week 0, best –"
+  expect standing(tab) == "A Turn of the Head, week 0, par 2, best –"
   go_to_level(tab, 5)
-  expect showing(tab) == "Split Rock, week 0, best –" and tab.is_disabled("Undo")
+  expect standing(tab) == "Split Rock, week 0, par 3, best –" and tab.is_disabled("Undo")
   go_to_level(tab, 9)
-  expect showing(tab) == "The Horseshoe, week 1, best –"
+  expect standing(tab) == "The Horseshoe, week 1, par 5, best –"
   expect tab.stored(:local, "scores") == some(`{"best":{"The Narrow Neck":1}}`)
   expect tab.is_visible("Oasis 1, The Narrow Neck, 3 stars")
 }
@@ -82,14 +71,14 @@ test "when saving fails, play goes on, and a game outlasts a visit to another oa
   dry_in_turn(tab, "F4")
   play_on(tab, 9, "E4")
   go_to_level(tab, 5)
-  expect showing(tab) == "Split Rock, week 2, best –"
+  expect standing(tab) == "Split Rock, week 2, par 3, best –"
 
   tab.set_storage_full(false)
   tab.click("Undo")
   go_to_level(tab, 9)
-  expect showing(tab) == "The Horseshoe, week 1, best –"
+  expect standing(tab) == "The Horseshoe, week 1, par 5, best –"
   go_to_level(tab, 5)
-  expect showing(tab) == "Split Rock, week 1, best –"
+  expect standing(tab) == "Split Rock, week 1, par 3, best –"
 }
 
 test "two tabs don't lose each other's games, and each reopens its own" {
@@ -100,12 +89,12 @@ test "two tabs don't lose each other's games, and each reopens its own" {
   dry_in_turn(first, "F4")
   dry_in_turn(second, "C6 D5")
   for tab in [first, second] { tab.reload() }
-  expect showing(first) == "Split Rock, week 2, best –"
-  expect showing(second) == "The Horseshoe, week 3, best –"
+  expect standing(first) == "Split Rock, week 2, par 3, best –"
+  expect standing(second) == "The Horseshoe, week 3, par 5, best –"
 
   go_to_level(second, 5)
-  expect showing(second) == "Split Rock, week 2, best –"
-  expect showing(open_game()) == "Split Rock, week 2, best –"
+  expect standing(second) == "Split Rock, week 2, par 3, best –"
+  expect standing(open_game()) == "Split Rock, week 2, par 3, best –"
 }
 
 test "the button of the oasis that's showing brings another tab's game, and loses nothing" {
@@ -129,18 +118,18 @@ test "a link, Play and Flip each bring another tab's game of the oasis that's sh
   (first, second) = (open_game(address: link), open_game(address: link))
   dry_in_turn(second, "G4 F4 E4")
   first.visit(link)
-  expect showing(first) == "Twin Pools, week 3, best –"
+  expect standing(first) == "Twin Pools, week 3, par 5, best –"
   dry_in_turn(second, "D4")
   from_list(first, "Play Twin Pools")
-  expect showing(first) == "Twin Pools, week 4, best –"
+  expect standing(first) == "Twin Pools, week 4, par 5, best –"
 
   for tab in [first, second] { from_list(tab, "Flip Twin Pools") }
   dry_in_turn(second, "E4 F4 G4")
   second.close()
   from_list(first, "Flip Twin Pools")
-  expect showing(first) == "Twin Pools (flipped), week 3, best –"
+  expect standing(first) == "Twin Pools (flipped), week 3, par 5, best –"
   from_list(first, "Play Twin Pools")
-  expect showing(first) == "Twin Pools, week 4, best –"
+  expect standing(first) == "Twin Pools, week 4, par 5, best –"
 }
 
 test "a tab that missed another's save still finds that game, and not one that it couldn't save" {

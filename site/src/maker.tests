@@ -2,7 +2,7 @@ import test_tabs { BrowserTab, TestColor, css, wait }
 import ./helpers {
   color_in, copy_into_draft, draw, draw_twin_pools, dry_in_turn, features, from_list, go_to_level,
   hint_from, is_watery, let_settle, listed, notice, open_game, open_on_phone, press_by_keys,
-  shared_link, twin_pools_strokes, square, standing, tab_to, twin_pools_features, while_full,
+  shared_link, square, standing, tab_to, twin_pools_features, twin_pools_strokes, while_full,
 }
 import ./rules/grid { at, column_of, row_of }
 

@@ -1,8 +1,8 @@
 import json
 import test_tabs { BrowserTab, css }
 import ./helpers {
-  copy_into_draft, draw, draw_twin_pools, dry_in_turn, from_list, go_to_level, hint_from, listed,
-  link_with, notice, open_game, standing, try_out, verdict,
+  copy_into_draft, draw, draw_twin_pools, dry_in_turn, from_list, go_to_level, hint_from, link_with,
+  listed, notice, open_game, play_on, standing, try_out, verdict,
 }
 import ./rules/levels { levels }
 
@@ -106,8 +106,7 @@ test "an oasis of one's own brings no rain, and adds nothing to the total of sta
   tab.store(:local, "scores", "\{\"best\":{json.encode(best)}}")
   make(tab, "The Narrow Neck", "A1", "F4")
   expect verdict(tab)[1] == "No shorter way is known." and not tab.is_visible("Next oasis")
-  go_to_level(tab, 1)
-  dry_in_turn(tab, "H2 F4")
+  play_on(tab, 1, "H2 F4")
   expect verdict(tab)[1] == "It can be done in 1. The rains have come, and you have 24 of 36 stars."
 }
 

@@ -1,6 +1,6 @@
 // What the page does while storage is full, and once there's room again.
 import test_tabs { css }
-import ./helpers { dry_in_turn, from_list, go_to_level, link_with, listed, open_game, standing }
+import ./helpers { dry_in_turn, from_list, link_with, listed, open_game, play_on, standing }
 
 with test_tabs
 
@@ -24,11 +24,9 @@ test "one move with room to save also saves the link and the win that were waiti
   tab = open_game()
   tab.set_storage_full(true)
   tab.visit(link_with("E4 E5"))
-  go_to_level(tab, 1)
-  dry_in_turn(tab, "F4")
+  play_on(tab, 1, "F4")
   tab.set_storage_full(false)
-  go_to_level(tab, 2)
-  dry_in_turn(tab, "D5")
+  play_on(tab, 2, "D5")
   tab.reload()
   expect standing(tab) == "A Turn of the Head, week 1, par 2, best –"
   expect tab.is_visible("Oasis 1, The Narrow Neck, 3 stars")
@@ -47,7 +45,6 @@ test "a game that can't be saved warns once until it has been, and only on an oa
     if warnings > 0 { tab.click("Dismiss") }
   }
 
-  go_to_level(tab, 1)
-  dry_in_turn(tab, "H2")
+  play_on(tab, 1, "H2")
   expect tab.count(css(".toast")) == 0
 }

@@ -1,16 +1,12 @@
 import json
-import test_tabs { BrowserTab, css, role }
+import test_tabs { BrowserTab, css }
 import ./helpers {
-  color_in, dry_in_turn, go_to_level, let_settle, notice, open_game, square, while_full,
+  color_in, dry_in_turn, go_to_level, let_settle, open_game, play_on, tally, title, weeks_played,
+  while_full, win,
 }
 import ./rules/grid { name_of }
 
 with test_tabs
-
-// The weeks so far, the par and the best result.
-fn tally(tab: BrowserTab) -> List<Text> { tab.texts(css(".tally dd")) }
-
-fn title(tab: BrowserTab) -> List<Text> { tab.texts(css(".intro h2")) }
 
 fn stars_of(tab: BrowserTab) -> List<Int> {
   List.filled_by(12, index => tab.count(css("nav button:nth-child({index + 1}) .earned")))
@@ -37,7 +33,7 @@ test "a later visit keeps the stars, and opens the first oasis that's still to w
   tab = open_game()
   dry_in_turn(tab, "H2 F4")
   tab.reload()
-  expect title(tab) == ["A Turn of the Head"] and tally(tab) == ["0", "2", "–"]
+  expect title(tab) == "A Turn of the Head" and tally(tab) == ["0", "2", "–"]
   expect tab.is_visible("Oasis 1, The Narrow Neck, 2 stars")
 }
 
@@ -61,7 +57,7 @@ test "two tabs don't lose each other's results" {
   dry_in_turn(first, "F4")
   dry_in_turn(second, "D5 D4")
   first.reload()
-  expect title(first) == ["Make Way"] and first.count(css("nav .earned")) == 6
+  expect title(first) == "Make Way" and first.count(css("nav .earned")) == 6
 }
 
 test "after a failed save and another tab's win, later wins are saved, and the first with them" {
@@ -98,14 +94,14 @@ test "saved scores that make no sense are ignored" {
   tab = open_game()
   tab.store(:local, "scores", `{"best":{"The Narrow Neck":-4}}`)
   tab.reload()
-  expect title(tab) == ["The Narrow Neck"] and tally(tab) == ["0", "1", "–"]
+  expect title(tab) == "The Narrow Neck" and tally(tab) == ["0", "1", "–"]
 }
 
 test "an oasis with no kept game starts afresh, and choosing the open one loses nothing" {
   tab = open_game()
   dry_in_turn(tab, "H2")
   go_to_level(tab, 1)
-  expect tally(tab)[0] == "1"
+  expect weeks_played(tab) == "1"
   go_to_level(tab, 12)
   expect tally(tab) == ["0", "6", "–"] and tab.is_disabled("Undo")
   expect tab.count(css(".feuds li")) == 5
@@ -113,10 +109,9 @@ test "an oasis with no kept game starts afresh, and choosing the open one loses 
 
 test "the last oasis leads back to one that was skipped" {
   tab = open_game()
-  go_to_level(tab, 12)
-  dry_in_turn(tab, "G3 E5 H4 F4 F6 I4")
+  play_on(tab, 12, "G3 E5 H4 F4 F6 I4")
   tab.click("Next oasis")
-  expect title(tab) == ["The Narrow Neck"]
+  expect title(tab) == "The Narrow Neck"
 }
 
 // Opens the game for a player who has matched the par of every level but these.
@@ -129,11 +124,6 @@ fn open_having_skipped(numbers: [Int]) -> BrowserTab {
   tab = open_game()
   tab.store(:local, "scores", "\{\"best\":{json.encode(best)}}")
   tab
-}
-
-fn win(tab: BrowserTab, number: Int) {
-  go_to_level(tab, number)
-  dry_in_turn(tab, levels[number - 1].way.map(name_of).join(" "))
 }
 
 test "a player who goes back to an oasis that was skipped still sees the rains" {
@@ -160,7 +150,7 @@ test "the whole summer can be played to the end" {
   set_time_limit(2m)
   tab = open_game()
   for index, level in levels {
-    expect title(tab) == [level.name]
+    expect title(tab) == level.name
     dry_in_turn(tab, level.way.map(name_of).join(" "))
     if index < levels.size - 1 { tab.press("enter") }
   }

@@ -2,7 +2,7 @@
 import json
 import random
 import test_tabs { BrowserTab, css }
-import ./helpers { go_to_level, notice, open_game, square }
+import ./helpers { go_to_level, notice, open_game, square, tally }
 import ./rules/grid { Square, name_of }
 import ./rules/levels { levels }
 import ./rules/model { Week, every_square }
@@ -127,7 +127,7 @@ fn Session.expect_shown(self, tab: BrowserTab) {
   expect tab.count(css(".squares button")) == 88
 
   best = @best.get(level.name).map(it => "{it}") else "–"
-  expect tab.texts(css(".tally dd")) == ["{@moves().size}", "{level.par()}", best]
+  expect tally(tab) == ["{@moves().size}", "{level.par()}", best]
   expect tab.is_visible(css(".victory")) == week.is_won()
   expect tab.is_enabled("Undo") == (@at > 0) and tab.is_enabled("Redo") == (@at < @games.size - 1)
 

@@ -1,7 +1,7 @@
 // Two tabs play at random while storage fills and empties, beside a plain record of what's kept.
 import random
 import test_tabs { BrowserTab, css }
-import ./helpers { from_list, go_to_level, link_with, open_game, square }
+import ./helpers { from_list, go_to_level, link_with, open_game, square, title }
 import ./rules/design { Design }
 import ./rules/flipping { flip_design }
 import ./rules/grid { Square, name_of, squares_at }
@@ -51,7 +51,7 @@ data Player {
 fn Player.game(self) -> Play { @games[@at] }
 
 fn Player.expect_shown(self) {
-  expect @tab.texts(css(".intro h2")) == [@place.title]
+  expect title(@tab) == @place.title
   mud = ".squares button[aria-label*='dried mud']"
   expect @tab.count(css(mud)) == @game().weeks()
   for dried in @game().dried { expect @tab.count(css("{mud}#square-{name_of(dried)}")) == 1 }

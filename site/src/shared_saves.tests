@@ -1,7 +1,7 @@
 // Two tabs win, draw and change the sound at random, and some of their saves find storage full.
 import json
 import random
-import test_tabs { BrowserTab, css }
+import test_tabs { BrowserTab }
 import ./helpers { draw, dry_in_turn, features, from_list, go_to_level, link_with, open_game }
 import ./rules/grid { Square, name_of }
 import ./rules/listing { Listing, listing_key }
@@ -33,10 +33,9 @@ fn keep_better(edit results: Map<Text, Int>, name: Str, weeks: Int) {
   results[name] = min(weeks, results.get(name) else weeks)
 }
 
-fn play_from_start(tab: BrowserTab, number: Int?, names: Str) {
+fn start_over_on(tab: BrowserTab, number: Int?) {
   if number is some(it) { go_to_level(tab, it) } else { from_list(tab, "Play Twin Pools") }
   tab.press("r")
-  dry_in_turn(tab, names)
 }
 
 test "after any move with room to save, what's saved has the best of that tab's wins too" {
@@ -48,10 +47,12 @@ test "after any move with room to save, what's saved has the best of that tab's 
     (who, is_full) = (rng.below(2), rng.below(3) == 0)
     tabs[who].set_storage_full(is_full)
     if rng.below(4) == 0 {
-      play_from_start(tabs[who], 5, "I5")
+      start_over_on(tabs[who], 5)
+      dry_in_turn(tabs[who], "I5")
     } else {
       (number, name, way) = wins[rng.below(wins.size)]
-      play_from_start(tabs[who], number, way)
+      start_over_on(tabs[who], number)
+      dry_in_turn(tabs[who], way)
       keep_better(edit won[who], name, way.words().list().size)
     }
 

@@ -1,7 +1,7 @@
 import test_tabs { BrowserTab, css, role }
 import ./helpers {
   copy_into_draft, draw, draw_twin_pools, dry_in_turn, features, from_list, go_to_level, hint_from,
-  link_with, listed, notice, open_game, shared_link, standing, try_out, twin_pools_features,
+  link_with, listed, open_game, play_on, shared_link, standing, tally, try_out, twin_pools_features,
   verdict,
 }
 
@@ -60,8 +60,7 @@ fn win_split_rock_copy(tab: BrowserTab) {
 test "an oasis with a level's name is separate from it, and plays the same from its link" {
   set_time_limit(3m)
   tab = open_game(address: link_with("E4 E5"))
-  go_to_level(tab, 5)
-  dry_in_turn(tab, "I5 F4 G4")
+  play_on(tab, 5, "I5 F4 G4")
   tab.click("Start over")
   dry_in_turn(tab, "I5")
   copy_into_draft(tab, "Twin Pools", "Split Rock")
@@ -88,8 +87,7 @@ test "a bad link is refused, and the page opens as usual with nothing added" {
     "/#oasis=%E0%A4%",
   )
   tab = open_game(address: link_with("G4 F4 E4 D4 E5"))
-  go_to_level(tab, 5)
-  dry_in_turn(tab, "I5")
+  play_on(tab, 5, "I5")
   expect not tab.is_visible(refusal)
 
   // It's the same in a tab that's playing, and in a new one.
@@ -112,7 +110,7 @@ test "a link is refused if its name has spaces round it, but not for those insid
   }
 
   opened = open_game(address: link_with("G4 F4 E4 D4 E5", name: "Twin  Pools"))
-  expect opened.texts(css(".tally dd")) == ["0", "5", "–"] and not opened.is_visible(refusal)
+  expect tally(opened) == ["0", "5", "–"] and not opened.is_visible(refusal)
   from_list(opened, css(".actions button", text: "Share"))
   expect shared_link(opened) == link_with("G4 F4 E4 D4 E5", name: "Twin  Pools")
 }
@@ -132,8 +130,7 @@ test "a name comes through its link just as it is, and shows as plain text" {
 test "a link shows its oasis whatever the tab was doing, under the name that it came by first" {
   set_time_limit(2m)
   tab = open_game(address: link_with("E4 E5"))
-  go_to_level(tab, 1)
-  dry_in_turn(tab, "H2")
+  play_on(tab, 1, "H2")
   for button in each(
     ["How to play"],
     ["Make an oasis", "Copy…"],
