@@ -58,6 +58,10 @@ class Tab:
         self.call("Page.navigate", url=self.address + path)
         self.wait_for(".board canvas")
 
+    def run_before_each_page(self, code):
+        self.call("Page.enable")
+        self.call("Page.addScriptToEvaluateOnNewDocument", source=code)
+
     def set_media(self, features):
         self.call("Emulation.setEmulatedMedia", features=[{"name": name, "value": features[name]} for name in features])
 

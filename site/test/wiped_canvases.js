@@ -22,8 +22,7 @@ function describe({ canvas }) {
   return `${canvas.isConnected ? "canvas" : "layer"} of ${canvas.width} by ${canvas.height}`;
 }
 
-async function check() {
-  while (!document.querySelector(".board canvas")) await letPaint();
+async function checkRepainting() {
   await letPaint();
   const before = new Map([...pens].map(pen => [pen, pen.canvas.toDataURL()]));
 
@@ -37,5 +36,3 @@ async function check() {
 
   return "passed";
 }
-
-check().catch(String).then(report => (location.href = `/report?${encodeURIComponent(report)}`));
