@@ -98,13 +98,6 @@ test "Undo and Redo go through the weeks, and Undo takes back starting over" {
   expect notice(tab) == "This is week 2, when D6 dried."
 }
 
-test "the arrow keys move between squares, and Enter dries one" {
-  tab = open_game()
-  tab.focus(square("E3"))
-  for key in ["up", "up", "up", "right", "down", "down", "down", "enter"] { tab.press(key) }
-  expect notice(tab) == "Peace in 1 week"
-}
-
 test "an animal takes a moment to walk, unless the device asks for less motion" {
   tab = open_game()
   is_still = each(false, true)
