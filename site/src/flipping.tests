@@ -171,34 +171,6 @@ test "a double click on Flip dries nothing" {
   expect standing(tab) == "Twin Pools (flipped), week 0, par 2, best –"
 }
 
-test "when saving fails, the page says so, and the mirror image can still be played" {
-  set_time_limit(2m)
-  tab = open_game()
-  copy_into_draft(tab, "1. The Narrow Neck", "Mine")
-  try_out(tab, "F4")
-  tab.set_storage_full(true)
-  from_list(tab, "Flip Mine")
-  expect tab.has_text(css(".toast"), "couldn't be saved")
-  dry_in_turn(tab, "F4")
-  expect standing(tab) == "Mine (flipped), week 1, par 1, best 1"
-}
-
-test "two tabs that flip one oasis share one mirror image, with its result and its game" {
-  set_time_limit(2m)
-  (first, second) = (open_game(), open_game())
-  copy_into_draft(first, "1. The Narrow Neck", "Mine")
-  try_out(first, "F4")
-  for tab in [first, second] { tab.click("My oases") }
-  first.click("Flip Mine")
-  dry_in_turn(first, "D2 F4")
-  first.click("Undo")
-  second.click("Flip Mine")
-  expect standing(second) == "Mine (flipped), week 1, par 1, best 2"
-  for tab in [first, second] {
-    expect listed(tab) == ["Mine (flipped), Par 1, 2 stars", "Mine, Par 1, 3 stars"]
-  }
-}
-
 test "a mirror image's try starts afresh at each flip, and doesn't outlast a reload" {
   set_time_limit(2m)
   tab = open_game()

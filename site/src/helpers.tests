@@ -116,6 +116,11 @@ pub fn standing(tab: BrowserTab) -> Text {
   "{title(tab)}, week {weeks}, par {par}, best {best}"
 }
 
+// The stars under each level's button.
+pub fn stars_of(tab: BrowserTab) -> List<Int> {
+  List.filled_by(12, index => tab.count(css("nav button:nth-child({index + 1}) .earned")))
+}
+
 pub fn copy_into_draft(tab: BrowserTab, source: Str, name: Str) {
   tab.click("Make an oasis")
   tab.click("Copy…")
@@ -147,6 +152,13 @@ pub fn try_out(tab: BrowserTab, names: Str) {
   dry_in_turn(tab, names)
 }
 
+// Makes an oasis from the first level and a rock, and wins it by these moves.
+pub fn make_oasis(tab: BrowserTab, name: Str, rock: Str, way: Str) {
+  copy_into_draft(tab, "1. The Narrow Neck", name)
+  draw(tab, "Rock", rock)
+  try_out(tab, way)
+}
+
 pub fn verdict(tab: BrowserTab) -> List<Text> { tab.texts(css(".verdict h2, .verdict p")) }
 
 // Gives the path and fragment of the link that Share has just shown and copied.
@@ -157,13 +169,9 @@ pub fn shared_link(tab: BrowserTab) -> Text {
   "/{link.cut_text("//").1?.cut('/').1 else panic("{link} has no path")}"
 }
 
-// Takes these steps while storage is full, and dismisses the warning.
-pub fn while_full(tab: BrowserTab, steps: fn()) {
-  tab.set_storage_full(true)
-  steps()
-  expect tab.is_visible("Your changes couldn't be saved on this device.")
-  tab.click("Dismiss")
-  tab.set_storage_full(false)
+pub fn share_win(tab: BrowserTab) -> Text {
+  tab.click("Share")
+  shared_link(tab)
 }
 
 pub fn open_on_phone() -> BrowserTab {

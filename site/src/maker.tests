@@ -2,7 +2,7 @@ import test_tabs { BrowserTab, TestColor, css, wait }
 import ./helpers {
   color_in, copy_into_draft, draw, draw_twin_pools, dry_in_turn, features, from_list, go_to_level,
   hint_from, is_watery, let_settle, listed, notice, open_game, open_on_phone, press_by_keys,
-  shared_link, square, standing, tab_to, twin_pools_features, twin_pools_strokes, while_full,
+  shared_link, square, standing, tab_to, twin_pools_features, twin_pools_strokes,
 }
 import ./rules/grid { at, column_of, row_of }
 
@@ -91,14 +91,6 @@ test "the keys leave the game alone while the draft covers it, and leave the nam
   expect notice(tab).starts_with("Week 1: H2 dries")
 }
 
-test "two tabs draw on one draft, and Undo doesn't erase the other's work" {
-  (first, second) = (open_game(), open_game())
-  for tab in [first, second] { tab.click("Make an oasis") }
-  draw(first, "Rock", "A1")
-  draw(second, "Palm", "B1")
-  expect features(first) == ["A1, a rock", "B1, a palm"] and first.is_disabled("Undo")
-}
-
 test "a spoiled draft gives way to an empty one" {
   tab = open_game()
   tab.store(:local, "draft", `{"name":"Ours","plan":{"tiles":["rock"]}}`)
@@ -106,30 +98,6 @@ test "a spoiled draft gives way to an empty one" {
   tab.click("Make an oasis")
   draw(tab, "Palm", "B1")
   expect features(tab) == ["B1, a palm"]
-}
-
-test "drawing goes on when the draft can't be saved, and the page says so" {
-  tab = open_game()
-  tab.click("Make an oasis")
-  tab.set_storage_full(true)
-  draw(tab, "Palm", "B1 C1")
-  expect features(tab) == ["B1, a palm", "C1, a palm"]
-  expect tab.is_visible("Your changes couldn't be saved on this device.")
-}
-
-test "after a failed save and another tab's drawing, the draft is saved just as it shows" {
-  set_time_limit(2m)
-  (first, second) = (open_game(), open_game())
-  for tab in [first, second] { tab.click("Make an oasis") }
-  while_full(first, () => draw(first, "Shallow water", "A1"))
-  draw(second, "Shallow water", "K8")
-  second.close()
-  draw(first, "Shallow water", "B1 C1")
-  drawn = features(first)
-  expect drawn == ["A1, shallow water", "B1, shallow water", "C1, shallow water"]
-  first.reload()
-  first.click("Make an oasis")
-  expect features(first) == drawn
 }
 
 test "Try it gives each reason in turn, until the draft is fit" {

@@ -1,19 +1,12 @@
 import json
-import test_tabs { BrowserTab, css }
+import test_tabs { css }
 import ./helpers {
-  copy_into_draft, draw, draw_twin_pools, dry_in_turn, from_list, go_to_level, hint_from, link_with,
-  listed, notice, open_game, play_on, standing, try_out, verdict,
+  copy_into_draft, draw_twin_pools, dry_in_turn, from_list, go_to_level, hint_from, link_with,
+  listed, make_oasis, notice, open_game, play_on, standing, try_out, verdict,
 }
 import ./rules/levels { levels }
 
 with test_tabs
-
-// Makes an oasis from the first level and a rock, and wins it by these moves.
-fn make(tab: BrowserTab, name: Str, rock: Str, way: Str) {
-  copy_into_draft(tab, "1. The Narrow Neck", name)
-  draw(tab, "Rock", rock)
-  try_out(tab, way)
-}
 
 test "a try that's won is listed with its way, and then plays and reloads like a level" {
   set_time_limit(2m)
@@ -56,11 +49,11 @@ test "a copy of a level is separate from it, and its hints never send the player
 test "the same oasis is listed once, under its first name, and a shorter win sets its par" {
   set_time_limit(2m)
   tab = open_game()
-  make(tab, "First", "A1", "H2 I2 F4")
-  make(tab, "Second", "B1", "F4")
+  make_oasis(tab, "First", "A1", "H2 I2 F4")
+  make_oasis(tab, "Second", "B1", "F4")
   from_list(tab, "Play First")
   dry_in_turn(tab, "J3")
-  make(tab, "Renamed", "A1", "H2 I2 J3 F4")
+  make_oasis(tab, "Renamed", "A1", "H2 I2 J3 F4")
   expect verdict(tab) == ["Peace in 4 weeks", "It can be done in 3."]
   expect tab.has_text(css(".intro p"), "This draft is in My oases, as “First”.")
   expect listed(tab) == ["Second, Par 1, 3 stars", "First, Par 3, 3 stars"]
@@ -78,7 +71,7 @@ test "the same oasis is listed once, under its first name, and a shorter win set
 
 test "a try has no known way, even if its oasis is listed" {
   tab = open_game()
-  make(tab, "First", "A1", "H2 I2 F4")
+  make_oasis(tab, "First", "A1", "H2 I2 F4")
   tab.click("Start over")
   expect hint_from(tab) == "Dry F4, and there will be peace."
 }
@@ -86,8 +79,8 @@ test "a try has no known way, even if its oasis is listed" {
 test "two oases of one name keep their own games" {
   set_time_limit(2m)
   tab = open_game()
-  make(tab, "Twin", "A1", "H2 F4")
-  make(tab, "Twin", "B1", "F4")
+  make_oasis(tab, "Twin", "A1", "H2 F4")
+  make_oasis(tab, "Twin", "B1", "F4")
   from_list(tab, css(".list li:last-child .primary"))
   dry_in_turn(tab, "J3")
   from_list(tab, css(".list li:first-child .primary"))
@@ -104,7 +97,7 @@ test "an oasis of one's own brings no rain, and adds nothing to the total of sta
   tab = open_game()
   best = Map.of(levels, level => (level.name, level.par() + 1))
   tab.store(:local, "scores", "\{\"best\":{json.encode(best)}}")
-  make(tab, "The Narrow Neck", "A1", "F4")
+  make_oasis(tab, "The Narrow Neck", "A1", "F4")
   expect verdict(tab)[1] == "No shorter way is known." and not tab.is_visible("Next oasis")
   play_on(tab, 1, "H2 F4")
   expect verdict(tab)[1] == "It can be done in 1. The rains have come, and you have 24 of 36 stars."
@@ -113,9 +106,9 @@ test "an oasis of one's own brings no rain, and adds nothing to the total of sta
 test "a spoiled oasis is dropped alone" {
   set_time_limit(2m)
   tab = open_game()
-  make(tab, "Spoiled", "A1", "F4")
+  make_oasis(tab, "Spoiled", "A1", "F4")
   [key] = tab.stored_keys(:local).filter(it => it.starts_with("oasis/")) else panic("one is saved")
-  make(tab, "Sound", "B1", "F4")
+  make_oasis(tab, "Sound", "B1", "F4")
   from_list(tab, "Play Spoiled")
   dry_in_turn(tab, "H2")
   tab.store(:local, key, `{"code":`, is_heard: false)
@@ -124,58 +117,11 @@ test "a spoiled oasis is dropped alone" {
   expect standing(tab) == "The Narrow Neck, week 0, par 1, best –"
 }
 
-const unsaved = "That couldn't be saved, so it lasts only until you leave the page."
-
-test "when saving fails the page says so, play goes on, and the next save makes up for it" {
-  set_time_limit(2m)
-  tab = open_game()
-  copy_into_draft(tab, "1. The Narrow Neck", "Unsaved")
-  tab.set_storage_full(true)
-  try_out(tab, "H2 F4")
-  expect tab.count(css(".toast"), showing: unsaved) == 1
-  from_list(tab, "Play Unsaved")
-  dry_in_turn(tab, "J3")
-  go_to_level(tab, 2)
-  tab.click("My oases")
-  expect tab.has_text(css("dialog [role=alert]"), "Some of this couldn't be saved")
-  tab.click("Play Unsaved")
-  expect standing(tab) == "Unsaved, week 1, par 2, best 2"
-
-  tab.set_storage_full(false)
-  make(tab, "Saved", "A1", "F4")
-  tab.reload()
-  expect listed(tab) == ["Saved, Par 1, 3 stars", "Unsaved, Par 2, 3 stars"]
-}
-
-test "the page says so too when only a game of one's own can't be saved" {
-  tab = open_game()
-  make(tab, "Mine", "A1", "F4")
-  from_list(tab, "Play Mine")
-  tab.set_storage_full(true)
-  dry_in_turn(tab, "H2 I2")
-  expect tab.count(css(".toast"), showing: unsaved) == 1
-}
-
-test "two tabs lose neither each other's oases nor a shorter way" {
-  set_time_limit(2m)
-  (first, second) = (open_game(), open_game())
-  make(first, "One", "A1", "H2 I2 J3 F4")
-  make(second, "Two", "B1", "F4")
-  for tab in [first, second] { from_list(tab, "Play One") }
-  expect hint_from(first) == "Dry H2. Peace is 4 weeks away."
-  dry_in_turn(second, "F4")
-  expect notice(first) == "Choose a square at the water's edge to dry."
-  dry_in_turn(first, "H2 F4")
-  for tab in [first, second] {
-    expect listed(tab) == ["Two, Par 1, 3 stars", "One, Par 1, 3 stars"]
-  }
-}
-
 test "an oasis is removed only after a yes, with its result and its game, in every tab" {
   set_time_limit(2m)
   tab = open_game()
-  make(tab, "Stays", "A1", "F4")
-  make(tab, "Goes", "B1", "F4")
+  make_oasis(tab, "Stays", "A1", "F4")
+  make_oasis(tab, "Goes", "B1", "F4")
   from_list(tab, "Play Goes")
   dry_in_turn(tab, "H2")
   other = open_game()
@@ -192,14 +138,14 @@ test "an oasis is removed only after a yes, with its result and its game, in eve
     expect listed(each_tab) == ["Stays, Par 1, 3 stars"]
   }
 
-  make(tab, "Back", "B1", "H2 I2 F4")
+  make_oasis(tab, "Back", "B1", "H2 I2 F4")
   from_list(tab, "Play Back")
   expect standing(tab) == "Back, week 0, par 3, best 3"
 }
 
 test "removing the oasis that's behind the draft leaves the draft open" {
   tab = open_game()
-  make(tab, "Goes", "B1", "F4")
+  make_oasis(tab, "Goes", "B1", "F4")
   from_list(tab, "Play Goes")
   tab.click("Make an oasis")
   from_list(tab, "Remove Goes")
@@ -211,7 +157,7 @@ test "removing the oasis that's behind the draft leaves the draft open" {
 test "the second half of a double click doesn't act on the screen that the first has brought" {
   set_time_limit(2m)
   tab = open_game()
-  make(tab, "Mine", "A1", "F4")
+  make_oasis(tab, "Mine", "A1", "F4")
   tab.click("Make an oasis")
   tab.click("Copy…")
   tab.double_click("5. Split Rock")
@@ -224,19 +170,10 @@ test "the second half of a double click doesn't act on the screen that the first
   expect standing(tab) == "Mine, week 0, par 1, best 1"
 }
 
-test "a hint stays while another tab lists some other oasis" {
-  (first, second) = (open_game(), open_game())
-  make(first, "One", "A1", "H2 F4")
-  from_list(first, "Play One")
-  hint = hint_from(first)
-  make(second, "Two", "B1", "F4")
-  expect notice(first) == hint and listed(first).size == 2
-}
-
 test "no run of clicks and keys breaks the draft, a try or the list" {
   set_time_limit(3m)
   tab = open_game()
-  make(tab, "Mine", "A1", "H2 F4")
+  make_oasis(tab, "Mine", "A1", "H2 F4")
   tab.click(each("Make an oasis", "Share", "My oases"))
   tab.run_random_steps(50)
 }

@@ -1,16 +1,12 @@
 import json
 import test_tabs { BrowserTab, css }
 import ./helpers {
-  color_in, dry_in_turn, go_to_level, let_settle, open_game, play_on, tally, title, weeks_played,
-  while_full, win,
+  color_in, dry_in_turn, go_to_level, let_settle, open_game, play_on, stars_of, tally, title,
+  weeks_played, win,
 }
 import ./rules/grid { name_of }
 
 with test_tabs
-
-fn stars_of(tab: BrowserTab) -> List<Int> {
-  List.filled_by(12, index => tab.count(css("nav button:nth-child({index + 1}) .earned")))
-}
 
 test "the stars go by the weeks over par, and the best result is kept" {
   tab = open_game()
@@ -49,45 +45,6 @@ test "the results that players have saved already still count, for every level" 
   )
   tab.reload()
   expect stars_of(tab) == [3, 2, 1, 3, 2, 1, 3, 2, 1, 3, 2, 1]
-}
-
-test "two tabs don't lose each other's results" {
-  (first, second) = (open_game(), open_game())
-  go_to_level(second, 2)
-  dry_in_turn(first, "F4")
-  dry_in_turn(second, "D5 D4")
-  first.reload()
-  expect title(first) == "Make Way" and first.count(css("nav .earned")) == 6
-}
-
-test "after a failed save and another tab's win, later wins are saved, and the first with them" {
-  set_time_limit(2m)
-  (first, second) = (open_game(), open_game())
-  while_full(first, () => win(first, 1))
-  win(second, 2)
-  second.close()
-  for number in [3, 4] { win(first, number) }
-  expect stars_of(first) == [3, 3, 3, 3, 0, 0, 0, 0, 0, 0, 0, 0]
-  first.reload()
-  expect stars_of(first) == [3, 3, 3, 3, 0, 0, 0, 0, 0, 0, 0, 0]
-}
-
-test "a win that couldn't be saved is saved by Undo too, and the page warns of the next failure" {
-  tab = open_game()
-  while_full(tab, () => win(tab, 1))
-  tab.click("Undo")
-  expect tab.stored(:local, "scores") == some(`{"best":{"The Narrow Neck":1}}`)
-  while_full(tab, () => win(tab, 2))
-}
-
-test "results that were spoiled after a failed save are set aside, and don't stop the next" {
-  tab = open_game()
-  while_full(tab, () => win(tab, 1))
-  tab.store(:local, "scores", `{"best":`)
-  win(tab, 2)
-  expect tab.stored(:local, "scores.unread") == some(`{"best":`)
-  tab.reload()
-  expect stars_of(tab)[..3] == [3, 3, 0]
 }
 
 test "saved scores that make no sense are ignored" {

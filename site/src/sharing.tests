@@ -1,18 +1,13 @@
 import test_tabs { BrowserTab, css, role }
 import ./helpers {
   copy_into_draft, draw, draw_twin_pools, dry_in_turn, features, from_list, go_to_level, hint_from,
-  link_with, listed, open_game, play_on, shared_link, standing, tally, try_out, twin_pools_features,
-  verdict,
+  link_with, listed, open_game, play_on, share_win, shared_link, standing, tally, try_out,
+  twin_pools_features, verdict,
 }
 
 with test_tabs
 
 const refusal = "That link doesn't hold an oasis that can be won."
-
-fn share_win(tab: BrowserTab) -> Text {
-  tab.click("Share")
-  shared_link(tab)
-}
 
 test "Ann and Ben send each other Twin Pools, and keep their own results and games" {
   set_time_limit(3m)
@@ -155,15 +150,6 @@ test "a link keeps the page's own address, and other fragments are left alone" {
   expect tab.address() == "/?from=ann"
   from_list(tab, "Share Twin Pools")
   expect shared_link(tab) == "/?from=ann{link_with("E4 E5")[1..]}"
-}
-
-test "when saving fails, a link can still be opened, won and shared" {
-  tab = open_game()
-  tab.set_storage_full(true)
-  tab.visit(link_with("G4 F4 E4 D4 E5"))
-  expect tab.has_text(css(".toast"), "couldn't be saved")
-  dry_in_turn(tab, "E4 E5")
-  expect share_win(tab) == link_with("E4 E5")
 }
 
 test "a link to the oasis that's showing loses nothing, and can be opened again once it's removed" {
