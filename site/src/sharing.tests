@@ -72,9 +72,9 @@ test "an oasis with a level's name is separate from it, and plays the same from 
 
 test "a bad link is refused, and the page opens as usual with nothing added" {
   set_time_limit(3m)
-  bens = link_with("E4 E5")
+  good = link_with("E4 E5")
   bad = each(
-    bens[..8 + (bens.size - 8) / 2],
+    good[..8 + (good.size - 8) / 2],
     link_with("E4"),
     link_with("E4 E4 E5"),
     link_with("E4 E5 G4"),

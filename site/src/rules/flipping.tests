@@ -24,8 +24,8 @@ test flip_name {
   "Twin Pools (flipped) (flipped)"      => "Twin Pools (flipped) (flipped)"
   "The Long Dry Summer of the Zoo"      => "The Long Dry Summer (flipped)"
   "A Very Dry Summer\u{a0} \u{3000}Day" => "A Very Dry Summer (flipped)"
-  " From a link  "                      => " From a link (flipped)"
-  " "                                   => " (flipped)"
+  "Two  spaces"                         => "Two  spaces (flipped)"
+  "A                    gap"            => "A (flipped)"
 }
 
 expect flip_name("🦓".repeat(30)) == "{"🦓".repeat(20)} (flipped)"

@@ -10,12 +10,12 @@ pub fn forged(tiles: [Tile], way: Str, name: Str = "Twin Pools") -> Text {
   sealed(tiles.map(byte_of) + squares_at(way).map(it => u8(it)) + [end_of_way] + name.bytes)
 }
 
-fn bens() -> Challenge { challenge_of("Twin Pools", twin_pools(), "E4 E5") }
+fn twin_pools_challenge() -> Challenge { challenge_of("Twin Pools", twin_pools(), "E4 E5") }
 
 test "a code that has been shared still means what it did" {
   code = "mDSPzgAAAAAAAAAAAAAAAAAAAAAAAAAAAAAAAAAAAAAAAAAAAAAUBQMDAwMAAAAAAAADBA"
     + "MDBRoAAAAAAAAAAAAAAAAAAAAAAAAAAAAAAAAAAAAAAAAAAAAAAAAlMP9Ud2luIFBvb2xz"
-  expect unpack(code) == some(bens()) and pack(bens()) == code
+  expect unpack(code) == some(twin_pools_challenge()) and pack(twin_pools_challenge()) == code
   expect Species.all.map(it => byte_of(:animal(it, :north))) == [7, 11, 15, 19, 23, 27, 31, 35]
   expect Species.all.map(it => "{it.letter}").join("") == "ERGZLWHA"
   expect Direction.all == [:north, :east, :south, :west]
@@ -30,7 +30,7 @@ test "a copy of each level comes through its code, under any name" {
 }
 
 test "a code is refused if it's cut short, added to, or has any one letter changed" {
-  code = pack(bens())
+  code = pack(twin_pools_challenge())
   for end in 0..code.size {
     expect unpack(code[..end]) is none
     for letter in "AB_z%".chars {
@@ -44,7 +44,7 @@ test "a code is refused if it's cut short, added to, or has any one letter chang
 
 test "a code is refused if its way or its name breaks a rule" {
   tiles = twin_pools().tiles
-  expect unpack(forged(tiles, "E4 E5")) == some(bens())
+  expect unpack(forged(tiles, "E4 E5")) == some(twin_pools_challenge())
   expect unpack(forged(tiles, each("", "E4", "E4 E4 E5", "E4 E5 G4"))) is none
   expect unpack(forged(tiles, "E4 E5", name: each("", "x".repeat(31)))) is none
 }

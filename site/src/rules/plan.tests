@@ -15,8 +15,8 @@ pub fn twin_pools() -> Plan {
     """)
 }
 
-// It's nearly all shore, and there's no way to peace within four weeks. The ticket has a
-// thirteenth fish at K8, which the maker refuses.
+// It's nearly all shore, and there's no way to peace within four weeks. It has twelve fish and
+// twelve animals, the most that the maker allows.
 pub fn crowded_board() -> Plan {
   plan_of("""
     f  ~  ~  Ev ~  ~  f  ~  Rv ~  f
