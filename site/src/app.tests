@@ -1,6 +1,6 @@
 import test_tabs { BrowserTab, TestColor, css, wait }
 import ./helpers {
-  color_in, dry_in_turn, go_to_level, is_watery, let_settle, notice, open_game, square,
+  color_in, dry_in_turn, go_to_level, is_watery, let_settle, notice, open_game, square, title,
   weeks_played,
 }
 import ./notices { about_move }
@@ -13,6 +13,17 @@ import ./rules/terrain { squares_where }
 with test_tabs
 
 const elephant_gray = TestColor { r: 148, g: 154, b: 172, a: 255 }
+
+test "the first oasis is won as README.md shows" {
+  tab = open_game()
+  expect title(tab) == "The Narrow Neck"
+  tab.hover(square("F4"))
+  expect notice(tab) == "If F4 dries, the pool splits and fish swim toward the deep."
+  tab.click(square("F4"))
+  expect notice(tab) == "Peace in 1 week" and tab.count(css(".victory .earned")) == 3
+  tab.click("Next oasis")
+  expect title(tab) == "A Turn of the Head"
+}
 
 test "drying the neck parts the rivals, and then nothing more can dry" {
   tab = open_game()
