@@ -148,8 +148,8 @@ a shortest way within four weeks. The page keeps drawing during a search, and a 
 | one of My oases | while the moves begin the known way | names the week in which the known way parts from the player's |
 | a try, even of a listed oasis | never | adds nothing |
 
-Other ways to par aren't known for your own oases. So there, "no way" doesn't mean that par is lost,
-and a hint that follows the known way may miss a shorter one.
+Other ways to par aren't known for your own oases, so hints there never send a player back. "No way"
+then doesn't mean that par is lost, and a hint that follows the known way may miss a shorter one.
 
 Except on the twelve, a search stops after ten seconds, which count even while the tab is hidden.
 The hint then names only the weeks that it has ruled out in full, as in "There's no way to peace
